@@ -1,0 +1,16 @@
+# Notes
+
+## Open questions
+SPEC.md doesn't settle these. Each has the answer that the package gives today.
+- **Does a measurement get a margin of error?** Only in an advancing field, which needs one for ages in whole years. Elsewhere a value is taken as exact, so the smallest fall breaks a rising field's rule.
+- **May a rising field stay level?** Yes. "Shouldn't shrink" is read as "never falls".
+- **Can two different values at the same moment both be true?** No, apart from an advancing field's slack. Two visits on one day need their times of day if the value could change between them.
+- **Can trust be zero?** No. Keeping such an observation and blaming it would always tie.
+
+## Rules that must always hold
+1. The observations that are kept can all be true together.
+2. No other set of observations that can all be true has more trust in total.
+3. A missing observation is never a suspect, and never makes another one a suspect.
+4. If an equally good explanation blames different observations, I'm told. Every tie that I'm told of is real.
+5. A suspect's expected range has exactly the values that would have fitted with what's kept.
+6. Every observation is accounted for, as kept, suspect or missing, and a bad value in one field doesn't count against another field.
