@@ -1,0 +1,27 @@
+import ./points { Weight }
+
+fn chains_of(ys_and_trusts: [(Int, Weight)]) -> Chains {
+  Chains.new(List.filled_by(ys_and_trusts.size, at => {
+    (y, trust) = ys_and_trusts[at]
+    Point { position: at, x: at, y, trust }
+  }))
+}
+
+test "no points make an empty chain" { expect chains_of([]).heaviest() == [] }
+
+test "a chain may stay level, and skips a point that's out of line" {
+  expect chains_of([(1, 1), (9, 1), (2, 1), (2, 1), (3, 1)]).heaviest() == [0, 2, 3, 4]
+}
+
+test "one heavy point outweighs a longer chain" {
+  expect chains_of([(1, 1), (9, 4), (2, 1), (2, 1), (3, 1)]).heaviest() == [0, 1]
+}
+
+test "of chains that weigh the same, the one with the lowest indexes is chosen" {
+  expect chains_of([(2, 1), (1, 1), (3, 1), (5, 1), (4, 1)]).heaviest() == [0, 2, 3]
+}
+
+test "totals can be larger than an Int" {
+  most = Int.max_value()
+  expect chains_of([(5, most), (6, most), (1, most), (2, most), (3, 1)]).heaviest() == [2, 3, 4]
+}

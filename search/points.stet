@@ -1,0 +1,44 @@
+// What the searches work on. They know nothing of dates or values: each observation has become a
+// point, and its rule has become a shape that a consistent set of points must have.
+
+// The range leaves room in an i128 for the difference of two coordinates.
+pub type Coordinate = i128 where -(1 << 125) <= it <= 1 << 125
+pub type Weight = Int where it > 0
+
+// position is where the observation is in the caller's list.
+pub data Point { position: Size, x: Coordinate, y: Coordinate, trust: Weight }
+
+// The searches take points in order of x. In a chain, y never falls from one point to the next. In
+// a window, no two points' x are further apart than its width.
+pub type Shape = chain | window(Coordinate)
+
+pub spec fn can_follow(shape: Shape, earlier: Point, later: Point) -> Bool {
+  match shape {
+    :chain => earlier.y <= later.y
+    :window(width) => later.x - earlier.x <= width
+  }
+}
+
+// A set of points is given as their indexes, in ascending order.
+pub spec fn has_shape(shape: Shape, points: [Point], picks: [Size]) -> Bool {
+  (every pick in picks { pick < points.size }) and every j in 0..picks.size {
+    every i in 0..j {
+      picks[i] < picks[j] and can_follow(shape, points[picks[i]], points[picks[j]])
+    }
+  }
+}
+
+pub spec fn weight(points: [Point], picks: [Size]) -> Int {
+  picks.sum(pick => if pick < points.size { points[pick].trust } else { 0 })
+}
+
+// No set of this shape weighs more than the limit.
+pub spec fn is_limit(shape: Shape, points: [Point], limit: Int) -> Bool {
+  every other: List<Size> {
+    if has_shape(shape, points, other) { weight(points, other) <= limit }
+  }
+}
+
+pub spec fn is_heaviest(shape: Shape, points: [Point], picks: [Size]) -> Bool {
+  has_shape(shape, points, picks) and is_limit(shape, points, weight(points, picks))
+}
