@@ -1,0 +1,110 @@
+// Finds the heaviest window: a set of points whose x are all within some width of each other.
+
+import ./points { Coordinate, Point, has_shape, is_heaviest, weight }
+
+// The points from start up to end, which is left out.
+data Span { start: Size, end: Size }
+
+// spans has every window that weighs the most, in order of x.
+pub type Windows {
+  pub readonly points: List<Point>,
+  pub readonly width: Coordinate,
+  spans: List<Span>,
+}
+  claim @spans.is_empty() == @points.is_empty()
+  claim every span in @spans {
+    span.start <= span.end <= @points.size and is_heaviest(:window(@width), @points, indexes(span))
+  }
+
+pub fn Windows.new(take points: List<Point>, width: Coordinate) -> Windows {
+  proved require width >= 0 and is_in_order(points)
+  claim result.points == old points and result.width == width
+
+  widest = widest_windows(points, width)
+  most = widest.max_by(window => window.total)?.total else 0
+  prove every other: List<Size> {
+    if has_shape(:window(width), points, other) { weight(points, other) <= most }
+  } by {
+    if other.size > 0 { within_span(points, other, widest[other[0]].span) }
+  }
+
+  spans = widest.filter(window => window.total == most).map(window => window.span)
+  Windows { points, width, spans }
+}
+
+// Of several windows that weigh the same, this returns the one with the lowest x.
+pub fn Windows.heaviest(self) -> List<Size> {
+  claim is_heaviest(:window(@width), @points, result)
+
+  list(@spans.first() else return [])
+}
+
+data Window { span: Span, total: i128 }
+
+// For each point, the window that starts there and takes in all that it can.
+fn widest_windows(points: [Point], width: Coordinate) -> List<Window> {
+  proved require width >= 0 and is_in_order(points)
+  claim result.size == points.size
+  claim every start, window in result { is_widest(points, width, start, window) }
+
+  var windows = List<Window>(), end: Size = 0, total: i128 = 0
+  for start, first in points {
+    invariant windows.size == start and start <= end <= points.size
+    invariant every at, window in windows { is_widest(points, width, at, window) }
+    invariant total == points[start..end].sum(point => point.trust)
+    invariant start == end or points[end - 1].x - points[start].x <= width
+
+    while end < points.size and points[end].x - first.x <= width {
+      invariant start <= end <= points.size
+      invariant total == points[start..end].sum(point => point.trust)
+      invariant start == end or points[end - 1].x - first.x <= width
+
+      total += points[end].trust
+      end += 1
+    }
+
+    windows.push(Window { span: Span { start, end }, total })
+    total -= first.trust
+  }
+
+  windows
+}
+
+fn list(span: Span) -> List<Size> {
+  require span.start <= span.end
+  claim result == indexes(span)
+
+  List.filled_by(span.end - span.start, offset => span.start + offset)
+}
+
+spec fn indexes(span: Span) -> [Size] { range_list(span.start, span.end).map(at => Size(at)) }
+
+pub spec fn is_in_order(points: [Point]) -> Bool {
+  every j in 0..points.size {
+    every i in 0..j { points[i].x <= points[j].x }
+  }
+}
+
+spec fn is_widest(points: [Point], width: Int, start: Int, window: Window) -> Bool {
+  end = window.span.end
+  window.span.start == start
+    and start < end <= points.size
+    and points[end - 1].x - points[start].x <= width
+    and (end == points.size or points[end].x - points[start].x > width)
+    and window.total == points[start..end].sum(point => point.trust)
+}
+
+// Some of a span's points weigh no more than all of them.
+proof fn within_span(points: [Point], picks: [Size], span: Span) {
+  require span.start <= span.end <= points.size
+  require every pick in picks { span.start <= pick < span.end }
+  require every j in 0..picks.size {
+    every i in 0..j { picks[i] < picks[j] }
+  }
+
+  claim weight(points, picks) <= points[span.start..span.end].sum(point => point.trust)
+
+  if picks.last() is some(last) {
+    within_span(points, picks[..picks.size - 1], Span { start: span.start, end: last })
+  }
+}

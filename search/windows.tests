@@ -1,0 +1,28 @@
+import ./points { Weight }
+
+fn windows_of(xs_and_trusts: [(Int, Weight)], width: Int) -> Windows {
+  points = List.filled_by(xs_and_trusts.size, at => {
+    (x, trust) = xs_and_trusts[at]
+    Point { position: at, x, y: 0, trust }
+  })
+
+  Windows.new(points, width)
+}
+
+test "no points make an empty window" { expect windows_of([], 0).heaviest() == [] }
+
+test "a window with no width holds equal points" {
+  expect windows_of([(1, 1), (2, 1), (2, 1), (3, 1)], 0).heaviest() == [1, 2]
+}
+
+test "a window includes both its edges, and near neighbors don't stretch it" {
+  expect windows_of([(0, 1), (2, 1), (4, 1), (5, 1), (7, 1)], 3).heaviest() == [1, 2, 3]
+}
+
+test "one heavy point outweighs a crowd" {
+  expect windows_of([(0, 1), (0, 1), (1, 1), (9, 4)], 1).heaviest() == [3]
+}
+
+test "of windows that weigh the same, the lowest is chosen" {
+  expect windows_of([(0, 1), (1, 1), (2, 1)], 1).heaviest() == [0, 1]
+}
