@@ -1,0 +1,51 @@
+import ./rules { Pace }
+
+fn on_day(day: Int, number: Number) -> Reading {
+  Reading { at: Moment.epoch() + 24h * day, value: :number(number) }
+}
+
+// Whether the searches would let both readings be kept.
+fn fit(rule: Rule, a: Reading, b: Reading) -> Bool {
+  [first, second] = place(rule, [a, b]) else panic("each reading has a point")
+  match shape_of(rule) {
+    :chain => first.y <= second.y
+    :window(width) => second.x - first.x <= width
+  }
+}
+
+test "a reading with no value has no point" {
+  readings = [on_day(0, 5), Reading { at: Moment.epoch(), value: none }, on_day(2, 4)]
+  expect place(:rising, readings).map(point => point.position) == [2, 0]
+}
+
+test "a constant field's values have to be equal" {
+  oak = Reading { at: Moment.epoch(), value: :label("oak") }
+  expect fit(:constant, oak, Reading { ..oak, at: Moment.epoch() + 24h })
+  expect not fit(:constant, oak, Reading { ..oak, value: :label("Oak") })
+  expect not fit(:constant, Reading { ..oak, value: :label("5") }, on_day(0, 5))
+  expect fit(:constant, on_day(0, 5), on_day(9, 5))
+}
+
+test "a rising field may stay level, but can't fall or have two values at once" {
+  expect fit(:rising, on_day(0, 5), on_day(1, 5)) and fit(:rising, on_day(1, 900), on_day(0, 5))
+  expect not fit(:rising, on_day(0, 5), on_day(1, 4.999999))
+  expect fit(:rising, on_day(0, 5), on_day(0, 5)) and not fit(:rising, on_day(0, 5), on_day(0, 6))
+}
+
+test "an advancing field may be off by its slack, and no more" {
+  rule = Rule.advancing(Pace { amount: 1, per: 72h, slack: 0.5 })
+  expect fit(rule, on_day(0, 5), on_day(6, each(6.5, 7.5)))
+  expect not fit(rule, on_day(0, 5), on_day(6, each(6.499999, 7.500001)))
+}
+
+test "a limited field may change as fast as its limits, and no faster" {
+  rule = Rule.limited(Limits { least: -1, most: 2, per: 24h })
+  expect fit(rule, on_day(0, 5), on_day(3, each(2.0, 11.0)))
+  expect not fit(rule, on_day(0, 5), on_day(3, each(1.999999, 11.000001)))
+}
+
+test "a limit that's left out doesn't apply" {
+  rule = Rule.limited(Limits { most: 2, per: 24h })
+  expect fit(rule, on_day(0, 5), on_day(1, Number.units(Int.min_value())))
+  expect not fit(rule, on_day(0, 5), on_day(0, 4))
+}

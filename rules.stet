@@ -1,0 +1,71 @@
+// The rules that a field can have, and what it means for readings to keep them.
+
+// Numbers are exact decimals, so that a value on a limit, or two equal totals, never depend on
+// rounding.
+pub type Number = Decimal(6)
+
+pub type Trust = Number where it > 0
+pub type Value = number(Number) | label(Text)
+
+// What one visit found for one field. The value is none if the field wasn't observed.
+pub data Reading { at: Moment, value: Value?, trust: Trust = 1 }
+
+pub type Rule =
+  | constant         // It never changes. This is the only rule that takes labels.
+  | rising           // It never falls, though it may stay level.
+  | advancing(Pace)  // It keeps step with time.
+  | limited(Limits)  // It changes, but only so fast.
+
+pub type Period = Duration where it > 0s
+pub type Slack = Number where it >= 0
+
+// The value goes up by this amount in each period. The change between any two readings may be off
+// by as much as the slack, which doesn't add up from one visit to the next.
+pub data Pace { amount: Number, per: Period, slack: Slack = 0 }
+
+// The least and the most that the value can change by in each period. A fall is negative, and a
+// limit that's left out doesn't apply.
+pub data Limits { least: Number? = none, most: Number? = none, per: Period }
+  where are_in_order(least, most), "least can't be more than most"
+
+fn are_in_order(least: Number?, most: Number?) -> Bool {
+  if least is some(low) and most is some(high) { low <= high } else { true }
+}
+
+// Whether the rule can judge this reading. A label can't rise or advance.
+pub fn Rule.accepts(self, reading: Reading) -> Bool {
+  self is :constant or reading.value is not some(:label(_))
+}
+
+// The package's claims are written in terms of these definitions, which are never compiled.
+
+// Whether both readings have values, and both values can be true.
+pub spec fn agree(rule: Rule, a: Reading, b: Reading) -> Bool {
+  if a.value is none or b.value is none { return false }
+  if rule is :constant { return a.value == b.value }
+  some(:number(from)) = a.value else return false
+  some(:number(to)) = b.value else return false
+  change = to.units - from.units
+  elapsed = b.at.micros() - a.at.micros()
+  if elapsed >= 0 { allows(rule, change, elapsed) } else { allows(rule, -change, -elapsed) }
+}
+
+// Whether a number can change by so many millionths in so many microseconds. Rates are compared by
+// multiplying across, so nothing is rounded.
+pub spec fn allows(rule: Rule, change: Int, elapsed: Int) -> Bool {
+  match rule {
+    :constant => change == 0
+    :rising => if elapsed == 0 { change == 0 } else { change >= 0 }
+    :advancing(pace) => {
+      drift = change * pace.per.micros() - pace.amount.units * elapsed
+      margin = pace.slack.units * pace.per.micros()
+      0 - margin <= drift <= margin
+    }
+    :limited(limits) => {
+      scaled = change * limits.per.micros()
+      (elapsed > 0 or change == 0)
+        and (if limits.least is some(least) { scaled >= least.units * elapsed })
+        and (if limits.most is some(most) { scaled <= most.units * elapsed })
+    }
+  }
+}
