@@ -69,3 +69,26 @@ pub spec fn allows(rule: Rule, change: Int, elapsed: Int) -> Bool {
     }
   }
 }
+
+// Whether the readings at these positions can all be true. The positions are in ascending order.
+pub spec fn is_consistent(rule: Rule, readings: [Reading], positions: [Size]) -> Bool {
+  (every at in positions { at < readings.size and readings[at].value is not none })
+    and every j in 0..positions.size {
+      every i in 0..j {
+        positions[i] < positions[j] and agree(rule, readings[positions[i]], readings[positions[j]])
+      }
+    }
+}
+
+pub spec fn total_trust(readings: [Reading], positions: [Size]) -> Int {
+  positions.sum(at => if at < readings.size { readings[at].trust.units } else { 0 })
+}
+
+// Whether these readings can all be true, and no others that can are more trusted in total.
+pub spec fn is_best(rule: Rule, readings: [Reading], positions: [Size]) -> Bool {
+  is_consistent(rule, readings, positions) and every other: List<Size> {
+    if is_consistent(rule, readings, other) {
+      total_trust(readings, other) <= total_trust(readings, positions)
+    }
+  }
+}

@@ -1,0 +1,66 @@
+// Finds the best explanations of a field's readings. An explanation is the positions of the
+// readings that it keeps, in ascending order.
+
+part proofs/explanations
+
+import ./placement { is_placement, place, shape_of }
+import ./rules { Reading, Rule, agree, is_best, is_consistent, total_trust }
+import ./search/chains { Chains }
+import ./search/points { Point, has_shape, is_heaviest, weight }
+import ./search/windows { Windows }
+
+type Search = chains(Chains) | windows(Windows)
+
+pub type Explanations {
+  pub readonly rule: Rule,
+  pub readonly readings: [Reading],
+  points: List<Point>,
+  search: Search,
+}
+  claim is_placement(@rule, @readings, @points)
+  claim match @search {
+    :chains(chains) => chains.points == @points and shape_of(@rule) is :chain
+    :windows(windows) => windows.points == @points and shape_of(@rule) == :window(windows.width)
+  }
+
+pub fn Explanations.new(rule: Rule, readings: [Reading]) -> Explanations {
+  proved require every reading in readings { rule.accepts(reading) }
+  claim result.rule == rule and result.readings == readings
+
+  points = place(rule, readings)
+  search: Search = match shape_of(rule) {
+    :chain => :chains(Chains.new(points))
+    :window(width) => :windows(Windows.new(points, width))
+  }
+
+  Explanations { rule, readings, points, search }
+}
+
+pub fn Explanations.best(self) -> List<Size> {
+  claim is_best(@rule, @readings, result)
+
+  picks = match @search {
+    :chains(chains) => chains.heaviest()
+    :windows(windows) => windows.heaviest()
+  }
+
+  @positions_of(picks)
+}
+
+fn Explanations.positions_of(self, picks: [Size]) -> List<Size> {
+  proved require is_heaviest(shape_of(@rule), @points, picks)
+  claim is_best(@rule, @readings, result)
+
+  var positions = picks.map(pick => @points[pick].position)
+  positions.sort()
+  proof same_set(@rule, @readings, @points, picks, positions)
+  prove every other: List<Size> {
+    if is_consistent(@rule, @readings, other) {
+      total_trust(@readings, other) <= weight(@points, picks)
+    }
+  } by {
+    picks_match(@rule, @readings, @points, other)
+  }
+
+  positions
+}

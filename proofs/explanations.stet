@@ -1,0 +1,42 @@
+// A set of points and the readings that they stand for are equally consistent, and equally trusted.
+
+part of explanations
+
+// From points to readings.
+proof fn same_set(
+  rule: Rule,
+  readings: [Reading],
+  points: [Point],
+  picks: [Size],
+  positions: [Size],
+) {
+  require is_placement(rule, readings, points) and has_shape(shape_of(rule), points, picks)
+  require is_permutation(positions, picks.map(pick => points[pick].position))
+  require positions.is_sorted()
+  claim is_consistent(rule, readings, positions)
+  claim total_trust(readings, positions) == weight(points, picks)
+}
+
+spec fn pick_of(points: [Point], position: Size) -> Size {
+  Size.of(points.find_where(point => point.position == position) else 0) else 0
+}
+
+spec fn picks_of(points: [Point], positions: [Size]) -> [Size] {
+  positions.map(position => pick_of(points, position)).sorted()
+}
+
+// From readings to points.
+proof fn picks_match(rule: Rule, readings: [Reading], points: [Point], positions: [Size]) {
+  require is_placement(rule, readings, points) and is_consistent(rule, readings, positions)
+  require points.size <= Size.max_items() and positions.size <= Size.max_items()
+  claim has_shape(shape_of(rule), points, picks_of(points, positions))
+  claim weight(points, picks_of(points, positions)) == total_trust(readings, positions)
+
+  spec picks = positions.map(position => pick_of(points, position))
+  prove every at in positions {
+    pick_of(points, at) < points.size and points[pick_of(points, at)].position == at
+  }
+
+  prove weight(points, picks) == total_trust(readings, positions)
+  prove weight(points, picks.sorted()) == weight(points, picks)
+}
