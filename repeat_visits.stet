@@ -5,8 +5,9 @@ pub module
 
 must only panic explicitly
 
+import ./expected { expected_at }
 import ./explanations { Explanations }
-import ./rules { agree, is_best }
+import ./rules { best_leaves_no_room, fits, is_best }
 
 pub type Period = rules.Period
 
@@ -15,6 +16,7 @@ pub type Slack = rules.Slack
 pub type Number = rules.Number
 pub type Trust = rules.Trust
 pub type Value = rules.Value
+pub type Expected = expected.Expected
 pub type Reading = rules.Reading
 pub type Rule = rules.Rule
 pub type Pace = rules.Pace
@@ -24,7 +26,7 @@ pub type Limits = rules.Limits
 // exactly one of kept, suspects and missing, and each of those is in ascending order.
 pub data Finding { kept: List<Size>, suspects: List<Suspect>, missing: List<Size> }
 
-pub data Suspect { position: Size, value: Value }
+pub data Suspect { position: Size, value: Value, expected: Expected }
 
 // The reading at this position has a label, and its rule needs a number.
 pub data NotANumber { position: Size }
@@ -52,6 +54,11 @@ pub fn check_field(rule: Rule, readings: [Reading]) -> Finding fails NotANumber 
     }
   }
 
+  // A suspect's range has just the values that would have fitted, and its own isn't one of them.
+  claim if succeeds {
+    every suspect in result.suspects { is_explained(rule, readings, result.kept, suspect) }
+  }
+
   if readings.find_where(reading => not rule.accepts(reading)) is some(position) {
     fail NotANumber { position }
   }
@@ -60,11 +67,29 @@ pub fn check_field(rule: Rule, readings: [Reading]) -> Finding fails NotANumber 
   is_kept = Set.of(kept)
   var suspects = List<Suspect>(), missing = List<Size>()
   for position, reading in readings {
-    match reading.value {
-      none => missing.push(position)
-      some(value) => if not is_kept.has(position) { suspects.push(Suspect { position, value }) }
+    value = reading.value else {
+      missing.push(position)
+      continue
     }
+
+    if is_kept.has(position) { continue }
+    proof best_leaves_no_room(rule, readings, kept, position)
+    suspects.push(Suspect {
+      position,
+      value,
+      expected: expected_at(rule, readings, kept, reading.at),
+    })
   }
 
   Finding { kept, suspects, missing }
+}
+
+spec fn is_explained(rule: Rule, readings: [Reading], kept: [Size], suspect: Suspect) -> Bool {
+  reading = readings.get(suspect.position) else return false
+  reading.value == suspect.value
+    and not suspect.expected.includes(suspect.value)
+    and every value: Value {
+      suspect.expected.includes(value)
+        == fits(rule, readings, kept, Reading { at: reading.at, value })
+    }
 }

@@ -1,5 +1,5 @@
 import time
-import ./model { PlainRule, Visits, best_sets, readings_of }
+import ./model { PlainRule, Visits, best_sets, readings_of, seen_at }
 
 fn june(year: Int) -> Moment {
   (time.Date.of(year, 6, 1) else panic("that's a date")).start_of_day()
@@ -58,4 +58,52 @@ test "what's kept is one of the best of all subsets" (rule: PlainRule, visits: V
   expect best_sets(rule, visits).has(finding.kept)
   expect (finding.kept + finding.blamed() + finding.missing).sorted()
     == List.filled_by(visits.size, at => at)
+}
+
+fn Finding.ranges(self) -> List<Text> { @suspects.map(suspect => "{suspect.expected}") }
+
+test "a rising suspect belongs between the readings that are kept around it" {
+  expect check_field(:rising, yearly([10, 11.5, none, 120, 13, 14])).ranges() == ["11.5 to 13"]
+  expect check_field(:rising, yearly([99, 10, 11, 12, 1])).ranges() == ["at most 10", "at least 12"]
+  expect check_field(:rising, yearly([10, 10, 2, 10, 10])).ranges() == ["10"]
+}
+
+test "a constant suspect should have had the value that's kept" {
+  finding = check_field(:constant, yearly_labels(["oak", "ash", "oak"]))
+  expect finding.suspects[0].expected == :exactly(:label("oak")) and finding.ranges() == ["oak"]
+}
+
+fn daily(numbers: [Number]) -> List<Reading> {
+  List.filled_by(numbers.size, at => Reading {
+    at: june(1950) + 24h * at,
+    value: :number(numbers[at]),
+  })
+}
+
+test "a range is rounded inward, so that every value in it fits" {
+  rule = Rule.limited(Limits { least: -1, most: 1, per: 72h })
+  expect check_field(rule, daily([0, 0, 9])).ranges() == ["-0.333333 to 0.333333"]
+}
+
+test "an exact pace can call for a value that no Number has" {
+  finding = check_field(:advancing(Pace { amount: 1, per: 72h }), daily([0, 7, 7, 1]))
+  expect finding.ranges()
+    == ["a value that a Number can't hold", "a value that a Number can't hold"]
+}
+
+test "a range has exactly the values that would fit" (rule: PlainRule, visits: Visits) {
+  finding = check_field(rule.real(), readings_of(visits))
+  for suspect in finding.suspects {
+    ends: List<Number> = match suspect.expected {
+      :exactly(:number(end)) | :at_least(end) | :at_most(end) => [end]
+      :between(low, high) => [low, high]
+      else => []
+    }
+
+    near_ends = ends.flat_map(end => [end - 0.000001, end, end + 0.000001])
+    for number in near_ends + List.filled_by(41, n => Number(n - 20)) {
+      seen = seen_at(visits, finding.kept) + [(Int(visits[suspect.position].day), number)]
+      expect suspect.expected.includes(:number(number)) == rule.can_hold(seen)
+    }
+  }
 }

@@ -7,6 +7,15 @@ pub type Number = Decimal(6)
 pub type Trust = Number where it > 0
 pub type Value = number(Number) | label(Text)
 
+Value is Shown {
+  fn text(self) -> Text {
+    match self {
+      :number(number) => number.text().without_trailing_zeros()
+      :label(label) => label
+    }
+  }
+}
+
 // What one visit found for one field. The value is none if the field wasn't observed.
 pub data Reading { at: Moment, value: Value?, trust: Trust = 1 }
 
@@ -91,4 +100,21 @@ pub spec fn is_best(rule: Rule, readings: [Reading], positions: [Size]) -> Bool 
       total_trust(readings, other) <= total_trust(readings, positions)
     }
   }
+}
+
+// Whether a reading agrees with all of those at these positions.
+pub spec fn fits(rule: Rule, readings: [Reading], positions: [Size], reading: Reading) -> Bool {
+  every at in positions { at < readings.size and agree(rule, readings[at], reading) }
+}
+
+// Nothing is left out of a best set unless it has to be.
+pub proof fn best_leaves_no_room(rule: Rule, readings: [Reading], best: [Size], at: Size) {
+  require is_best(rule, readings, best) and readings.size <= Size.max_items()
+  require at < readings.size and readings[at].value is not none and not best.has(at)
+  claim not fits(rule, readings, best, readings[at])
+
+  pigeonhole_in_range(best + [at], position => position, 0, readings.size)
+  spec larger = (best + [at]).sorted()
+  prove total_trust(readings, larger) == total_trust(readings, best) + readings[at].trust.units
+  prove if fits(rule, readings, best, readings[at]) { is_consistent(rule, readings, larger) }
 }

@@ -1,0 +1,117 @@
+// Works out which values a suspect could have had, given the readings that are kept.
+
+import ./rules { Number, Period, Reading, Rule, Value, agree, allows, fits, is_consistent }
+
+// A range includes its ends.
+pub type Expected =
+  | exactly(Value)
+  | at_least(Number)
+  | at_most(Number)
+  | between(Number, Number)
+  | no_number  // What the rule calls for needs more than six places, or is too large for a Number.
+
+pub fn Expected.includes(self, value: Value) -> Bool {
+  match self {
+    :exactly(only) => value == only
+    :at_least(low) => value is :number(number) and low <= number
+    :at_most(high) => value is :number(number) and number <= high
+    :between(low, high) => value is :number(number) and low <= number <= high
+    :no_number => false
+  }
+}
+
+Expected is Shown {
+  fn text(self) -> Text {
+    match self {
+      :exactly(value) => "{value}"
+      :at_least(low) => "at least {Value.number(low)}"
+      :at_most(high) => "at most {Value.number(high)}"
+      :between(low, high) => "{Value.number(low)} to {Value.number(high)}"
+      :no_number => "a value that a Number can't hold"
+    }
+  }
+}
+
+pub fn expected_at(rule: Rule, readings: [Reading], kept: [Size], at: Moment) -> Expected {
+  proved require kept.size > 0 and is_consistent(rule, readings, kept)
+  proved require every reading in readings { rule.accepts(reading) }
+  claim every value: Value {
+    result.includes(value) == fits(rule, readings, kept, Reading { at, value })
+  }
+
+  if rule is :constant {
+    return :exactly(readings[kept[0]].value else panic("a kept reading has a value"))
+  }
+
+  // The bounds are multiplied by the period, so that they stay exact until they're rounded inward.
+  period = period_of(rule).micros()
+  var low = i128(Int.min_value()) * period, high = i128(Int.max_value()) * period
+  for done, position in kept {
+    invariant Int.min_value() * period <= low <= 1 << 126
+    invariant -(1 << 126) <= high <= Int.max_value() * period
+    invariant every number: Number {
+      (low <= number.units * period <= high)
+        == fits(rule, readings, kept[..done], Reading { at, value: :number(number) })
+    }
+
+    reading = readings[position]
+    some(:number(from)) = reading.value else panic("only a constant field has labels")
+    (least, most) = change_within(rule, at - reading.at)
+    low = max(low, i128(from.units) * period + least)
+    high = min(high, i128(from.units) * period + most)
+    prove every number: Number {
+      agree(rule, reading, Reading { at, value: :number(number) })
+        == (least <= (number.units - from.units) * period <= most)
+    }
+  }
+
+  range_of(-((-low).floor_div(period)), high.floor_div(period))
+}
+
+fn range_of(low: i128, high: i128) -> Expected {
+  require low >= Int.min_value() and high <= Int.max_value()
+  claim every value: Value {
+    result.includes(value) == (value is :number(number) and low <= number.units <= high)
+  }
+
+  if low > high { return :no_number }
+  (first, last) = (Number.units(Int(low)), Number.units(Int(high)))
+  if low == high { return :exactly(:number(first)) }
+  if high == Int.max_value() { return :at_least(first) }
+  if low == Int.min_value() { return :at_most(last) }
+  :between(first, last)
+}
+
+fn period_of(rule: Rule) -> Period {
+  match rule {
+    :constant | :rising => 1us
+    :advancing(pace) => pace.per
+    :limited(limits) => limits.per
+  }
+}
+
+type Change = i128 where -(1 << 125) <= it <= 1 << 125
+
+// More than any change between two Numbers, times any period.
+const unlimited: Change = 1 << 125
+
+// The least and the most that a number can change by, times the rule's period. The time is negative
+// when looking back from a later reading.
+fn change_within(rule: Rule, time: Duration) -> (Change, Change) {
+  elapsed = i128(time.abs().micros())
+  (least, most): (Change, Change) = match rule {
+    :constant => (0, 0)
+    :rising | :limited(_) if elapsed == 0 => (0, 0)
+    :rising => (0, unlimited)
+    :advancing(pace) => {
+      margin = i128(pace.slack.units) * pace.per.micros()
+      (elapsed * pace.amount.units - margin, elapsed * pace.amount.units + margin)
+    }
+    :limited(limits) => (
+      if limits.least is some(rate) { elapsed * rate.units } else { -unlimited },
+      if limits.most is some(rate) { elapsed * rate.units } else { unlimited },
+    )
+  }
+
+  if time >= 0s { (least, most) } else { (-most, -least) }
+}
