@@ -1,35 +1,94 @@
 // Finds the heaviest chain: a subsequence of the points in which y never falls.
 
-import ./points { Point, has_shape, is_heaviest, weight }
+part proofs/chains
+
+import ./points { Point, has_shape, is_heaviest, is_heaviest_with, is_limit, weight }
 
 // The heaviest chain that ends at some point: its weight, and the point before that one.
 data Link { total: i128, previous: Size? }
 
-pub type Chains { pub readonly points: List<Point>, links: List<Link> }
-  claim are_links(@points, @links)
+// The chains that start at a point are found as those that end at it in the mirror image, where the
+// points are in reverse order and upside down.
+pub type Chains {
+  pub readonly points: List<Point>,
+  links: List<Link>,
+  mirrored: List<Point>,
+  mirrored_links: List<Link>,
+  last: Size?,  // Where the heaviest chain ends.
+}
+  claim are_links(@points, @links) and are_links(@mirrored, @mirrored_links)
+  claim is_mirror(@points, @mirrored)
+  claim match @last {
+    some(last) => last < @links.size and is_limit(:chain, @points, @links[last].total)
+    none => @points.is_empty()
+  }
 
 pub fn Chains.new(take points: List<Point>) -> Chains {
   claim result.points == old points
 
-  links = find_links(points)
-  Chains { points, links }
+  mirrored = points.reversed().map(point => Point { ..point, y: -point.y })
+
+  // Both directions break ties toward the same side. So two heaviest chains differ only where they
+  // have to, and ties that have nothing to do with each other are reported apart.
+  links = find_links(points, :lowest_index)
+  mirrored_links = find_links(mirrored, :highest_index)
+  last = links.find_max_by(link => link.total)
+  prove every other: List<Size> {
+    if last is some(end) and has_shape(:chain, points, other) {
+      weight(points, other) <= links[end].total
+    }
+  } by {
+    link_is_limit(points, links, other)
+  }
+
+  Chains { points, links, mirrored, mirrored_links, last }
 }
 
 // Of several chains that weigh the same, this returns the one with the lowest indexes.
 pub fn Chains.heaviest(self) -> List<Size> {
   claim is_heaviest(:chain, @points, result)
 
-  last = @links.find_max_by(link => link.total) else return []
-  prove every other: List<Size> {
-    if has_shape(:chain, @points, other) { weight(@points, other) <= @links[last].total }
-  } by {
-    link_is_limit(@points, @links, other)
-  }
-
-  chain_to(@points, @links, last)
+  chain_to(@points, @links, @last else return [])
 }
 
-fn find_links(points: [Point]) -> List<Link> {
+// Returns the lowest of the heaviest chains that have this point, if any does.
+pub fn Chains.heaviest_with(self, pick: Size) -> List<Size>? {
+  require pick < @points.size
+  claim is_heaviest_with(:chain, @points, pick, result)
+
+  last = @last else panic("there's a point, so there's a chain")
+  image = @points.size - 1 - pick
+  total = @links[pick].total + @mirrored_links[image].total - @points[pick].trust
+  if total < @links[last].total {
+    spec best = chain_to(@points, @links, last)
+    prove every other: List<Size> {
+      if is_heaviest(:chain, @points, other) { not other.has(pick) }
+    } by {
+      if other.find(pick) is some(at) { through_is_limit(self, other, at) }
+      prove weight(@points, best) <= weight(@points, other)
+    }
+
+    return none
+  }
+
+  before = chain_to(@points, @links, pick)
+  images = chain_to(@mirrored, @mirrored_links, image)
+  after = mirror(images, @points.size)
+  proof mirror_is_chain(@mirrored, @points, images, after)
+  proof joined_is_chain(@points, before, after)
+  before + after[1..]
+}
+
+fn mirror(picks: [Size], size: Size) -> List<Size> {
+  proved require every pick in picks { pick < size }
+  claim are_images(picks, result, size)
+
+  picks.reversed().map(pick => size - 1 - pick)
+}
+
+type Preference = lowest_index | highest_index
+
+fn find_links(points: [Point], preference: Preference) -> List<Link> {
   claim are_links(points, result)
 
   // peaks[i] is the greatest total in links[..=i]. It ends a search as soon as nothing earlier can
@@ -55,8 +114,10 @@ fn find_links(points: [Point]) -> List<Link> {
       }
 
       if peaks[earlier] < best.total { break }
-      if points[earlier].y <= point.y and links[earlier].total >= best.total {
-        best = Link { total: links[earlier].total, previous: earlier }
+      if points[earlier].y > point.y { continue }
+      total = links[earlier].total
+      if total > best.total or (total == best.total and preference is :lowest_index) {
+        best = Link { total, previous: earlier }
       }
     }
 
@@ -85,31 +146,4 @@ fn chain_to(points: [Point], links: [Link], last: Size) -> List<Size> {
   }
 
   picks.reversed()
-}
-
-spec fn are_links(points: [Point], links: [Link]) -> Bool {
-  links.size == points.size and every at in 0..points.size { is_link(points, links, at) }
-}
-
-// The link's total is reached by way of its previous point, and no other point offers more.
-spec fn is_link(points: [Point], links: [Link], at: Int) -> Bool {
-  if not (0 <= at < links.size <= points.size) { return false }
-  before = links[at].total - points[at].trust
-  is_reached = match links[at].previous {
-    none => before == 0
-    some(i) => i < at and points[i].y <= points[at].y and before == links[i].total
-  }
-
-  is_reached and 0 <= before <= at << 63 and every i in 0..at {
-    if points[i].y <= points[at].y { links[i].total <= before }
-  }
-}
-
-proof fn link_is_limit(points: [Point], links: [Link], picks: [Size]) {
-  require are_links(points, links)
-  claim if has_shape(:chain, points, picks) and picks.last() is some(last) {
-    weight(points, picks) <= links[last].total
-  }
-
-  if picks.size > 1 { link_is_limit(points, links, picks[..picks.size - 1]) }
 }

@@ -25,3 +25,13 @@ test "totals can be larger than an Int" {
   most = Int.max_value()
   expect chains_of([(5, most), (6, most), (1, most), (2, most), (3, 1)]).heaviest() == [2, 3, 4]
 }
+
+test "a point that's in no heaviest chain has none" {
+  expect chains_of([(1, 1), (9, 1), (2, 1), (3, 1)]).heaviest_with(1) is none
+}
+
+test "the heaviest chain with a point leaves the ties on each side of it alone" {
+  chains = chains_of([(2, 1), (1, 1), (4, 1), (3, 1), (6, 1), (5, 1)])
+  expect chains.heaviest() == [0, 2, 4]
+  expect chains.heaviest_with(3) == [0, 3, 4]
+}

@@ -42,3 +42,18 @@ pub spec fn is_limit(shape: Shape, points: [Point], limit: Int) -> Bool {
 pub spec fn is_heaviest(shape: Shape, points: [Point], picks: [Size]) -> Bool {
   has_shape(shape, points, picks) and is_limit(shape, points, weight(points, picks))
 }
+
+// The answer is a heaviest set that has this point, or it's none and there's no such set.
+pub spec fn is_heaviest_with(
+  shape: Shape,
+  points: [Point],
+  pick: Size,
+  answer: List<Size>?,
+) -> Bool {
+  match answer {
+    some(picks) => is_heaviest(shape, points, picks) and picks.has(pick)
+    none => every other: List<Size> {
+      if is_heaviest(shape, points, other) { not other.has(pick) }
+    }
+  }
+}

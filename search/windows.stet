@@ -1,6 +1,6 @@
 // Finds the heaviest window: a set of points whose x are all within some width of each other.
 
-import ./points { Coordinate, Point, has_shape, is_heaviest, weight }
+import ./points { Coordinate, Point, has_shape, is_heaviest, is_heaviest_with, weight }
 
 // The points from start up to end, which is left out.
 data Span { start: Size, end: Size }
@@ -15,6 +15,11 @@ pub type Windows {
   claim every span in @spans {
     span.start <= span.end <= @points.size and is_heaviest(:window(@width), @points, indexes(span))
   }
+  claim every other: List<Size> {
+    if is_heaviest(:window(@width), @points, other) and other.size > 0 {
+      @spans.any(span => is_within(other, span))
+    }
+  }
 
 pub fn Windows.new(take points: List<Point>, width: Coordinate) -> Windows {
   proved require width >= 0 and is_in_order(points)
@@ -28,7 +33,25 @@ pub fn Windows.new(take points: List<Point>, width: Coordinate) -> Windows {
     if other.size > 0 { within_span(points, other, widest[other[0]].span) }
   }
 
+  prove every start, window in widest {
+    has_shape(:window(width), points, indexes(window.span))
+      and weight(points, indexes(window.span)) == window.total
+  } by {
+    widest_is_window(points, width, start, window)
+  }
+
   spans = widest.filter(window => window.total == most).map(window => window.span)
+  prove every other: List<Size> {
+    if is_heaviest(:window(width), points, other) and other.size > 0 {
+      spans.any(span => is_within(other, span))
+    }
+  } by {
+    within_span(points, other, widest[other[0]].span)
+    prove weight(points, indexes(spans[0])) == most
+    prove widest[other[0]].total == most
+    prove spans.has(widest[other[0]].span)
+  }
+
   Windows { points, width, spans }
 }
 
@@ -37,6 +60,15 @@ pub fn Windows.heaviest(self) -> List<Size> {
   claim is_heaviest(:window(@width), @points, result)
 
   list(@spans.first() else return [])
+}
+
+// Returns the lowest of the heaviest windows that have this point, if any does.
+pub fn Windows.heaviest_with(self, pick: Size) -> List<Size>? {
+  claim is_heaviest_with(:window(@width), @points, pick, result)
+
+  span = try @spans.first_where(each => each.start <= pick < each.end)
+  prove indexes(span)[pick - span.start] == pick
+  list(span)
 }
 
 data Window { span: Span, total: i128 }
@@ -79,6 +111,10 @@ fn list(span: Span) -> List<Size> {
 
 spec fn indexes(span: Span) -> [Size] { range_list(span.start, span.end).map(at => Size(at)) }
 
+spec fn is_within(picks: [Size], span: Span) -> Bool {
+  every pick in picks { span.start <= pick < span.end }
+}
+
 pub spec fn is_in_order(points: [Point]) -> Bool {
   every j in 0..points.size {
     every i in 0..j { points[i].x <= points[j].x }
@@ -97,7 +133,7 @@ spec fn is_widest(points: [Point], width: Int, start: Int, window: Window) -> Bo
 // Some of a span's points weigh no more than all of them.
 proof fn within_span(points: [Point], picks: [Size], span: Span) {
   require span.start <= span.end <= points.size
-  require every pick in picks { span.start <= pick < span.end }
+  require is_within(picks, span)
   require every j in 0..picks.size {
     every i in 0..j { picks[i] < picks[j] }
   }
@@ -107,4 +143,10 @@ proof fn within_span(points: [Point], picks: [Size], span: Span) {
   if picks.last() is some(last) {
     within_span(points, picks[..picks.size - 1], Span { start: span.start, end: last })
   }
+}
+
+proof fn widest_is_window(points: [Point], width: Coordinate, start: Int, window: Window) {
+  require is_in_order(points) and is_widest(points, width, start, window)
+  claim has_shape(:window(width), points, indexes(window.span))
+  claim weight(points, indexes(window.span)) == window.total
 }
