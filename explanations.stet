@@ -47,9 +47,38 @@ pub fn Explanations.best(self) -> List<Size> {
   @positions_of(picks)
 }
 
+// Returns a best explanation that keeps this reading, if there is one.
+pub fn Explanations.best_with(self, position: Size) -> List<Size>? {
+  claim match result {
+    some(kept) => is_best(@rule, @readings, kept) and kept.has(position)
+    none => every other: List<Size> {
+      if is_best(@rule, @readings, other) { not other.has(position) }
+    }
+  }
+
+  pick = try @points.find_where(point => point.position == position)
+  found = match @search {
+    :chains(chains) => chains.heaviest_with(pick)
+    :windows(windows) => windows.heaviest_with(pick)
+  }
+
+  picks = found else {
+    prove every other: List<Size> {
+      if is_best(@rule, @readings, other) { not other.has(position) }
+    } by {
+      best_is_heaviest(@rule, @readings, @points, other)
+    }
+
+    return none
+  }
+
+  @positions_of(picks)
+}
+
 fn Explanations.positions_of(self, picks: [Size]) -> List<Size> {
   proved require is_heaviest(shape_of(@rule), @points, picks)
   claim is_best(@rule, @readings, result)
+  claim every pick in picks { result.has(@points[pick].position) }
 
   var positions = picks.map(pick => @points[pick].position)
   positions.sort()

@@ -8,25 +8,26 @@ must only panic explicitly
 import ./expected { expected_at }
 import ./explanations { Explanations }
 import ./rules { best_leaves_no_room, fits, is_best }
-
-pub type Period = rules.Period
-
-pub type Slack = rules.Slack
+import ./ties { covers, find_ties, is_real, marks, tied_marks }
 
 pub type Number = rules.Number
 pub type Trust = rules.Trust
 pub type Value = rules.Value
-pub type Expected = expected.Expected
 pub type Reading = rules.Reading
 pub type Rule = rules.Rule
 pub type Pace = rules.Pace
 pub type Limits = rules.Limits
+pub type Period = rules.Period
+pub type Slack = rules.Slack
+pub type Expected = expected.Expected
+pub type Tie = ties.Tie
 
 // What was found for one field. A position is an index in the list that was checked. Each one is in
 // exactly one of kept, suspects and missing, and each of those is in ascending order.
-pub data Finding { kept: List<Size>, suspects: List<Suspect>, missing: List<Size> }
+pub data Finding { kept: List<Size>, suspects: List<Suspect>, missing: List<Size>, ties: List<Tie> }
 
-pub data Suspect { position: Size, value: Value, expected: Expected }
+// A suspect is tied if an equally good explanation keeps it, so the data alone doesn't convict it.
+pub data Suspect { position: Size, value: Value, expected: Expected, is_tied: Bool }
 
 // The reading at this position has a label, and its rule needs a number.
 pub data NotANumber { position: Size }
@@ -59,12 +60,33 @@ pub fn check_field(rule: Rule, readings: [Reading]) -> Finding fails NotANumber 
     every suspect in result.suspects { is_explained(rule, readings, result.kept, suspect) }
   }
 
+  // Each tie is an equally good explanation, and wherever any such explanation differs from what's
+  // kept, a tie says so.
+  claim if succeeds {
+    every tie in result.ties { is_real(rule, readings, result.kept, tie) }
+  }
+
+  claim if succeeds {
+    every other: List<Size> {
+      if is_best(rule, readings, other) { covers(result.ties, result.kept, other) }
+    }
+  }
+
+  claim if succeeds {
+    every suspect in result.suspects {
+      suspect.is_tied == result.ties.any(tie => tie.suspects.has(suspect.position))
+    }
+  }
+
   if readings.find_where(reading => not rule.accepts(reading)) is some(position) {
     fail NotANumber { position }
   }
 
-  kept = Explanations.new(rule, readings).best()
-  is_kept = Set.of(kept)
+  explained = Explanations.new(rule, readings)
+  kept = explained.best()
+  found_ties = find_ties(explained, kept)
+  is_kept = marks(kept, readings.size)
+  is_tied = tied_marks(found_ties, readings.size)
   var suspects = List<Suspect>(), missing = List<Size>()
   for position, reading in readings {
     value = reading.value else {
@@ -72,16 +94,17 @@ pub fn check_field(rule: Rule, readings: [Reading]) -> Finding fails NotANumber 
       continue
     }
 
-    if is_kept.has(position) { continue }
+    if is_kept[position] { continue }
     proof best_leaves_no_room(rule, readings, kept, position)
     suspects.push(Suspect {
       position,
       value,
       expected: expected_at(rule, readings, kept, reading.at),
+      is_tied: is_tied[position],
     })
   }
 
-  Finding { kept, suspects, missing }
+  Finding { kept, suspects, missing, ties: found_ties }
 }
 
 spec fn is_explained(rule: Rule, readings: [Reading], kept: [Size], suspect: Suspect) -> Bool {

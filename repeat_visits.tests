@@ -107,3 +107,47 @@ test "a range has exactly the values that would fit" (rule: PlainRule, visits: V
     }
   }
 }
+
+test "two readings that can't both be true, and are trusted alike, are a tie" {
+  var readings = yearly([10, 12, 11, 13])
+  finding = check_field(:rising, readings)
+  expect finding.ties == [Tie { kept: [2], suspects: [1] }] and finding.suspects[0].is_tied
+
+  readings[1].trust = 1.000001
+  settled = check_field(:rising, readings)
+  expect settled.blamed() == [2] and settled.ties == [] and not settled.suspects[0].is_tied
+}
+
+test "totals tie exactly, as floats wouldn't" {
+  var readings = yearly_labels(["ash", "oak", "ash"])
+  for at, trust in [Trust(0.1), 0.3, 0.2] { readings[at].trust = trust }
+  expect check_field(:constant, readings).ties == [Tie { kept: [0, 2], suspects: [1] }]
+}
+
+test "each side of a three-way tie is reported" {
+  finding = check_field(:constant, yearly_labels(["oak", "elm", "ash"]))
+  expect finding.ties == [Tie { kept: [2], suspects: [0] }, Tie { kept: [2], suspects: [1] }]
+}
+
+test "separate ties are reported apart, and a clear suspect is in neither" {
+  finding = check_field(:rising, yearly([2, 1, 3, 4, 0, 5, 7, 6]))
+  expect finding.ties == [Tie { kept: [1], suspects: [0] }, Tie { kept: [7], suspects: [6] }]
+  expect finding.suspects.map(suspect => suspect.is_tied) == [true, false, true]
+}
+
+test "ties name just the readings that the best subsets dispute" (rule: PlainRule, visits: Visits) {
+  finding = check_field(rule.real(), readings_of(visits))
+  best = best_sets(rule, visits)
+  for tie in finding.ties {
+    expect best.has((finding.kept.filter(at => not tie.kept.has(at)) + tie.suspects).sorted())
+  }
+
+  for at in 0..visits.size {
+    is_disputed = best.any(set => set.has(at)) and best.any(set => not set.has(at))
+    expect finding.ties.any(tie => tie.kept.has(at) or tie.suspects.has(at)) == is_disputed
+  }
+
+  for suspect in finding.suspects {
+    expect suspect.is_tied == best.any(set => set.has(suspect.position))
+  }
+}

@@ -40,3 +40,19 @@ proof fn picks_match(rule: Rule, readings: [Reading], points: [Point], positions
   prove weight(points, picks) == total_trust(readings, positions)
   prove weight(points, picks.sorted()) == weight(points, picks)
 }
+
+proof fn best_is_heaviest(rule: Rule, readings: [Reading], points: [Point], best: [Size]) {
+  require is_placement(rule, readings, points) and is_best(rule, readings, best)
+  require points.size <= Size.max_items() and best.size <= Size.max_items()
+  claim is_heaviest(shape_of(rule), points, picks_of(points, best))
+  claim every at in best { picks_of(points, best).has(pick_of(points, at)) }
+
+  picks_match(rule, readings, points, best)
+  prove every other: List<Size> {
+    if has_shape(shape_of(rule), points, other) {
+      weight(points, other) <= total_trust(readings, best)
+    }
+  } by {
+    same_set(rule, readings, points, other, other.map(pick => points[pick].position).sorted())
+  }
+}

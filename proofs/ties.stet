@@ -1,0 +1,56 @@
+// Why each tie is real, and why none is missed.
+
+part of ties
+
+proof fn rival_is_real(
+  rule: Rule,
+  readings: [Reading],
+  kept: [Size],
+  rival: List<Size>,
+  tie: Tie,
+  suspect: Size,
+) {
+  require is_best(rule, readings, kept) and is_best(rule, readings, rival)
+  require readings.size <= Size.max_items() and rival.size <= Size.max_items()
+  require is_difference(tie, kept, rival) and rival.has(suspect) and not kept.has(suspect)
+  claim is_real(rule, readings, kept, tie) and tie.suspects.has(suspect)
+
+  best_leaves_no_room(rule, readings, kept, suspect)
+  if kept.first_where(at => not agree(rule, readings[at], readings[suspect])) is some(clash) {
+    prove not rival.has(clash)
+    prove tie.kept.has(clash)
+  }
+}
+
+// If another best explanation blames a kept reading, it keeps a suspect that clashes with that one.
+// The tie that names the suspect then has to name the reading too.
+proof fn blame_is_covered(
+  rule: Rule,
+  readings: [Reading],
+  kept: [Size],
+  ties: [Tie],
+  other: [Size],
+  blamed: Size,
+) {
+  require is_best(rule, readings, kept) and is_best(rule, readings, other)
+  require readings.size <= Size.max_items() and kept.has(blamed)
+  require every tie in ties { is_real(rule, readings, kept, tie) }
+  require every at in other { kept.has(at) or ties.any(tie => tie.suspects.has(at)) }
+  claim other.has(blamed) or ties.any(tie => tie.kept.has(blamed))
+
+  if other.has(blamed) { return }
+  best_leaves_no_room(rule, readings, other, blamed)
+  if other.first_where(at => not agree(rule, readings[at], readings[blamed])) is some(clash) {
+    prove not kept.has(clash)
+    if ties.first_where(tie => tie.suspects.has(clash)) is some(found) {
+      prove every rival: List<Size> {
+        if is_best(rule, readings, rival) and is_difference(found, kept, rival) {
+          found.kept.has(blamed)
+        }
+      } by {
+        prove rival.has(clash)
+        prove not rival.has(blamed)
+      }
+    }
+  }
+}

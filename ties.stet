@@ -1,0 +1,121 @@
+// Finds the explanations that are as good as the chosen one, but blame different readings.
+
+part proofs/ties
+
+import ./explanations { Explanations }
+import ./rules { Reading, Rule, agree, best_leaves_no_room, is_best }
+
+// Blaming these kept readings, and keeping these suspects instead, explains the field just as well.
+// Both are positions, in ascending order.
+pub data Tie { kept: List<Size>, suspects: List<Size> }
+
+// There can be exponentially many best explanations, so this doesn't list them all. It gives enough
+// ties to name every reading that they disagree about.
+pub fn find_ties(explanations: Explanations, kept: [Size]) -> List<Tie> {
+  spec rule = explanations.rule
+  spec readings = explanations.readings
+
+  proved require is_best(rule, readings, kept)
+  claim every tie in result { is_real(rule, readings, kept, tie) }
+  claim every other: List<Size> {
+    if is_best(rule, readings, other) { covers(result, kept, other) }
+  }
+
+  size = explanations.readings.size
+  is_kept = marks(kept, size)
+  var ties = List<Tie>(), is_tied = List.filled(size, false)
+  for position, reading in explanations.readings {
+    invariant is_tied.size == size
+    invariant every tie in ties { is_real(rule, readings, kept, tie) }
+    invariant every at in 0..size {
+      if is_tied[at] { ties.any(tie => tie.suspects.has(at)) }
+    }
+
+    invariant every other: List<Size> {
+      if is_best(rule, readings, other) {
+        every at in other { at >= position or is_kept[at] or is_tied[at] }
+      }
+    }
+
+    if reading.value is none or is_kept[position] or is_tied[position] { continue }
+    rival = explanations.best_with(position) else continue
+    tie = difference(kept, is_kept, rival)
+    proof rival_is_real(rule, readings, kept, rival, tie, position)
+    mark(edit is_tied, tie.suspects)
+    ties.push(tie)
+  }
+
+  prove every other: List<Size> {
+    if is_best(rule, readings, other) { covers(ties, kept, other) }
+  } by {
+    prove every at in kept { other.has(at) or ties.any(tie => tie.kept.has(at)) } by {
+      blame_is_covered(rule, readings, kept, ties, other, at)
+    }
+  }
+
+  ties
+}
+
+fn difference(kept: [Size], is_kept: [Bool], rival: [Size]) -> Tie {
+  proved require every at in 0..is_kept.size { is_kept[at] == kept.has(at) }
+  proved require every at in kept + rival { at < is_kept.size }
+  claim is_difference(result, kept, rival)
+
+  is_in_rival = marks(rival, is_kept.size)
+  Tie {
+    kept: kept.filter(at => not is_in_rival[at]),
+    suspects: rival.filter(at => not is_kept[at]),
+  }
+}
+
+// For each position below size, whether it's a suspect in one of these ties.
+pub fn tied_marks(ties: [Tie], size: Size) -> List<Bool> {
+  proved require every tie in ties {
+    every at in tie.suspects { at < size }
+  }
+
+  claim result.size == size
+  claim every at in 0..size { result[at] == ties.any(tie => tie.suspects.has(at)) }
+
+  var is_tied = List.filled(size, false)
+  for tie in ties { mark(edit is_tied, tie.suspects) }
+  is_tied
+}
+
+// For each position below size, whether it's one of these.
+pub fn marks(positions: [Size], size: Size) -> List<Bool> {
+  proved require every at in positions { at < size }
+  claim result.size == size and every at in 0..size { result[at] == positions.has(at) }
+
+  var is_marked = List.filled(size, false)
+  mark(edit is_marked, positions)
+  is_marked
+}
+
+fn mark(edit is_marked: List<Bool>, positions: [Size]) {
+  proved require every at in positions { at < is_marked.size }
+  claim is_marked.size == old is_marked.size
+  claim every at in 0..is_marked.size {
+    is_marked[at] == ((old is_marked)[at] or positions.has(at))
+  }
+
+  for at in positions { is_marked[at] = true }
+}
+
+// The tie is what sets some other best explanation apart from the one that's kept.
+pub spec fn is_real(rule: Rule, readings: [Reading], kept: [Size], tie: Tie) -> Bool {
+  tie.kept.size > 0 and tie.suspects.size > 0 and any rival: List<Size> {
+    is_best(rule, readings, rival) and is_difference(tie, kept, rival)
+  }
+}
+
+pub spec fn is_difference(tie: Tie, kept: [Size], rival: [Size]) -> Bool {
+  tie.kept == kept.filter(at => not rival.has(at))
+    and tie.suspects == rival.filter(at => not kept.has(at))
+}
+
+// Every reading that one explanation keeps and the other blames is named in a tie.
+pub spec fn covers(ties: [Tie], kept: [Size], other: [Size]) -> Bool {
+  (every at in other { kept.has(at) or ties.any(tie => tie.suspects.has(at)) })
+    and every at in kept { other.has(at) or ties.any(tie => tie.kept.has(at)) }
+}
