@@ -34,7 +34,7 @@ Expected is Shown {
 
 pub fn expected_at(rule: Rule, readings: [Reading], kept: [Size], at: Moment) -> Expected {
   proved require kept.size > 0 and is_consistent(rule, readings, kept)
-  proved require every reading in readings { rule.accepts(reading) }
+  proved require every reading in readings { rule.accepts(reading.value) }
   claim every value: Value {
     result.includes(value) == fits(rule, readings, kept, Reading { at, value })
   }

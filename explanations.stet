@@ -24,7 +24,7 @@ pub type Explanations {
   }
 
 pub fn Explanations.new(rule: Rule, readings: [Reading]) -> Explanations {
-  proved require every reading in readings { rule.accepts(reading) }
+  proved require every reading in readings { rule.accepts(reading.value) }
   claim result.rule == rule and result.readings == readings
 
   points = place(rule, readings)

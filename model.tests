@@ -39,7 +39,7 @@ fn in_order(a: Int?, b: Int?) -> (Int?, Int?) {
   if a is some(first) and b is some(second) and first > second { (b, a) } else { (a, b) }
 }
 
-pub fn readings_of(visits: [Visit]) -> List<Reading> {
+pub fn as_readings(visits: [Visit]) -> List<Reading> {
   visits.map(visit => Reading {
     at: Moment.epoch() + 24h * visit.day,
     value: visit.value.map(value => :number(Number(value))),

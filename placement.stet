@@ -28,7 +28,7 @@ pub fn shape_of(rule: Rule) -> Shape {
 
 // Returns a point for each reading that has a value, in the order that the searches need.
 pub fn place(rule: Rule, readings: [Reading]) -> List<Point> {
-  proved require every reading in readings { rule.accepts(reading) }
+  proved require every reading in readings { rule.accepts(reading.value) }
   claim is_placement(rule, readings, result)
 
   known = if rule is :constant { distinct_values(readings) } else { List<Value>() }

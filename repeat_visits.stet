@@ -22,12 +22,31 @@ pub type Slack = rules.Slack
 pub type Expected = expected.Expected
 pub type Tie = ties.Tie
 
+// One visit to the subject, with its values by the names of their fields. A field that wasn't
+// observed is left out.
+pub data Observation { at: Moment, values: Map<Text, Value>, trust: Trust = 1 }
+
 // What was found for one field. A position is an index in the list that was checked. Each one is in
 // exactly one of kept, suspects and missing, and each of those is in ascending order.
 pub data Finding { kept: List<Size>, suspects: List<Suspect>, missing: List<Size>, ties: List<Tie> }
 
 // A suspect is tied if an equally good explanation keeps it, so the data alone doesn't convict it.
 pub data Suspect { position: Size, value: Value, expected: Expected, is_tied: Bool }
+
+// The observation at this position has a value that can't be checked.
+pub data BadValue { position: Size, field: Text, reason: Reason }
+
+// A field with no rule is refused, since a misspelled name would otherwise pass for missing data.
+pub type Reason = no_rule | not_a_number
+
+BadValue is Shown {
+  fn text(self) -> Text {
+    match @reason {
+      :no_rule => "observation {@position} has the field {@field}, which has no rule"
+      :not_a_number => "observation {@position} has a label for {@field}, which needs a number"
+    }
+  }
+}
 
 // The reading at this position has a label, and its rule needs a number.
 pub data NotANumber { position: Size }
@@ -38,10 +57,61 @@ NotANumber is Shown {
   }
 }
 
+// Checks each field of one subject's observations, which may be in any order. The findings are in
+// the same order as the fields.
+pub fn check(fields: Map<Text, Rule>, observations: [Observation]) -> Map<Text, Finding>
+    fails BadValue {
+  claim fails == any observation in observations {
+    any name, value in observation.values { refusal(fields, name, value) is not none }
+  }
+
+  // Every field has a finding, which depends on that field's values alone.
+  claim if succeeds { result.keys() == fields.keys() }
+  claim if succeeds {
+    every name, rule in fields {
+      result.get(name) == check_field(rule, readings_of(observations, name))
+    }
+  }
+
+  for position, observation in observations {
+    for field, value in observation.values {
+      if refusal(fields, field, value) is some(reason) { fail BadValue { position, field, reason } }
+    }
+  }
+
+  var findings = Map<Text, Finding>()
+  for name, rule in fields {
+    findings[name] = check_field(rule, readings_of(observations, name)) catch _ { never }
+  }
+
+  findings
+}
+
+fn refusal(fields: Map<Text, Rule>, field: Str, value: Value) -> Reason? {
+  rule = fields.get(field) else return :no_rule
+  if rule.accepts(value) { none } else { :not_a_number }
+}
+
+// One field's part of each observation, at the same positions.
+pub fn readings_of(observations: [Observation], field: Str) -> List<Reading> {
+  claim result.size == observations.size
+  claim every at, reading in result {
+    reading.at == observations[at].at
+      and reading.value == observations[at].values.get(field)
+      and reading.trust == observations[at].trust
+  }
+
+  observations.map(seen => Reading {
+    at: seen.at,
+    value: seen.values.get(field),
+    trust: seen.trust,
+  })
+}
+
 // Finds the most trusted set of one field's readings that can all be true. They may be in any
 // order.
 pub fn check_field(rule: Rule, readings: [Reading]) -> Finding fails NotANumber {
-  claim fails == readings.any(reading => not rule.accepts(reading))
+  claim fails == readings.any(reading => not rule.accepts(reading.value))
 
   // What's kept can all be true, and nothing else that can has more trust.
   claim if succeeds { is_best(rule, readings, result.kept) }
@@ -78,7 +148,7 @@ pub fn check_field(rule: Rule, readings: [Reading]) -> Finding fails NotANumber 
     }
   }
 
-  if readings.find_where(reading => not rule.accepts(reading)) is some(position) {
+  if readings.find_where(reading => not rule.accepts(reading.value)) is some(position) {
     fail NotANumber { position }
   }
 

@@ -1,5 +1,5 @@
 import time
-import ./model { PlainRule, Visits, best_sets, readings_of, seen_at }
+import ./model { PlainRule, Visits, as_readings, best_sets, seen_at }
 
 fn june(year: Int) -> Moment {
   (time.Date.of(year, 6, 1) else panic("that's a date")).start_of_day()
@@ -54,7 +54,7 @@ test "a label is refused where the rule needs a number" {
 }
 
 test "what's kept is one of the best of all subsets" (rule: PlainRule, visits: Visits) {
-  finding = check_field(rule.real(), readings_of(visits))
+  finding = check_field(rule.real(), as_readings(visits))
   expect best_sets(rule, visits).has(finding.kept)
   expect (finding.kept + finding.blamed() + finding.missing).sorted()
     == List.filled_by(visits.size, at => at)
@@ -92,7 +92,7 @@ test "an exact pace can call for a value that no Number has" {
 }
 
 test "a range has exactly the values that would fit" (rule: PlainRule, visits: Visits) {
-  finding = check_field(rule.real(), readings_of(visits))
+  finding = check_field(rule.real(), as_readings(visits))
   for suspect in finding.suspects {
     ends: List<Number> = match suspect.expected {
       :exactly(:number(end)) | :at_least(end) | :at_most(end) => [end]
@@ -136,7 +136,7 @@ test "separate ties are reported apart, and a clear suspect is in neither" {
 }
 
 test "ties name just the readings that the best subsets dispute" (rule: PlainRule, visits: Visits) {
-  finding = check_field(rule.real(), readings_of(visits))
+  finding = check_field(rule.real(), as_readings(visits))
   best = best_sets(rule, visits)
   for tie in finding.ties {
     expect best.has((finding.kept.filter(at => not tie.kept.has(at)) + tie.suspects).sorted())
@@ -149,5 +149,45 @@ test "ties name just the readings that the best subsets dispute" (rule: PlainRul
 
   for suspect in finding.suspects {
     expect suspect.is_tied == best.any(set => set.has(suspect.position))
+  }
+}
+
+fn tree_fields() -> Map<Text, Rule> { Map.of_pairs([("species", :constant), ("height", :rising)]) }
+
+fn tree(year: Int, species: Str, height: Number?, trust: Trust = 1) -> Observation {
+  var values: Map<Text, Value> = Map.of_pairs([("species", :label(species))])
+  if height is some(number) { values["height"] = :number(number) }
+  Observation { at: june(year), values, trust }
+}
+
+test "each field is judged by itself" {
+  findings = check(tree_fields(), [
+    tree(2020, "oak", 10),
+    tree(2021, "ash", 11),
+    tree(2022, "oak", none),
+    tree(2023, "oak", 1.2, trust: 0.5),
+  ])
+
+  expect findings.keys() == ["species", "height"]
+  expect findings["species"].kept == [0, 2, 3] and findings["species"].blamed() == [1]
+  expect findings["height"].kept == [0, 1] and findings["height"].blamed() == [3]
+  expect findings["height"].missing == [2]
+}
+
+test "a field that was never observed is missing throughout" {
+  expect check(tree_fields(), [tree(2020, "oak", none)])["height"].missing == [0]
+}
+
+test "a misspelled field is refused, and so is a label for a number" {
+  var visits = [tree(2020, "oak", 10), tree(2021, "oak", none)]
+  (field, reason, message): (Text, Reason, Text) = each(
+    ("hieght", :no_rule, "observation 1 has the field hieght, which has no rule"),
+    ("height", :not_a_number, "observation 1 has a label for height, which needs a number"),
+  )
+
+  visits[1].values[field] = :label("tall")
+  expect check(tree_fields(), visits) fails BadValue { position: 1, .. }
+  _ = check(tree_fields(), visits) catch problem {
+    expect problem.reason == reason and "{problem}" == message
   }
 }

@@ -41,9 +41,9 @@ fn are_in_order(least: Number?, most: Number?) -> Bool {
   if least is some(low) and most is some(high) { low <= high } else { true }
 }
 
-// Whether the rule can judge this reading. A label can't rise or advance.
-pub fn Rule.accepts(self, reading: Reading) -> Bool {
-  self is :constant or reading.value is not some(:label(_))
+// Whether the rule can judge this value. A label can't rise or advance.
+pub fn Rule.accepts(self, value: Value?) -> Bool {
+  self is :constant or value is not some(:label(_))
 }
 
 // The package's claims are written in terms of these definitions, which are never compiled.
