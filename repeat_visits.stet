@@ -22,6 +22,14 @@ pub type Slack = rules.Slack
 pub type Expected = expected.Expected
 pub type Tie = ties.Tie
 
+// Periods for a rate. A year is the calendar's average, of 365.2425 days.
+pub const day: Period = 24h
+pub const year: Period = 31_556_952s
+
+// The rule for an age in whole years. Such an age can be a year behind the true one, and birthdays
+// stray from the average year by up to three days, which the last 0.01 allows for.
+pub const age_in_years: Rule = :advancing(Pace { amount: 1, per: year, slack: 1.01 })
+
 // One visit to the subject, with its values by the names of their fields. A field that wasn't
 // observed is left out.
 pub data Observation { at: Moment, values: Map<Text, Value>, trust: Trust = 1 }

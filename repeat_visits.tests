@@ -1,8 +1,9 @@
+import random
 import time
-import ./model { PlainRule, Visits, as_readings, best_sets, seen_at }
+import ./model { Day, Few, PlainRule, Visit, Visits, as_readings, best_sets, seen_at }
 
-fn june(year: Int) -> Moment {
-  (time.Date.of(year, 6, 1) else panic("that's a date")).start_of_day()
+fn june(of_year: Int) -> Moment {
+  (time.Date.of(of_year, 6, 1) else panic("that's a date")).start_of_day()
 }
 
 // One reading a year from 2020, all equally trusted.
@@ -33,7 +34,7 @@ test "one trusted reading outweighs two doubtful ones" {
 }
 
 test "a gap gives a limited field longer to change, and doesn't hide a fall" {
-  rule = Rule.limited(Limits { least: 0, most: 1, per: 24h * 365 })
+  rule = Rule.limited(Limits { least: 0, most: 1, per: day * 365 })
   finding = check_field(rule, yearly([10, none, none, 13]))
   expect finding.kept == [0, 3] and finding.missing == [1, 2] and finding.blamed() == []
   expect check_field(rule, yearly([10, 11, none, 9])).blamed() == [3]
@@ -154,10 +155,10 @@ test "ties name just the readings that the best subsets dispute" (rule: PlainRul
 
 fn tree_fields() -> Map<Text, Rule> { Map.of_pairs([("species", :constant), ("height", :rising)]) }
 
-fn tree(year: Int, species: Str, height: Number?, trust: Trust = 1) -> Observation {
+fn tree(of_year: Int, species: Str, height: Number?, trust: Trust = 1) -> Observation {
   var values: Map<Text, Value> = Map.of_pairs([("species", :label(species))])
   if height is some(number) { values["height"] = :number(number) }
-  Observation { at: june(year), values, trust }
+  Observation { at: june(of_year), values, trust }
 }
 
 test "each field is judged by itself" {
@@ -190,4 +191,103 @@ test "a misspelled field is refused, and so is a label for a number" {
   _ = check(tree_fields(), visits) catch problem {
     expect problem.reason == reason and "{problem}" == message
   }
+}
+
+test "an age that stands still, or jumps, is blamed" {
+  expect check_field(age_in_years, yearly([30, 31, none, 33, 43, 35])).blamed() == [4]
+  expect check_field(age_in_years, yearly([30, 31, 32, 33, 32])).blamed() == [4]
+}
+
+// The days on each side of a birthday are where a true age is furthest from the pace. These lives
+// span 1900 and 2100, which have no leap day.
+test "a true age is never blamed" {
+  born = each(1896, 1897, 1999, 2000, 2096)
+  (month, birthday) = each((1, 1), (2, 28), (2, 29), (3, 1), (12, 31))
+  if time.Date.of(born, month, birthday) is none { return }
+  var readings = List<Reading>()
+  for age in 1..=125 {
+    date = time.Date.of(born + age, month, birthday) else time.Date.of(born + age, 3, 1)
+    midnight = (date else panic("March 1 comes every year")).start_of_day()
+    readings.push(Reading { at: midnight - 1us, value: :number(Number(age - 1)) })
+    readings.push(Reading { at: midnight, value: :number(Number(age)) })
+  }
+
+  expect check_field(age_in_years, readings).blamed() == []
+}
+
+test "a missing reading changes nothing, whenever it's dated and however it's trusted" (
+  rule: PlainRule,
+  visits: Visits,
+  gaps: List<(u8, Day, Few)>,
+) {
+  var padded: List<Visit> = visits, moved_to = List.filled_by(visits.size, at => at)
+  for (choice, date, trust) in gaps {
+    place = Int(choice) % (padded.size + 1)
+    padded.insert(place, Visit { day: date, value: none, trust })
+    for edit at in moved_to {
+      if at >= place { at += 1 }
+    }
+  }
+
+  before = check_field(rule.real(), as_readings(visits))
+  after = check_field(rule.real(), as_readings(padded))
+  expect after.kept == before.kept.map(at => moved_to[at])
+  expect after.suspects
+    == before.suspects.map(suspect => Suspect { ..suspect, position: moved_to[suspect.position] })
+  expect after.ties == before.ties.map(tie => Tie {
+    kept: tie.kept.map(at => moved_to[at]),
+    suspects: tie.suspects.map(at => moved_to[at]),
+  })
+}
+
+test "the order of the readings doesn't decide who's blamed" (
+  rule: PlainRule,
+  visits: Visits,
+  seed: u64,
+) {
+  var order = List.filled_by(visits.size, at => at), rng = random.new(seed)
+  rng.shuffle(edit order)
+  before = check_field(rule.real(), as_readings(visits))
+  after = check_field(rule.real(), as_readings(order.map(at => visits[at])))
+  moved_back =
+    after.suspects.map(suspect => Suspect { ..suspect, position: order[suspect.position] })
+  expect moved_back.sorted_by(suspect => suspect.position) == before.suspects
+}
+
+test "no tie is two smaller ones joined" (rule: PlainRule, visits: Visits) {
+  finding = check_field(rule.real(), as_readings(visits))
+  for tie in finding.ties {
+    for rival in best_sets(rule, visits) {
+      gained = rival.filter(at => not finding.kept.has(at))
+      lost = finding.kept.filter(at => not rival.has(at))
+      if gained.is_empty() or not Set.of(tie.suspects).has_all(Set.of(gained)) { continue }
+
+      // If this is only part of the tie, the other part mustn't be a tie by itself.
+      rest = finding.kept.filter(at => lost.has(at) or not tie.kept.has(at))
+        + tie.suspects.filter(at => not gained.has(at))
+      expect gained == tie.suspects or not best_sets(rule, visits).has(rest.sorted())
+    }
+  }
+}
+
+test "the furthest dates, largest values and steepest rates are compared exactly" {
+  (least, most) = (Number.units(Int.min_value()), Number.units(Int.max_value()))
+  (first, last) = (Moment.from_seconds(-576_460_752_303), Moment.from_seconds(576_460_752_303))
+  readings = [
+    Reading { at: first, value: :number(least), trust: most },
+    Reading { at: last, value: :number(most), trust: most },
+    Reading { at: last, value: :number(least), trust: most - 0.000001 },
+  ]
+
+  rule: Rule = each(
+    :rising,
+    :limited(Limits { least, most, per: 1us }),
+    :limited(Limits { least: most, per: (last - first) }),
+    :limited(Limits { per: last - first }),
+    :advancing(Pace { amount: most, per: last - first, slack: most }),
+  )
+
+  finding = check_field(rule, readings)
+  expect finding.blamed() == if rule is :advancing(_) { [1] } else { [2] }
+  expect finding.ties == []
 }
