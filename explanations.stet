@@ -36,6 +36,14 @@ pub fn Explanations.new(rule: Rule, readings: [Reading]) -> Explanations {
   Explanations { rule, readings, points, search }
 }
 
+// The positions of the readings that have values, in the order of their points.
+pub fn Explanations.lowest_first(self) -> List<Size> {
+  claim every at in result { at < @readings.size }
+  claim every at, reading in @readings { reading.value is none or result.has(at) }
+
+  @points.map(point => point.position)
+}
+
 pub fn Explanations.best(self) -> List<Size> {
   claim is_best(@rule, @readings, result)
 

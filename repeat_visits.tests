@@ -127,7 +127,7 @@ test "totals tie exactly, as floats wouldn't" {
 
 test "each side of a three-way tie is reported" {
   finding = check_field(:constant, yearly_labels(["oak", "elm", "ash"]))
-  expect finding.ties == [Tie { kept: [2], suspects: [0] }, Tie { kept: [2], suspects: [1] }]
+  expect finding.ties == [Tie { kept: [2], suspects: [1] }, Tie { kept: [2], suspects: [0] }]
 }
 
 test "separate ties are reported apart, and a clear suspect is in neither" {
@@ -290,4 +290,12 @@ test "the furthest dates, largest values and steepest rates are compared exactly
   finding = check_field(rule, readings)
   expect finding.blamed() == if rule is :advancing(_) { [1] } else { [2] }
   expect finding.ties == []
+}
+
+test "a steady drift, where every stretch ties, is reported in a few ties" {
+  direction = each(1, -1)
+  readings = daily(List.filled_by(1000, at => Number(at * direction)))
+  finding = check_field(:advancing(Pace { amount: 0, per: day, slack: 99 }), readings)
+  expect finding.kept.size == 100 and finding.suspects.all(suspect => suspect.is_tied)
+  expect finding.ties.size == 9
 }

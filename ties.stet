@@ -24,7 +24,11 @@ pub fn find_ties(explanations: Explanations, kept: [Size]) -> List<Tie> {
   size = explanations.readings.size
   is_kept = marks(kept, size)
   var ties = List<Tie>(), is_tied = List.filled(size, false)
-  for position, reading in explanations.readings {
+
+  // In this order a steady drift, where every window ties, takes a few ties and not one for each
+  // reading.
+  order = explanations.lowest_first()
+  for done, position in order {
     invariant is_tied.size == size
     invariant every tie in ties { is_real(rule, readings, kept, tie) }
     invariant every at in 0..size {
@@ -33,11 +37,11 @@ pub fn find_ties(explanations: Explanations, kept: [Size]) -> List<Tie> {
 
     invariant every other: List<Size> {
       if is_best(rule, readings, other) {
-        every at in other { at >= position or is_kept[at] or is_tied[at] }
+        every at in order[..done] { not other.has(at) or is_kept[at] or is_tied[at] }
       }
     }
 
-    if reading.value is none or is_kept[position] or is_tied[position] { continue }
+    if is_kept[position] or is_tied[position] { continue }
     rival = explanations.best_with(position) else continue
     tie = difference(kept, is_kept, rival)
     proof rival_is_real(rule, readings, kept, rival, tie, position)

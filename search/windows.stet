@@ -62,11 +62,12 @@ pub fn Windows.heaviest(self) -> List<Size> {
   list(@spans.first() else return [])
 }
 
-// Returns the lowest of the heaviest windows that have this point, if any does.
+// Returns a heaviest window that has this point, if there is one. It's the highest, so that a
+// caller who works upward covers all the heaviest windows' points with as few of them as it can.
 pub fn Windows.heaviest_with(self, pick: Size) -> List<Size>? {
   claim is_heaviest_with(:window(@width), @points, pick, result)
 
-  span = try @spans.first_where(each => each.start <= pick < each.end)
+  span = try @spans.last_where(each => each.start <= pick < each.end)
   prove indexes(span)[pick - span.start] == pick
   list(span)
 }

@@ -27,8 +27,8 @@ test "of windows that weigh the same, the lowest is chosen" {
   expect windows_of([(0, 1), (1, 1), (2, 1)], 1).heaviest() == [0, 1]
 }
 
-test "a point is given a heaviest window if one has it" {
+test "a point is given the highest of the heaviest windows that have it" {
   windows = windows_of([(0, 1), (1, 1), (2, 1), (9, 1)], 1)
-  expect windows.heaviest_with(1) == [0, 1] and windows.heaviest_with(2) == [1, 2]
+  expect windows.heaviest_with(0) == [0, 1] and windows.heaviest_with(1) == [1, 2]
   expect windows.heaviest_with(3) is none
 }
