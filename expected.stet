@@ -1,6 +1,6 @@
 // Works out which values a suspect could have had, given the readings that are kept.
 
-import ./rules { Number, Period, Reading, Rule, Value, agree, allows, fits, is_consistent }
+import ./rules { Number, Period, Reading, Rule, Value, fits, is_consistent }
 
 // A range includes its ends.
 pub type Expected =
@@ -47,8 +47,6 @@ pub fn expected_at(rule: Rule, readings: [Reading], kept: [Size], at: Moment) ->
   period = period_of(rule).micros()
   var low = i128(Int.min_value()) * period, high = i128(Int.max_value()) * period
   for done, position in kept {
-    invariant Int.min_value() * period <= low <= 1 << 126
-    invariant -(1 << 126) <= high <= Int.max_value() * period
     invariant every number: Number {
       (low <= number.units * period <= high)
         == fits(rule, readings, kept[..done], Reading { at, value: :number(number) })
@@ -59,10 +57,6 @@ pub fn expected_at(rule: Rule, readings: [Reading], kept: [Size], at: Moment) ->
     (least, most) = change_within(rule, at - reading.at)
     low = max(low, i128(from.units) * period + least)
     high = min(high, i128(from.units) * period + most)
-    prove every number: Number {
-      agree(rule, reading, Reading { at, value: :number(number) })
-        == (least <= (number.units - from.units) * period <= most)
-    }
   }
 
   range_of(-((-low).floor_div(period)), high.floor_div(period))

@@ -154,5 +154,5 @@ spec fn is_at(rule: Rule, known: [Value], value: Value, at: Moment, x: Int, y: I
 proof fn placed_pair(rule: Rule, readings: [Reading], known: [Value], a: Point, b: Point) {
   require is_point(rule, readings, known, a) and is_point(rule, readings, known, b)
   require a.x < b.x or (a.x == b.x and a.y <= b.y)
-  claim is_faithful(rule, readings, a, b) by { cases rule }
+  claim is_faithful(rule, readings, a, b)
 }

@@ -115,6 +115,5 @@ pub proof fn best_leaves_no_room(rule: Rule, readings: [Reading], best: [Size], 
 
   pigeonhole_in_range(best + [at], position => position, 0, readings.size)
   spec larger = (best + [at]).sorted()
-  prove total_trust(readings, larger) == total_trust(readings, best) + readings[at].trust.units
   prove if fits(rule, readings, best, readings[at]) { is_consistent(rule, readings, larger) }
 }

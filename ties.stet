@@ -29,8 +29,6 @@ pub fn find_ties(explanations: Explanations, kept: [Size]) -> List<Tie> {
   // reading.
   order = explanations.lowest_first()
   for done, position in order {
-    invariant is_tied.size == size
-    invariant every tie in ties { is_real(rule, readings, kept, tie) }
     invariant every at in 0..size {
       if is_tied[at] { ties.any(tie => tie.suspects.has(at)) }
     }

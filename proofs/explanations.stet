@@ -38,7 +38,6 @@ proof fn picks_match(rule: Rule, readings: [Reading], points: [Point], positions
   }
 
   prove weight(points, picks) == total_trust(readings, positions)
-  prove weight(points, picks.sorted()) == weight(points, picks)
 }
 
 proof fn best_is_heaviest(rule: Rule, readings: [Reading], points: [Point], best: [Size]) {

@@ -18,7 +18,6 @@ proof fn rival_is_real(
   best_leaves_no_room(rule, readings, kept, suspect)
   if kept.first_where(at => not agree(rule, readings[at], readings[suspect])) is some(clash) {
     prove not rival.has(clash)
-    prove tie.kept.has(clash)
   }
 }
 

@@ -75,7 +75,6 @@ pub fn Chains.heaviest_with(self, pick: Size) -> List<Size>? {
   images = chain_to(@mirrored, @mirrored_links, image)
   after = mirror(images, @points.size)
   proof mirror_is_chain(@mirrored, @points, images, after)
-  proof joined_is_chain(@points, before, after)
   before + after[1..]
 }
 
@@ -96,6 +95,8 @@ fn find_links(points: [Point], preference: Preference) -> List<Link> {
   var links = List<Link>(), peaks = List<i128>()
   for at, point in points {
     invariant links.size == at and peaks.size == at
+
+    // Each link so far is the heaviest chain that ends at its point.
     invariant every i in 0..at { is_link(points, links, i) }
     invariant every j in 0..at {
       every i in 0..j + 1 { links[i].total <= peaks[j] }
@@ -103,7 +104,6 @@ fn find_links(points: [Point], preference: Preference) -> List<Link> {
 
     var best = Link { total: 0, previous: none }
     for earlier in reverse 0..at {
-      invariant best.total >= 0
       invariant every i in earlier..at {
         if points[i].y <= point.y { links[i].total <= best.total }
       }

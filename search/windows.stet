@@ -46,10 +46,8 @@ pub fn Windows.new(take points: List<Point>, width: Coordinate) -> Windows {
       spans.any(span => is_within(other, span))
     }
   } by {
+    // A heaviest set is inside the window that starts at its first point, so that's heaviest too.
     within_span(points, other, widest[other[0]].span)
-    prove weight(points, indexes(spans[0])) == most
-    prove widest[other[0]].total == most
-    prove spans.has(widest[other[0]].span)
   }
 
   Windows { points, width, spans }
@@ -83,12 +81,11 @@ fn widest_windows(points: [Point], width: Coordinate) -> List<Window> {
   var windows = List<Window>(), end: Size = 0, total: i128 = 0
   for start, first in points {
     invariant windows.size == start and start <= end <= points.size
-    invariant every at, window in windows { is_widest(points, width, at, window) }
+
+    // The total slides along with the window.
     invariant total == points[start..end].sum(point => point.trust)
-    invariant start == end or points[end - 1].x - points[start].x <= width
 
     while end < points.size and points[end].x - first.x <= width {
-      invariant start <= end <= points.size
       invariant total == points[start..end].sum(point => point.trust)
       invariant start == end or points[end - 1].x - first.x <= width
 

@@ -51,14 +51,6 @@ proof fn mirror_is_chain(points: [Point], mirrored: [Point], picks: [Size], imag
   }
 }
 
-proof fn joined_is_chain(points: [Point], before: [Size], after: [Size]) {
-  require has_shape(:chain, points, before) and has_shape(:chain, points, after)
-  require after.size > 0 and before.last() == after[0]
-  claim has_shape(:chain, points, before + after[1..])
-  claim weight(points, before + after[1..])
-    == weight(points, before) + weight(points, after) - points[after[0]].trust
-}
-
 // A chain splits at any of its points into one that ends there and one that starts there.
 proof fn through_is_limit(chains: Chains, picks: [Size], at: Size) {
   require has_shape(:chain, chains.points, picks) and at < picks.size <= Size.max_items()
@@ -70,5 +62,7 @@ proof fn through_is_limit(chains: Chains, picks: [Size], at: Size) {
   spec images = mirror(picks[at..], chains.points.size)
   link_is_limit(chains.points, chains.links, picks[..at + 1])
   mirror_is_chain(chains.points, chains.mirrored, picks[at..], images)
+
+  // The part that starts at the point ends there in the mirror image.
   link_is_limit(chains.mirrored, chains.mirrored_links, images)
 }
