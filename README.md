@@ -79,7 +79,7 @@ These hold for every input. rules.stet defines what each rule allows, and the cl
 - A suspect's range includes exactly the values that would fit with all that's kept, and never its own.
 - Every tie is an equally good explanation that blames different observations. Wherever any equally good explanation differs from the chosen one, a tie names that observation, and `is_tied` is true of just the suspects that a tie names.
 - `check` gives each field the result of `check_field` on that field's own values. Both calls fail only for the reasons above, and always do for those.
-- No arithmetic overflows, and no index is out of range.
+- Neither call can panic or overflow, short of running out of memory, and `check_field` always ends.
 
 ## What's only tested
 - That those definitions mean what the table of rules says. Results are compared with a separate, plain version that tries every subset of up to 8 observations.
@@ -87,4 +87,4 @@ These hold for every input. rules.stet defines what each rule allows, and the cl
 - Which side of a tie is kept, that unrelated ties are reported apart, and that suspects and missing observations are listed once each and in order.
 - That `age_in_years` never blames a true age, which position and reason a failure gives, and the text of values, ranges and failures.
 
-A few internal assumptions, such as that a kept reading has a value, are checked as the code runs, and would panic if they were false.
+A trust of 0 or less, a negative slack, a period that isn't positive, and limits in the wrong order are checked where your program makes them, and panic there. For a trust that comes from outside, use `Trust.of(number)`, which returns none instead.

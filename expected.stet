@@ -39,9 +39,7 @@ pub fn expected_at(rule: Rule, readings: [Reading], kept: [Size], at: Moment) ->
     result.includes(value) == fits(rule, readings, kept, Reading { at, value })
   }
 
-  if rule is :constant {
-    return :exactly(readings[kept[0]].value else panic("a kept reading has a value"))
-  }
+  if rule is :constant { return :exactly(readings[kept[0]].value else never) }
 
   // The bounds are multiplied by the period, so that they stay exact until they're rounded inward.
   period = period_of(rule).micros()
@@ -53,7 +51,7 @@ pub fn expected_at(rule: Rule, readings: [Reading], kept: [Size], at: Moment) ->
     }
 
     reading = readings[position]
-    some(:number(from)) = reading.value else panic("only a constant field has labels")
+    some(:number(from)) = reading.value else never
     (least, most) = change_within(rule, at - reading.at)
     low = max(low, i128(from.units) * period + least)
     high = min(high, i128(from.units) * period + most)

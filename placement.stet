@@ -63,6 +63,10 @@ pub fn place(rule: Rule, readings: [Reading]) -> List<Point> {
 
 // They're sorted so that the way a tie is broken doesn't depend on the order of the readings.
 fn distinct_values(readings: [Reading]) -> List<Value> {
+  claim every reading in readings {
+    if reading.value is some(value) { result.has(value) }
+  }
+
   var values = readings.filter_map(reading => reading.value)
   values.sort_with((a, b) => is_before(a, b))
   values.dedup()
@@ -79,11 +83,12 @@ fn is_before(a: Value, b: Value) -> Bool {
 }
 
 fn coordinates(rule: Rule, known: [Value], value: Value, at: Moment) -> (Coordinate, Coordinate) {
+  proved require rule.accepts(value) and (rule is not :constant or known.has(value))
   claim is_at(rule, known, value, at, result.0, result.1)
 
   match (rule, value) {
-    (:constant, _) => (known.find(value) else panic("every value was listed"), 0)
-    (_, :label(_)) => panic("only a constant field has labels")
+    (:constant, _) => (known.find(value) else never, 0)
+    (_, :label(_)) => never
     (:advancing(pace), :number(number)) => (lead(number, at, pace.amount, pace.per), 0)
     (:rising, :number(number)) => margins(number, at, rising_limits)
     (:limited(limits), :number(number)) => margins(number, at, limits)

@@ -3,7 +3,7 @@
 
 pub module
 
-must only panic explicitly
+must not panic
 
 import ./expected { expected_at }
 import ./explanations { Explanations }
@@ -119,6 +119,7 @@ pub fn readings_of(observations: [Observation], field: Str) -> List<Reading> {
 // Finds the most trusted set of one field's readings that can all be true. They may be in any
 // order.
 pub fn check_field(rule: Rule, readings: [Reading]) -> Finding fails NotANumber {
+  claim terminates
   claim fails == readings.any(reading => not rule.accepts(reading.value))
 
   // What's kept can all be true, and nothing else that can has more trust.

@@ -56,7 +56,7 @@ pub fn Chains.heaviest_with(self, pick: Size) -> List<Size>? {
   require pick < @points.size
   claim is_heaviest_with(:chain, @points, pick, result)
 
-  last = @last else panic("there's a point, so there's a chain")
+  last = @last else never
   image = @points.size - 1 - pick
   total = @links[pick].total + @mirrored_links[image].total - @points[pick].trust
   if total < @links[last].total {
@@ -133,6 +133,7 @@ fn chain_to(points: [Point], links: [Link], last: Size) -> List<Size> {
   proved require are_links(points, links) and last < points.size
   claim has_shape(:chain, points, result) and result.last() == last
   claim weight(points, result) == links[last].total
+  claim terminates
 
   var picks: List<Size> = [last], at = last
   while links[at].previous is some(previous) {
