@@ -69,8 +69,24 @@ NotANumber is Shown {
 // the same order as the fields.
 pub fn check(fields: Map<Text, Rule>, observations: [Observation]) -> Map<Text, Finding>
     fails BadValue {
+  claim terminates
   claim fails == any observation in observations {
     any name, value in observation.values { refusal(fields, name, value) is not none }
+  }
+
+  // The failure gives a true reason, for a value in the first observation that has a bad one.
+  claim if fails BadValue(bad) {
+    bad.position < observations.size
+      and observations[bad.position].values.get(bad.field) is some(value)
+      and refusal(fields, bad.field, value) == bad.reason
+  }
+
+  claim if fails BadValue(bad) {
+    every at, observation in observations {
+      every name, value in observation.values {
+        at >= bad.position or refusal(fields, name, value) is none
+      }
+    }
   }
 
   // Every field has a finding, which depends on that field's values alone.
@@ -96,6 +112,13 @@ pub fn check(fields: Map<Text, Rule>, observations: [Observation]) -> Map<Text, 
 }
 
 fn refusal(fields: Map<Text, Rule>, field: Str, value: Value) -> Reason? {
+  claim match result {
+    some(:no_rule) => not fields.has(field)
+    some(:not_a_number) =>
+      value is :label(_) and fields.get(field) is some(rule) and rule is not :constant
+    none => fields.get(field) is some(rule) and (value is :number(_) or rule is :constant)
+  }
+
   rule = fields.get(field) else return :no_rule
   if rule.accepts(value) { none } else { :not_a_number }
 }
@@ -121,6 +144,12 @@ pub fn readings_of(observations: [Observation], field: Str) -> List<Reading> {
 pub fn check_field(rule: Rule, readings: [Reading]) -> Finding fails NotANumber {
   claim terminates
   claim fails == readings.any(reading => not rule.accepts(reading.value))
+
+  // The failure names the first label, and a constant field never fails.
+  claim if fails NotANumber(bad) {
+    rule is not :constant
+      and readings.find_where(reading => reading.value is some(:label(_))) == bad.position
+  }
 
   // What's kept can all be true, and nothing else that can has more trust.
   claim if succeeds { is_best(rule, readings, result.kept) }

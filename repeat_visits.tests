@@ -54,6 +54,13 @@ test "a label is refused where the rule needs a number" {
   expect "{NotANumber { position: 1 }}" == "reading 1 is a label, but its rule needs a number"
 }
 
+test "of several labels, the first in the list is named, and not the earliest" {
+  rule: Rule = each(:rising, age_in_years, :limited(Limits { per: day }))
+  var readings = yearly([none, 2, 3, 4, 5]).reversed()
+  for at in [1, 3] { readings[at].value = :label("tall") }
+  expect check_field(rule, readings) fails NotANumber { position: 1 }
+}
+
 test "what's kept is one of the best of all subsets" (rule: PlainRule, visits: Visits) {
   finding = check_field(rule.real(), as_readings(visits))
   expect best_sets(rule, visits).has(finding.kept)
@@ -191,6 +198,29 @@ test "a misspelled field is refused, and so is a label for a number" {
   _ = check(tree_fields(), visits) catch problem {
     expect problem.reason == reason and "{problem}" == message
   }
+}
+
+// The heights' labels come before and after the misspelling, so neither reason can take priority.
+test "of several bad values, one in the first observation that has any is named" {
+  var visits = [2024, 2023, 2022, 2021].map(of_year => tree(of_year, "oak", 10))
+  visits[3].values["height"] = :label("tall")
+  visits[2].values["hieght"] = :number(10)
+  expect check(tree_fields(), visits) fails BadValue {
+    position: 2,
+    field: "hieght",
+    reason: :no_rule,
+  }
+
+  visits[1].values["height"] = :label("short")
+  expect check(tree_fields(), visits) fails BadValue {
+    position: 1,
+    field: "height",
+    reason: :not_a_number,
+  }
+
+  visits[0].values["girth"] = :number(3)
+  visits[0].values["height"] = :label("short")
+  expect check(tree_fields(), visits) fails BadValue { position: 0, .. }
 }
 
 test "an age that stands still, or jumps, is blamed" {
