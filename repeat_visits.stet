@@ -163,6 +163,11 @@ pub fn check_field(rule: Rule, readings: [Reading]) -> Finding fails NotANumber 
     }
   }
 
+  // Each is listed once, and in order.
+  claim if succeeds {
+    is_ascending(result.missing) and is_ascending(result.suspects.map(suspect => suspect.position))
+  }
+
   // A suspect's range has just the values that would have fitted, and its own isn't one of them.
   claim if succeeds {
     every suspect in result.suspects { is_explained(rule, readings, result.kept, suspect) }
@@ -213,6 +218,12 @@ pub fn check_field(rule: Rule, readings: [Reading]) -> Finding fails NotANumber 
   }
 
   Finding { kept, suspects, missing, ties: found_ties }
+}
+
+spec fn is_ascending(positions: [Size]) -> Bool {
+  every j in 0..positions.size {
+    every i in 0..j { positions[i] < positions[j] }
+  }
 }
 
 spec fn is_explained(rule: Rule, readings: [Reading], kept: [Size], suspect: Suspect) -> Bool {
