@@ -70,6 +70,26 @@ test "what's kept is one of the best of all subsets" (rule: PlainRule, visits: V
 
 fn Finding.ranges(self) -> List<Text> { @suspects.map(suspect => "{suspect.expected}") }
 
+test "a range includes its ends, and nothing past them" {
+  candidates: List<Value> = [
+    :number(0.999999),
+    :number(1),
+    :number(2),
+    :number(2.000001),
+    :label("1"),
+  ]
+  (expected, included): (Expected, List<Bool>) = each(
+    (:exactly(:number(1)), [false, true, false, false, false]),
+    (:exactly(:label("1")), [false, false, false, false, true]),
+    (:at_least(1), [false, true, true, true, false]),
+    (:at_most(2), [true, true, true, false, false]),
+    (:between(1, 2), [false, true, true, false, false]),
+    (:no_number, [false, false, false, false, false]),
+  )
+
+  expect candidates.map(value => expected.includes(value)) == included
+}
+
 test "a rising suspect belongs between the readings that are kept around it" {
   expect check_field(:rising, yearly([10, 11.5, none, 120, 13, 14])).ranges() == ["11.5 to 13"]
   expect check_field(:rising, yearly([99, 10, 11, 12, 1])).ranges() == ["at most 10", "at least 12"]
@@ -228,6 +248,30 @@ test "an age that stands still, or jumps, is blamed" {
   expect check_field(age_in_years, yearly([30, 31, 32, 33, 32])).blamed() == [4]
 }
 
+test "a day is the calendar's, and a year is the average of its 400-year cycle" {
+  expect day * 365 == june(2022) - june(2021)
+  expect year * 400 == june(2400) - june(2000)
+}
+
+test "an age may be off the pace by 1.01 years, and no more" {
+  (age, is_blamed): (Number, Bool) =
+    each((428.989999, true), (428.99, false), (431.01, false), (431.010001, true))
+
+  finding = check_field(age_in_years, [
+    Reading { at: june(1600), value: :number(30), trust: 2 },
+    Reading { at: june(2000), value: :number(age) },
+  ])
+
+  expect finding.ranges() == if is_blamed { ["428.99 to 431.01"] } else { [] }
+}
+
+test "an age can't stand still for 369 days, or go up by two in 361" {
+  (days, age): (Int, Number) = each((369, 30), (361, 32))
+  first = Reading { at: june(2021), value: :number(30), trust: 2 }
+  second = Reading { at: first.at + 24h * days, value: :number(age) }
+  expect check_field(age_in_years, [first, second]).blamed() == [1]
+}
+
 // The days on each side of a birthday are where a true age is furthest from the pace. These lives
 // span 1900 and 2100, which have no leap day.
 test "a true age is never blamed" {
@@ -328,4 +372,10 @@ test "a steady drift, where every stretch ties, is reported in a few ties" {
   finding = check_field(:advancing(Pace { amount: 0, per: day, slack: 99 }), readings)
   expect finding.kept.size == 100 and finding.suspects.all(suspect => suspect.is_tied)
   expect finding.ties.size == 9
+}
+
+test "a trust, a slack or a period that's out of range can't be made" {
+  expect Trust.of(0) is none and Trust.of(-1) is none and Trust.of(0.000001) is not none
+  expect Slack.of(-0.000001) is none and Slack.of(0) is not none
+  expect Period.of(0s) is none and Period.of(1us) is not none
 }
