@@ -1,90 +1,59 @@
-// A slow, plain version of the package, which tries every subset. It works in whole days and whole
-// numbers, and shares no logic with the real code.
+// A slow, plain version of the package, which tries every subset. It shares no logic with the real
+// code, or with the definitions that the claims use.
 
-import ./repeat_visits { Limits, Number, Pace, Reading, Rule }
+import ./repeat_visits { Number, Period, Reading, Rule }
 
-// The ranges are small, so that equal days, equal values and equal totals are all common.
-pub type Day = Int where -2 <= it <= 4
-pub type Amount = Int where -3 <= it <= 3
-pub type Few = Int where 1 <= it <= 3
-
-pub data Visit { day: Day, value: Amount?, trust: Few }
-pub type Visits = List<Visit> where it.size <= 8
-
-// Rates are for so many days.
-pub type PlainRule =
-  | constant
-  | rising
-  | advancing(Amount, Few, Few?)    // amount, days, slack
-  | limited(Amount?, Amount?, Few)  // two limits in either order, days
-
-pub fn PlainRule.real(self) -> Rule {
-  match self {
-    :constant => :constant
-    :rising => :rising
-    :advancing(amount, days, slack) =>
-      :advancing(Pace { amount: Number(amount), per: 24h * days, slack: Number(slack else 0) })
-    :limited(a, b, days) => {
-      (least, most) = in_order(a, b)
-      :limited(Limits {
-        least: least.map(n => Number(n)),
-        most: most.map(n => Number(n)),
-        per: 24h * days,
-      })
-    }
+// Whether one true history could pass through all of these readings, which have values.
+pub fn can_hold(rule: Rule, readings: [Reading]) -> Bool {
+  if rule is :constant {
+    return readings.all(reading => reading.value == readings[0].value)
   }
-}
 
-fn in_order(a: Int?, b: Int?) -> (Int?, Int?) {
-  if a is some(first) and b is some(second) and first > second { (b, a) } else { (a, b) }
-}
+  history = readings.map(reading => in_units(reading)).sorted()
 
-pub fn as_readings(visits: [Visit]) -> List<Reading> {
-  visits.map(visit => Reading {
-    at: Moment.epoch() + 24h * visit.day,
-    value: visit.value.map(value => :number(Number(value))),
-    trust: Number(visit.trust),
-  })
-}
+  // Slack doesn't add up, so neighbors alone don't decide it.
+  if rule is :advancing(pace) {
+    starts = history.map(((time, value)) => value * pace.per.micros() - time * pace.amount.units)
+    spread = (starts.max() else 0) - (starts.min() else 0)
+    return spread <= i128(pace.slack.units) * pace.per.micros()
+  }
 
-// Whether one true history could pass through all of these days and values.
-pub fn PlainRule.can_hold(self, seen: [(Int, Number)]) -> Bool {
-  history = seen.sorted_by(((day, _)) => day)
   for next in 1..history.size {
-    days = history[next].0 - history[next - 1].0
+    elapsed = history[next].0 - history[next - 1].0
     change = history[next].1 - history[next - 1].1
-    is_possible = match self {
-      :constant => change == 0
-      :rising => change == 0 or (days > 0 and change > 0)
-      :advancing(_, _, _) => true  // Slack doesn't add up, so neighbors alone don't decide it.
-      :limited(a, b, period) => {
-        (least, most) = in_order(a, b)
-        too_slow = least is some(limit) and change * period < Number(limit * days)
-        too_fast = most is some(limit) and change * period > Number(limit * days)
-        if days == 0 { change == 0 } else { not too_slow and not too_fast }
-      }
-    }
-
-    if not is_possible { return false }
+    if elapsed == 0 and change != 0 { return false }
+    if rule is :rising and change < 0 { return false }
+    :limited(limits) = rule else continue
+    if limits.least is some(rate) and excess(change, elapsed, rate, limits.per) < 0 { return false }
+    if limits.most is some(rate) and excess(change, elapsed, rate, limits.per) > 0 { return false }
   }
 
-  :advancing(amount, period, slack) = self else return true
-  starts = history.map(((day, value)) => value * period - Number(amount * day))
-  (starts.max() else 0) - (starts.min() else 0) <= Number((slack else 0) * period)
+  true
 }
 
-pub fn seen_at(visits: [Visit], positions: [Size]) -> List<(Int, Number)> {
-  positions.map(at => (Int(visits[at].day), Number(visits[at].value else panic("it has a value"))))
+// A reading's time in microseconds, and its number in millionths.
+fn in_units(reading: Reading) -> (i128, i128) {
+  some(:number(number)) = reading.value else panic("it has a number")
+  (reading.at.micros(), number.units)
+}
+
+// This is positive if the change is faster than the rate, and negative if it's slower.
+fn excess(change: i128, elapsed: i128, rate: Number, per: Period) -> i128 {
+  change * per.micros() - elapsed * rate.units
 }
 
 // Every set of positions that can all be true and has the most trust.
-pub fn best_sets(rule: PlainRule, visits: [Visit]) -> List<List<Size>> {
+pub fn best_sets(rule: Rule, readings: [Reading]) -> List<List<Size>> {
   var subsets: List<List<Size>> = [[]]
-  for at, visit in visits {
-    if visit.value is not none { subsets.append(subsets.map(subset => subset + [at])) }
+  for at, reading in readings {
+    if reading.value is not none { subsets.append(subsets.map(subset => subset + [at])) }
   }
 
-  possible = subsets.filter(subset => rule.can_hold(seen_at(visits, subset)))
-  most = possible.map(subset => subset.sum(at => Int(visits[at].trust))).max()
-  possible.filter(subset => subset.sum(at => Int(visits[at].trust)) == most)
+  possible = subsets.filter(subset => can_hold(rule, subset.map(at => readings[at])))
+  most = possible.map(subset => trust_of(readings, subset)).max()
+  possible.filter(subset => trust_of(readings, subset) == most)
+}
+
+fn trust_of(readings: [Reading], positions: [Size]) -> i128 {
+  positions.sum(at => i128(readings[at].trust.units))
 }

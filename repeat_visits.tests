@@ -1,6 +1,7 @@
 import random
 import time
-import ./model { Day, Few, PlainRule, Visit, Visits, as_readings, best_sets, seen_at }
+import ./model { best_sets, can_hold }
+import ./samples { PlainRule, Visit, Visits, at_each_scale }
 
 fn june(of_year: Int) -> Moment {
   (time.Date.of(of_year, 6, 1) else panic("that's a date")).start_of_day()
@@ -61,11 +62,22 @@ test "of several labels, the first in the list is named, and not the earliest" {
   expect check_field(rule, readings) fails NotANumber { position: 1 }
 }
 
-test "what's kept is one of the best of all subsets" (rule: PlainRule, visits: Visits) {
-  finding = check_field(rule.real(), as_readings(visits))
-  expect best_sets(rule, visits).has(finding.kept)
+test "what's kept is one of the best of all subsets" (plain: PlainRule, visits: Visits) {
+  (rule, readings) = at_each_scale(plain, visits)
+  finding = check_field(rule, readings)
+  expect best_sets(rule, readings).has(finding.kept)
   expect (finding.kept + finding.blamed() + finding.missing).sorted()
     == List.filled_by(visits.size, at => at)
+}
+
+type AnyReadings = List<Reading> where it.size <= 6
+
+test "what's kept is one of the best, for any rule, dates and values" (
+  rule: Rule,
+  drawn: AnyReadings,
+) {
+  readings = drawn.filter(reading => rule is :constant or reading.value is not some(:label(_)))
+  expect best_sets(rule, readings).has(check_field(rule, readings).kept)
 }
 
 fn Finding.ranges(self) -> List<Text> { @suspects.map(suspect => "{suspect.expected}") }
@@ -119,8 +131,9 @@ test "an exact pace can call for a value that no Number has" {
     == ["a value that a Number can't hold", "a value that a Number can't hold"]
 }
 
-test "a range has exactly the values that would fit" (rule: PlainRule, visits: Visits) {
-  finding = check_field(rule.real(), as_readings(visits))
+test "a range has exactly the values that would fit" (plain: PlainRule, visits: Visits) {
+  (rule, readings) = at_each_scale(plain, visits)
+  finding = check_field(rule, readings)
   for suspect in finding.suspects {
     ends: List<Number> = match suspect.expected {
       :exactly(:number(end)) | :at_least(end) | :at_most(end) => [end]
@@ -128,10 +141,13 @@ test "a range has exactly the values that would fit" (rule: PlainRule, visits: V
       else => []
     }
 
-    near_ends = ends.flat_map(end => [end - 0.000001, end, end + 0.000001])
-    for number in near_ends + List.filled_by(41, n => Number(n - 20)) {
-      seen = seen_at(visits, finding.kept) + [(Int(visits[suspect.position].day), number)]
-      expect suspect.expected.includes(:number(number)) == rule.can_hold(seen)
+    near_ends =
+      ends.flat_map(end => [-1, 0, 1].filter_map(off => end.checked_add(Number.units(off))))
+    numbers = near_ends + List.filled_by(41, n => Number(n - 20))
+    kept = finding.kept.map(at => readings[at])
+    for value in numbers.map(n => Value.number(n)) + readings.filter_map(each => each.value) {
+      corrected = Reading { ..readings[suspect.position], value }
+      expect suspect.expected.includes(value) == can_hold(rule, kept + [corrected])
     }
   }
 }
@@ -163,9 +179,13 @@ test "separate ties are reported apart, and a clear suspect is in neither" {
   expect finding.suspects.map(suspect => suspect.is_tied) == [true, false, true]
 }
 
-test "ties name just the readings that the best subsets dispute" (rule: PlainRule, visits: Visits) {
-  finding = check_field(rule.real(), as_readings(visits))
-  best = best_sets(rule, visits)
+test "ties name just the readings that the best subsets dispute" (
+  plain: PlainRule,
+  visits: Visits,
+) {
+  (rule, readings) = at_each_scale(plain, visits)
+  finding = check_field(rule, readings)
+  best = best_sets(rule, readings)
   for tie in finding.ties {
     expect best.has((finding.kept.filter(at => not tie.kept.has(at)) + tie.suspects).sorted())
   }
@@ -290,21 +310,23 @@ test "a true age is never blamed" {
 }
 
 test "a missing reading changes nothing, whenever it's dated and however it's trusted" (
-  rule: PlainRule,
+  plain: PlainRule,
   visits: Visits,
-  gaps: List<(u8, Day, Few)>,
+  gaps: List<(u8, Visit)>,
 ) {
-  var padded: List<Visit> = visits, moved_to = List.filled_by(visits.size, at => at)
-  for (choice, date, trust) in gaps {
+  (rule, drawn) = at_each_scale(plain, visits + gaps.map(((_, gap)) => gap))
+  readings = drawn[..visits.size]
+  var padded = copy readings, moved_to = List.filled_by(visits.size, at => at)
+  for index, (choice, _) in gaps {
     place = Int(choice) % (padded.size + 1)
-    padded.insert(place, Visit { day: date, value: none, trust })
+    padded.insert(place, Reading { ..drawn[visits.size + index], value: none })
     for edit at in moved_to {
       if at >= place { at += 1 }
     }
   }
 
-  before = check_field(rule.real(), as_readings(visits))
-  after = check_field(rule.real(), as_readings(padded))
+  before = check_field(rule, readings)
+  after = check_field(rule, padded)
   expect after.kept == before.kept.map(at => moved_to[at])
   expect after.suspects
     == before.suspects.map(suspect => Suspect { ..suspect, position: moved_to[suspect.position] })
@@ -315,23 +337,25 @@ test "a missing reading changes nothing, whenever it's dated and however it's tr
 }
 
 test "the order of the readings doesn't decide who's blamed" (
-  rule: PlainRule,
+  plain: PlainRule,
   visits: Visits,
   seed: u64,
 ) {
+  (rule, readings) = at_each_scale(plain, visits)
   var order = List.filled_by(visits.size, at => at), rng = random.new(seed)
   rng.shuffle(edit order)
-  before = check_field(rule.real(), as_readings(visits))
-  after = check_field(rule.real(), as_readings(order.map(at => visits[at])))
+  before = check_field(rule, readings)
+  after = check_field(rule, order.map(at => readings[at]))
   moved_back =
     after.suspects.map(suspect => Suspect { ..suspect, position: order[suspect.position] })
   expect moved_back.sorted_by(suspect => suspect.position) == before.suspects
 }
 
-test "no tie is two smaller ones joined" (rule: PlainRule, visits: Visits) {
-  finding = check_field(rule.real(), as_readings(visits))
+test "no tie is two smaller ones joined" (plain: PlainRule, visits: Visits) {
+  (rule, readings) = at_each_scale(plain, visits)
+  finding = check_field(rule, readings)
   for tie in finding.ties {
-    for rival in best_sets(rule, visits) {
+    for rival in best_sets(rule, readings) {
       gained = rival.filter(at => not finding.kept.has(at))
       lost = finding.kept.filter(at => not rival.has(at))
       if gained.is_empty() or not Set.of(tie.suspects).has_all(Set.of(gained)) { continue }
@@ -339,7 +363,7 @@ test "no tie is two smaller ones joined" (rule: PlainRule, visits: Visits) {
       // If this is only part of the tie, the other part mustn't be a tie by itself.
       rest = finding.kept.filter(at => lost.has(at) or not tie.kept.has(at))
         + tie.suspects.filter(at => not gained.has(at))
-      expect gained == tie.suspects or not best_sets(rule, visits).has(rest.sorted())
+      expect gained == tie.suspects or not best_sets(rule, readings).has(rest.sorted())
     }
   }
 }

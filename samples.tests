@@ -1,0 +1,77 @@
+// Small fields for tests to generate. The ranges are narrow, so that equal times, equal values and
+// equal totals are all common, and a Scale says what their steps stand for.
+
+import ./repeat_visits { Limits, Number, Pace, Reading, Rule, Value }
+
+pub type Tick = Int where -2 <= it <= 4
+pub type Amount = Int where -3 <= it <= 3
+pub type Few = Int where 1 <= it <= 3
+pub type Nudge = Int where -1 <= it <= 1
+
+// The nudges are to the time, the value and the trust.
+pub data Visit { tick: Tick, value: Amount?, trust: Few, nudges: [Nudge; 3] = [0, 0, 0] }
+pub type Visits = List<Visit> where it.size <= 8
+
+// Rates are for so many ticks.
+pub type PlainRule =
+  | constant
+  | rising
+  | advancing(Amount, Few, Few?)    // amount, ticks, slack
+  | limited(Amount?, Amount?, Few)  // two limits in either order, ticks
+
+// A nudge is a microsecond or a millionth, which puts a reading just inside or outside a limit, and
+// makes totals that almost tie. The vast scale spans nearly every Moment and Number.
+pub table Scale | tick: Duration | step: Number      | is_nudged: Bool | has_labels: Bool {
+  whole         | 24h            | 1                 | false           | false
+  labeled       | 24h            | 1                 | false           | true
+  nudged        | 24h            | 1                 | true            | false
+  uneven        | 4_321_987us    | 0.370001          | false           | false
+  finest        | 1us            | 0.000001          | false           | false
+  vast          | 40_000_000h    | 3_000_000_000_000 | true            | false
+}
+
+pub fn Scale.rule(self, plain: PlainRule) -> Rule {
+  match plain {
+    :constant => :constant
+    :rising => :rising
+    :advancing(amount, ticks, slack) =>
+      :advancing(Pace { amount: @step * amount, per: @tick * ticks, slack: @step * (slack else 0) })
+    :limited(a, b, ticks) => {
+      (least, most) = in_order(a, b)
+      :limited(Limits {
+        least: least.map(n => @step * n),
+        most: most.map(n => @step * n),
+        per: @tick * ticks,
+      })
+    }
+  }
+}
+
+fn in_order(a: Int?, b: Int?) -> (Int?, Int?) {
+  if a is some(first) and b is some(second) and first > second { (b, a) } else { (a, b) }
+}
+
+pub fn Scale.readings(self, rule: Rule, visits: [Visit]) -> List<Reading> {
+  visits.map(visit => {
+    [time, value, trust] = if @is_nudged { visit.nudges } else { [0, 0, 0] }
+    Reading {
+      at: Moment.epoch() + @tick * visit.tick + 1us * time,
+      value: visit.value.map(amount => @value(rule, amount, value)),
+      trust: @step * visit.trust + Number.units(trust),
+    }
+  })
+}
+
+const labels: List<Text> = ["0", "Oak", "oak"]
+
+fn Scale.value(self, rule: Rule, amount: Amount, nudge: Int) -> Value {
+  if @has_labels and rule is :constant and amount > 0 { return :label(labels[amount - 1]) }
+  :number(@step * amount + Number.units(nudge))
+}
+
+// A test that calls this runs once at each scale.
+pub fn at_each_scale(plain: PlainRule, visits: [Visit]) -> (Rule, List<Reading>) {
+  scale = each(Scale.all)
+  rule = scale.rule(plain)
+  (rule, scale.readings(rule, visits))
+}
