@@ -173,6 +173,32 @@ test "each side of a three-way tie is reported" {
   expect finding.ties == [Tie { kept: [2], suspects: [1] }, Tie { kept: [2], suspects: [0] }]
 }
 
+test "a constant field's tie keeps the lower number, or else the first label in byte order" {
+  ascending: List<Value> = [:number(-10), :number(2), :number(10)]
+    + ["", "-20", "10", "2", "Oak", "ash", "oak", "oaks", "érable"].map(name => Value.label(name))
+
+  higher = each(1..ascending.size)
+  lower = each(0..higher)
+  (first, second) = each((lower, higher), (higher, lower))
+  finding = check_field(:constant, [
+    Reading { at: june(2020), value: ascending[first] },
+    Reading { at: june(2021), value: ascending[second] },
+  ])
+
+  expect finding.suspects.map(suspect => suspect.value) == [ascending[higher]]
+}
+
+test "with a rate, a tie keeps the value that's lower for its date, even if it's the larger" {
+  rule: Rule = each(
+    :advancing(Pace { amount: 5, per: day }),
+    :limited(Limits { least: 5, per: day }),
+    :limited(Limits { least: 5, most: 6, per: day }),
+  )
+
+  expect check_field(rule, daily([10, 11])).kept == [1]
+  expect check_field(:limited(Limits { most: -5, per: day }), daily([11, 10])).kept == [0]
+}
+
 test "separate ties are reported apart, and a clear suspect is in neither" {
   finding = check_field(:rising, yearly([2, 1, 3, 4, 0, 5, 7, 6]))
   expect finding.ties == [Tie { kept: [1], suspects: [0] }, Tie { kept: [7], suspects: [6] }]
@@ -220,6 +246,12 @@ test "each field is judged by itself" {
   expect findings["species"].kept == [0, 2, 3] and findings["species"].blamed() == [1]
   expect findings["height"].kept == [0, 1] and findings["height"].blamed() == [3]
   expect findings["height"].missing == [2]
+}
+
+test "a duplicated observation counts twice" {
+  visits = [tree(2020, "ash", none), tree(2021, "oak", none), tree(2021, "oak", none)]
+  finding = check(tree_fields(), visits)["species"]
+  expect finding.blamed() == [0] and finding.ties == []
 }
 
 test "a field that was never observed is missing throughout" {
@@ -336,19 +368,23 @@ test "a missing reading changes nothing, whenever it's dated and however it's tr
   })
 }
 
-test "the order of the readings doesn't decide who's blamed" (
+test "the order of the readings doesn't decide who's blamed, or which ties are reported" (
   plain: PlainRule,
   visits: Visits,
   seed: u64,
 ) {
   (rule, readings) = at_each_scale(plain, visits)
-  var order = List.filled_by(visits.size, at => at), rng = random.new(seed)
+  var order = List.filled_by(visits.size, at => Size(at)), rng = random.new(seed)
   rng.shuffle(edit order)
   before = check_field(rule, readings)
   after = check_field(rule, order.map(at => readings[at]))
   moved_back =
     after.suspects.map(suspect => Suspect { ..suspect, position: order[suspect.position] })
   expect moved_back.sorted_by(suspect => suspect.position) == before.suspects
+  expect before.ties == after.ties.map(tie => Tie {
+    kept: tie.kept.map(at => order[at]).sorted(),
+    suspects: tie.suspects.map(at => order[at]).sorted(),
+  })
 }
 
 test "no tie is two smaller ones joined" (plain: PlainRule, visits: Visits) {
