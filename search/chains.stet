@@ -2,7 +2,10 @@
 
 part proofs/chains
 
-import ./points { Point, has_shape, is_heaviest, is_heaviest_with, is_limit, weight }
+import ./points {
+  Point, has_no_earlier_clash, has_shape, is_heaviest, is_heaviest_with, is_limit, is_lowest,
+  weight,
+}
 
 // The heaviest chain that ends at some point: its weight, and the point before that one.
 data Link { total: i128, previous: Size? }
@@ -22,6 +25,8 @@ pub type Chains {
     some(last) => last < @links.size and is_limit(:chain, @points, @links[last].total)
     none => @points.is_empty()
   }
+  claim every at in 0..@points.size { is_lowest_link(@points, @links, at) }
+  claim if @last is some(last) { is_first_peak(@links, last) }
 
 pub fn Chains.new(take points: List<Point>) -> Chains {
   claim result.points == old points
@@ -46,9 +51,19 @@ pub fn Chains.new(take points: List<Point>) -> Chains {
 
 // Of several chains that weigh the same, this returns the one with the lowest indexes.
 pub fn Chains.heaviest(self) -> List<Size> {
-  claim is_heaviest(:chain, @points, result)
+  claim is_heaviest(:chain, @points, result) and is_lowest(:chain, @points, result)
 
-  chain_to(@points, @links, @last else return [])
+  picks = chain_to(@points, @links, @last else return [])
+  prove every other: List<Size> {
+    if is_heaviest(:chain, @points, other) {
+      every at in 0..picks.size { has_no_earlier_clash(:chain, @points, other, picks[at]) }
+    }
+  } by {
+    prove weight(@points, picks) <= weight(@points, other)
+    chain_is_lowest(@points, @links, picks, other, 0)
+  }
+
+  picks
 }
 
 // Returns the lowest of the heaviest chains that have this point, if any does.
@@ -89,6 +104,9 @@ type Preference = lowest_index | highest_index
 
 fn find_links(points: [Point], preference: Preference) -> List<Link> {
   claim are_links(points, result)
+  claim if preference is :lowest_index {
+    every at in 0..points.size { is_lowest_link(points, result, at) }
+  }
 
   // peaks[i] is the greatest total in links[..=i]. It ends a search as soon as nothing earlier can
   // do as well, which in clean data is after a step or two.
@@ -98,6 +116,10 @@ fn find_links(points: [Point], preference: Preference) -> List<Link> {
 
     // Each link so far is the heaviest chain that ends at its point.
     invariant every i in 0..at { is_link(points, links, i) }
+    invariant if preference is :lowest_index {
+      every i in 0..at { is_lowest_link(points, links, i) }
+    }
+
     invariant every j in 0..at {
       every i in 0..j + 1 { links[i].total <= peaks[j] }
     }
@@ -111,6 +133,12 @@ fn find_links(points: [Point], preference: Preference) -> List<Link> {
       invariant match best.previous {
         none => best.total == 0
         some(i) => i < at and points[i].y <= point.y and best.total == links[i].total
+      }
+
+      invariant if preference is :lowest_index and best.previous is some(previous) {
+        every i in earlier..previous {
+          if points[i].y <= point.y { links[i].total < best.total }
+        }
       }
 
       if peaks[earlier] < best.total { break }
@@ -133,6 +161,7 @@ fn chain_to(points: [Point], links: [Link], last: Size) -> List<Size> {
   proved require are_links(points, links) and last < points.size
   claim has_shape(:chain, points, result) and result.last() == last
   claim weight(points, result) == links[last].total
+  claim every i in 1..result.size { links[result[i]].previous == result[i - 1] }
   claim terminates
 
   var picks: List<Size> = [last], at = last
@@ -140,6 +169,7 @@ fn chain_to(points: [Point], links: [Link], last: Size) -> List<Size> {
     invariant at < points.size and picks.last() == at and picks[0] == last
     invariant has_shape(:chain, points, picks.reversed())
     invariant weight(points, picks) + links[at].total - points[at].trust == links[last].total
+    invariant every i in 1..picks.size { links[picks[i - 1]].previous == picks[i] }
     decreases at
 
     picks.push(previous)

@@ -43,6 +43,22 @@ pub spec fn is_heaviest(shape: Shape, points: [Point], picks: [Size]) -> Bool {
   has_shape(shape, points, picks) and is_limit(shape, points, weight(points, picks))
 }
 
+// Wherever another heaviest set clashes with this one, this one has the earlier point. Only one
+// heaviest set is like that, so this says how ties are broken.
+pub spec fn is_lowest(shape: Shape, points: [Point], picks: [Size]) -> Bool {
+  every other: List<Size> {
+    if is_heaviest(shape, points, other) {
+      every pick in picks { has_no_earlier_clash(shape, points, other, pick) }
+    }
+  }
+}
+
+pub spec fn has_no_earlier_clash(shape: Shape, points: [Point], other: [Size], pick: Size) -> Bool {
+  pick < points.size and every rival in other {
+    rival >= pick or can_follow(shape, points[rival], points[pick])
+  }
+}
+
 // The answer is a heaviest set that has this point, or it's none and there's no such set.
 pub spec fn is_heaviest_with(
   shape: Shape,

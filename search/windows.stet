@@ -1,6 +1,6 @@
 // Finds the heaviest window: a set of points whose x are all within some width of each other.
 
-import ./points { Coordinate, Point, has_shape, is_heaviest, is_heaviest_with, weight }
+import ./points { Coordinate, Point, has_shape, is_heaviest, is_heaviest_with, is_lowest, weight }
 
 // The points from start up to end, which is left out.
 data Span { start: Size, end: Size }
@@ -20,6 +20,8 @@ pub type Windows {
       @spans.any(span => is_within(other, span))
     }
   }
+  claim every span in @spans { @spans[0].start <= span.start }
+  claim is_in_order(@points)
 
 pub fn Windows.new(take points: List<Point>, width: Coordinate) -> Windows {
   proved require width >= 0 and is_in_order(points)
@@ -56,6 +58,7 @@ pub fn Windows.new(take points: List<Point>, width: Coordinate) -> Windows {
 // Of several windows that weigh the same, this returns the one with the lowest x.
 pub fn Windows.heaviest(self) -> List<Size> {
   claim is_heaviest(:window(@width), @points, result)
+  claim is_lowest(:window(@width), @points, result)
 
   list(@spans.first() else return [])
 }

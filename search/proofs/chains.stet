@@ -1,4 +1,4 @@
-// Why no chain weighs more than its links say.
+// Why no chain weighs more than its links say, and why the lowest links make the lowest chain.
 
 part of chains
 
@@ -65,4 +65,83 @@ proof fn through_is_limit(chains: Chains, picks: [Size], at: Size) {
 
   // The part that starts at the point ends there in the mirror image.
   link_is_limit(chains.mirrored, chains.mirrored_links, images)
+}
+
+// No point before the link's previous one offers as much.
+spec fn is_lowest_link(points: [Point], links: [Link], at: Int) -> Bool {
+  if not (0 <= at < links.size <= points.size) { return false }
+  previous = links[at].previous else return true
+  previous < at and every i in 0..previous {
+    if points[i].y <= points[at].y { links[i].total < links[previous].total }
+  }
+}
+
+spec fn is_first_peak(links: [Link], last: Size) -> Bool {
+  last < links.size
+    and (every link in links { link.total <= links[last].total })
+    and every i in 0..last { links[i].total < links[last].total }
+}
+
+// This works back from the end of the chain. An earlier point that clashes with one pick doesn't
+// clash with the next, so the next pick's link passed it over, for having a smaller total.
+proof fn chain_is_lowest(points: [Point], links: [Link], picks: [Size], other: [Size], from: Size) {
+  require are_links(points, links)
+    and every at in 0..points.size { is_lowest_link(points, links, at) }
+  require has_shape(:chain, points, picks) and has_shape(:chain, points, other)
+  require from < picks.size <= Size.max_items() and other.size <= Size.max_items()
+  require every i in 1..picks.size { links[picks[i]].previous == picks[i - 1] }
+  require is_first_peak(links, picks[picks.size - 1])
+  require links[picks[picks.size - 1]].total <= weight(points, other)
+  claim every at in from..picks.size { has_no_earlier_clash(:chain, points, other, picks[at]) }
+  decreases picks.size - from
+
+  if from + 1 < picks.size {
+    chain_is_lowest(points, links, picks, other, from + 1)
+    prove has_no_earlier_clash(:chain, points, other, picks[from + 1])
+    prove is_lowest_link(points, links, picks[from + 1])
+  }
+
+  lighter_points_cannot_clash(points, links, other, picks[from], 0)
+}
+
+// If a heaviest chain's points that are before the pick and above it all had smaller totals, then
+// going by way of the pick would make a heavier chain. So it has no such points.
+proof fn lighter_points_cannot_clash(
+  points: [Point],
+  links: [Link],
+  other: [Size],
+  pick: Size,
+  from: Size,
+) {
+  require are_links(points, links) and has_shape(:chain, points, other) and pick < points.size
+  require from <= other.size <= Size.max_items()
+  require every link in links { link.total <= weight(points, other) }
+  require every rival in other {
+    if rival < pick and points[rival].y > points[pick].y { links[rival].total < links[pick].total }
+  }
+
+  claim every at in from..other.size { other[at] >= pick or points[other[at]].y <= points[pick].y }
+  decreases other.size - from
+
+  if from == other.size { return }
+  lighter_points_cannot_clash(points, links, other, pick, from + 1)
+  link_is_limit(points, links, other[..from + 1])
+  if from + 1 < other.size {
+    heaviest_meets_its_links(points, links, other, from + 1)
+    prove is_link(points, links, other[from + 1])
+  }
+}
+
+// Each part of a heaviest chain, up to any of its points, is as heavy as that point's link.
+proof fn heaviest_meets_its_links(points: [Point], links: [Link], picks: [Size], at: Size) {
+  require are_links(points, links) and has_shape(:chain, points, picks)
+  require at < picks.size <= Size.max_items()
+  require every link in links { link.total <= weight(points, picks) }
+  claim links[picks[at]].total <= weight(points, picks[..at + 1])
+  decreases picks.size - at
+
+  if at + 1 < picks.size {
+    heaviest_meets_its_links(points, links, picks, at + 1)
+    prove is_link(points, links, picks[at + 1])
+  }
 }
