@@ -4,9 +4,12 @@
 part proofs/explanations
 
 import ./placement { is_placement, place, shape_of }
-import ./rules { Reading, Rule, agree, is_best, is_consistent, total_trust }
+import ./rules {
+  Reading, Rule, agree, is_best, is_consistent, is_lower, is_lower_in_clashes, keeps_lower,
+  total_trust,
+}
 import ./search/chains { Chains }
-import ./search/points { Point, has_shape, is_heaviest, weight }
+import ./search/points { Point, has_shape, is_heaviest, is_lowest, weight }
 import ./search/windows { Windows }
 
 type Search = chains(Chains) | windows(Windows)
@@ -18,6 +21,7 @@ pub type Explanations {
   search: Search,
 }
   claim is_placement(@rule, @readings, @points)
+  claim every reading in @readings { @rule.accepts(reading.value) }
   claim match @search {
     :chains(chains) => chains.points == @points and shape_of(@rule) is :chain
     :windows(windows) => windows.points == @points and shape_of(@rule) == :window(windows.width)
@@ -45,14 +49,21 @@ pub fn Explanations.lowest_first(self) -> List<Size> {
 }
 
 pub fn Explanations.best(self) -> List<Size> {
-  claim is_best(@rule, @readings, result)
+  claim is_best(@rule, @readings, result) and keeps_lower(@rule, @readings, result)
 
   picks = match @search {
     :chains(chains) => chains.heaviest()
     :windows(windows) => windows.heaviest()
   }
 
-  @positions_of(picks)
+  kept = @positions_of(picks)
+  prove every other: List<Size> {
+    if is_best(@rule, @readings, other) { is_lower_in_clashes(@rule, @readings, kept, other) }
+  } by {
+    lowest_is_lower(@rule, @readings, @points, picks, kept, other)
+  }
+
+  kept
 }
 
 // Returns a best explanation that keeps this reading, if there is one.
@@ -87,6 +98,7 @@ fn Explanations.positions_of(self, picks: [Size]) -> List<Size> {
   proved require is_heaviest(shape_of(@rule), @points, picks)
   claim is_best(@rule, @readings, result)
   claim every pick in picks { result.has(@points[pick].position) }
+  claim every at in result { picks.any(pick => @points[pick].position == at) }
 
   var positions = picks.map(pick => @points[pick].position)
   positions.sort()

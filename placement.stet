@@ -8,7 +8,7 @@
 // how far it's behind the fastest. Neither can fall as time passes, so the readings that agree make
 // a chain. A rising field's slowest change is 0, and it has no fastest.
 
-import ./rules { Limits, Number, Period, Reading, Rule, Value, agree }
+import ./rules { Limits, Number, Period, Reading, Rule, Value, agree, comes_before, is_lower }
 import ./search/points { Coordinate, Point, Shape, can_follow }
 import ./search/windows { is_in_order }
 
@@ -67,6 +67,8 @@ fn distinct_values(readings: [Reading]) -> List<Value> {
     if reading.value is some(value) { result.has(value) }
   }
 
+  claim are_ascending(result)
+
   var values = readings.filter_map(reading => reading.value)
   values.sort_with((a, b) => is_before(a, b))
   values.dedup()
@@ -74,6 +76,8 @@ fn distinct_values(readings: [Reading]) -> List<Value> {
 }
 
 fn is_before(a: Value, b: Value) -> Bool {
+  claim result == comes_before(a, b)
+
   match (a, b) {
     (:number(first), :number(second)) => first < second
     (:label(first), :label(second)) => first < second
@@ -133,11 +137,20 @@ pub spec fn is_placement(rule: Rule, readings: [Reading], points: [Point]) -> Bo
     }
 }
 
-// One point can follow another exactly when their readings agree.
+// One point can follow another exactly when their readings agree. If they clash, the first is
+// lower.
 pub spec fn is_faithful(rule: Rule, readings: [Reading], a: Point, b: Point) -> Bool {
   a.position < readings.size
     and b.position < readings.size
     and can_follow(shape_of(rule), a, b) == agree(rule, readings[a.position], readings[b.position])
+    and (can_follow(shape_of(rule), a, b)
+      or is_lower(rule, readings[a.position], readings[b.position]))
+}
+
+spec fn are_ascending(values: [Value]) -> Bool {
+  every j in 0..values.size {
+    every i in 0..j { comes_before(values[i], values[j]) }
+  }
 }
 
 spec fn is_point(rule: Rule, readings: [Reading], known: [Value], point: Point) -> Bool {
@@ -158,6 +171,7 @@ spec fn is_at(rule: Rule, known: [Value], value: Value, at: Moment, x: Int, y: I
 
 proof fn placed_pair(rule: Rule, readings: [Reading], known: [Value], a: Point, b: Point) {
   require is_point(rule, readings, known, a) and is_point(rule, readings, known, b)
+  require are_ascending(known)
   require a.x < b.x or (a.x == b.x and a.y <= b.y)
   claim is_faithful(rule, readings, a, b)
 }

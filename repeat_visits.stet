@@ -7,7 +7,7 @@ must not panic
 
 import ./expected { expected_at }
 import ./explanations { Explanations }
-import ./rules { best_leaves_no_room, fits, is_best }
+import ./rules { best_leaves_no_room, fits, is_best, keeps_lower }
 import ./ties { covers, find_ties, is_real, marks, tied_marks }
 
 pub type Number = rules.Number
@@ -153,6 +153,9 @@ pub fn check_field(rule: Rule, readings: [Reading]) -> Finding fails NotANumber 
 
   // What's kept can all be true, and nothing else that can has more trust.
   claim if succeeds { is_best(rule, readings, result.kept) }
+
+  // In a tie, the lower values are kept.
+  claim if succeeds { keeps_lower(rule, readings, result.kept) }
 
   // The missing readings are those with no value, and the suspects are all the rest.
   claim if succeeds {

@@ -102,6 +102,58 @@ pub spec fn is_best(rule: Rule, readings: [Reading], positions: [Size]) -> Bool 
   }
 }
 
+// Wherever a best set clashes with these readings, these have the lower value.
+pub spec fn keeps_lower(rule: Rule, readings: [Reading], kept: [Size]) -> Bool {
+  every other: List<Size> {
+    if is_best(rule, readings, other) { is_lower_in_clashes(rule, readings, kept, other) }
+  }
+}
+
+pub spec fn is_lower_in_clashes(
+  rule: Rule,
+  readings: [Reading],
+  kept: [Size],
+  other: [Size],
+) -> Bool {
+  every at in kept {
+    every rival in other {
+      at < readings.size
+        and rival < readings.size
+        and (agree(rule, readings[at], readings[rival])
+          or is_lower(rule, readings[at], readings[rival]))
+    }
+  }
+}
+
+// Of two readings that clash, whether the first is the lower.
+pub spec fn is_lower(rule: Rule, a: Reading, b: Reading) -> Bool {
+  from = a.value else return false
+  to = b.value else return false
+  :number(first) = from else return comes_before(from, to)
+  :number(second) = to else return comes_before(from, to)
+  change = second.units - first.units
+  elapsed = b.at.micros() - a.at.micros()
+  match rule {
+    :constant | :rising => change > 0
+    :advancing(pace) => change * pace.per.micros() > pace.amount.units * elapsed
+    :limited(limits) => {
+      if elapsed == 0 { return change > 0 }
+
+      // The second has either risen too fast since the first, or too slowly on the way to it.
+      limit = if elapsed > 0 { limits.most } else { limits.least }
+      limit is some(rate) and change * limits.per.micros() > rate.units * elapsed
+    }
+  }
+}
+
+// Numbers come before labels, which go in byte order.
+pub spec fn comes_before(a: Value, b: Value) -> Bool {
+  match a {
+    :number(first) => if b is :number(second) { first < second }
+    :label(first) => b is :label(second) and first < second
+  }
+}
+
 // Whether a reading agrees with all of those at these positions.
 pub spec fn fits(rule: Rule, readings: [Reading], positions: [Size], reading: Reading) -> Bool {
   every at in positions { at < readings.size and agree(rule, readings[at], reading) }

@@ -55,3 +55,34 @@ proof fn best_is_heaviest(rule: Rule, readings: [Reading], points: [Point], best
     same_set(rule, readings, points, other, other.map(pick => points[pick].position).sorted())
   }
 }
+
+proof fn lowest_is_lower(
+  rule: Rule,
+  readings: [Reading],
+  points: [Point],
+  picks: [Size],
+  kept: [Size],
+  other: [Size],
+) {
+  require is_placement(rule, readings, points) and is_best(rule, readings, other)
+  require points.size <= Size.max_items() and other.size <= Size.max_items()
+  require has_shape(shape_of(rule), points, picks) and is_lowest(shape_of(rule), points, picks)
+  require every reading in readings { rule.accepts(reading.value) }
+  require every at in kept { picks.any(pick => points[pick].position == at) }
+  claim is_lower_in_clashes(rule, readings, kept, other)
+
+  best_is_heaviest(rule, readings, points, other)
+  prove every rival in other {
+    pick_of(points, rival) < points.size and points[pick_of(points, rival)].position == rival
+  }
+
+  prove every pick in picks {
+    every rival in other {
+      agree(rule, readings[points[pick].position], readings[rival])
+        or is_lower(rule, readings[points[pick].position], readings[rival])
+    }
+  } by {
+    prove picks_of(points, other).has(pick_of(points, rival))
+    cases pick < pick_of(points, rival)
+  }
+}
