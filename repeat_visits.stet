@@ -7,7 +7,7 @@ must not panic
 
 import ./expected { expected_at }
 import ./explanations { Explanations }
-import ./rules { best_leaves_no_room, fits, is_best, keeps_lower }
+import ./rules { best_leaves_no_room, can_be_kept, fits, is_best, keeps_lower }
 import ./ties { covers, find_ties, is_real, marks, tied_marks }
 
 pub type Number = rules.Number
@@ -191,6 +191,7 @@ pub fn check_field(rule: Rule, readings: [Reading]) -> Finding fails NotANumber 
   claim if succeeds {
     every suspect in result.suspects {
       suspect.is_tied == result.ties.any(tie => tie.suspects.has(suspect.position))
+        and suspect.is_tied == can_be_kept(rule, readings, suspect.position)
     }
   }
 

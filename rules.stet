@@ -102,6 +102,10 @@ pub spec fn is_best(rule: Rule, readings: [Reading], positions: [Size]) -> Bool 
   }
 }
 
+pub spec fn can_be_kept(rule: Rule, readings: [Reading], at: Size) -> Bool {
+  any best: List<Size> { is_best(rule, readings, best) and best.has(at) }
+}
+
 // Wherever a best set clashes with these readings, these have the lower value.
 pub spec fn keeps_lower(rule: Rule, readings: [Reading], kept: [Size]) -> Bool {
   every other: List<Size> {
