@@ -2,10 +2,70 @@
 
 part proofs/proved
 
-import ./repeat_visits { Finding, Reading, Rule, Suspect, Value, check_field }
+import time { Date }
+import ./repeat_visits { Finding, Reading, Rule, Suspect, Value, age_in_years, check_field }
 import ./rules {
   agree, best_leaves_no_room, can_be_kept, fits, is_best, is_consistent, is_lower,
   is_lower_in_clashes, keeps_lower, total_trust,
+}
+
+// If all the values can be true, nothing is blamed, however many gaps there are between them.
+pub proof fn clean_data_is_never_blamed(rule: Rule, readings: [Reading]) {
+  require readings.size <= Size.max_items()
+  require every a in readings {
+    every b in readings { a.value is none or b.value is none or agree(rule, a, b) }
+  }
+
+  claim if check_field(rule, readings) returns finding { finding.suspects.is_empty() }
+}
+
+// A true age in whole years is never blamed, whenever the birthday and the visits fall.
+pub proof fn a_true_age_is_never_blamed(born: Date, readings: [Reading]) {
+  require readings.size <= Size.max_items()
+  require every reading in readings { reading.value is none or is_true_age(born, reading) }
+  claim if check_field(age_in_years, readings) returns finding { finding.suspects.is_empty() }
+
+  prove every a in readings {
+    every b in readings {
+      a.value is none or b.value is none or agree(age_in_years, a, b)
+    }
+  } by {
+    if a.value is not none and b.value is not none { true_ages_agree(born, a, b) }
+  }
+
+  clean_data_is_never_blamed(age_in_years, readings)
+}
+
+// The reading is dated in the years 0 to 9999, and has the age on that date in UTC.
+spec fn is_true_age(born: Date, reading: Reading) -> Bool {
+  today = time.date(reading.at)
+  has_had_birthday =
+    today.month > born.month or (today.month == born.month and today.day >= born.day)
+  age = today.year - born.year - if has_had_birthday { 0 } else { 1 }
+  0 <= reading.at.micros() - today.start_of_day().micros() < 24h.micros()
+    and reading.value is some(:number(number))
+    and number.units == age * 1_000_000
+}
+
+// What's kept has no species that changes, and no tree that shrinks.
+pub proof fn nothing_impossible_is_kept(
+  rule: Rule,
+  readings: [Reading],
+  earlier: Size,
+  later: Size,
+) {
+  require earlier < readings.size and later < readings.size <= Size.max_items()
+  require readings[earlier].at <= readings[later].at
+  claim if check_field(rule, readings) returns finding
+      and finding.kept.has(earlier)
+      and finding.kept.has(later) {
+    (if rule is :constant { readings[earlier].value == readings[later].value })
+      and if rule is :rising {
+        readings[earlier].value is some(:number(first))
+          and readings[later].value is some(:number(second))
+          and first <= second
+      }
+  }
 }
 
 // A missing reading changes nothing about the others, wherever it's put in the list, whenever it's

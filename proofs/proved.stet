@@ -136,3 +136,8 @@ proof fn same_values_fit(
     fits(rule, first, before, reading) == fits(rule, second, after, reading)
   }
 }
+
+proof fn true_ages_agree(born: Date, a: Reading, b: Reading) {
+  require is_true_age(born, a) and is_true_age(born, b)
+  claim agree(age_in_years, a, b)
+}
