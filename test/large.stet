@@ -1,0 +1,47 @@
+// Checks fields of the sizes that README.md gives times for. Generated tests are too small to
+// notice a search that has become quadratic, which would take far longer than the limit here.
+
+import repeat_visits { Limits, Number, Pace, Reading, Rule, check_field, day }
+
+const time_limit = 60s
+
+// One reading an hour, which starts at 0 and goes up by the step. Those that are spoiled are
+// negative, and clash with all that are before them. The first is trusted more, or it would tie
+// with a spoiled second.
+fn hourly(size: Size, step: Int, is_spoiled: fn(Int) -> Bool) -> List<Reading> {
+  List.filled_by(size, at => Reading {
+    at: Moment.epoch() + 1h * at,
+    value: :number(Number(if is_spoiled(at) { -100 * at } else { step * at })),
+    trust: if at == 0 { 2 } else { 1 },
+  })
+}
+
+fn check_large(name: Str, rule: Rule, step: Int, size: Size, is_spoiled: fn(Int) -> Bool) {
+  readings = hourly(size, step, is_spoiled)
+  start = Clock.monotonic()
+  finding = check_field(rule, readings)
+  taken = Clock.monotonic() - start
+  Console.print("{name}: {size} readings, {finding.suspects.size} suspects, {taken}")
+
+  spoiled = List.filled_by(size, at => Size(at)).filter(at => is_spoiled(at))
+  if finding.suspects.map(suspect => suspect.position) != spoiled { panic("the wrong suspects") }
+  if finding.kept.size != size - spoiled.size { panic("the wrong number was kept") }
+  if not finding.ties.is_empty() { panic("there's no tie") }
+  if taken > time_limit { panic("too slow") }
+}
+
+fn main() {
+  cases: List<(Text, Rule, Int)> = [
+    ("constant", :constant, 0),
+    ("rising", :rising, 1),
+    ("level", :rising, 0),
+    ("advancing", :advancing(Pace { amount: 24, per: day, slack: 0.5 }), 1),
+    ("limited", :limited(Limits { least: 0, most: 48, per: day }), 1),
+  ]
+
+  for (name, rule, step) in cases {
+    check_large(name, rule, step, 1_000_000, _ => false)
+    check_large(name, rule, step, 10_000, at => at % 100 == 99)
+    check_large(name, rule, step, 10_000, at => at % 2 == 1)
+  }
+}
