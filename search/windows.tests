@@ -1,6 +1,9 @@
 import ./points { Weight }
 
 fn windows_of(xs_and_trusts: [(Int, Weight)], width: Int) -> Windows {
+  require width >= 0
+  require every i in 1..xs_and_trusts.size { xs_and_trusts[i - 1].0 <= xs_and_trusts[i].0 }
+
   points = List.filled_by(xs_and_trusts.size, at => {
     (x, trust) = xs_and_trusts[at]
     Point { position: at, x, y: 0, trust }
