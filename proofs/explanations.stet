@@ -72,17 +72,4 @@ proof fn lowest_is_lower(
   claim is_lower_in_clashes(rule, readings, kept, other)
 
   best_is_heaviest(rule, readings, points, other)
-  prove every rival in other {
-    pick_of(points, rival) < points.size and points[pick_of(points, rival)].position == rival
-  }
-
-  prove every pick in picks {
-    every rival in other {
-      agree(rule, readings[points[pick].position], readings[rival])
-        or is_lower(rule, readings[points[pick].position], readings[rival])
-    }
-  } by {
-    prove picks_of(points, other).has(pick_of(points, rival))
-    cases pick < pick_of(points, rival)
-  }
 }

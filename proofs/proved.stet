@@ -29,16 +29,6 @@ proof fn moved_is_consistent(
   claim every at in moved(set, to) { set.has(back[at]) }
 
   spec unsorted = set.map(at => to.get(at) else 0)
-  prove every j in 0..set.size {
-    every i in 0..j {
-      unsorted[i] != unsorted[j]
-        and agree(rule, second[unsorted[i]], second[unsorted[j]])
-        and agree(rule, second[unsorted[j]], second[unsorted[i]])
-    }
-  } by {
-    agreement_is_mutual(rule, first[set[i]], first[set[j]])
-  }
-
   prove total_trust(second, unsorted) == total_trust(first, set)
 }
 
@@ -57,7 +47,6 @@ proof fn moved_is_best(
   claim every at in best { moved(best, to).has(to[at]) }
   claim every at in moved(best, to) { best.has(back[at]) }
 
-  pigeonhole_in_range(best, at => at, 0, first.size)
   moved_is_consistent(rule, first, second, to, back, best)
   prove every other: List<Size> {
     if is_consistent(rule, second, other) { total_trust(second, other) <= total_trust(first, best) }
@@ -94,8 +83,9 @@ proof fn kept_stays_kept(
   if after.first_where(other => not agree(rule, second[other], first[at])) is some(clash) {
     agreement_is_mutual(rule, second[clash], first[at])
     prove moved(before, to).has(to[at]) and moved(after, back).has(back[clash])
-    prove is_lower(rule, second[clash], first[at])
-    prove is_lower(rule, first[at], second[clash])
+
+    // These can't both be so.
+    prove is_lower(rule, second[clash], first[at]) and is_lower(rule, first[at], second[clash])
   }
 }
 
@@ -115,7 +105,6 @@ proof fn tied_stays_tied(
     if is_best(rule, first, best) and best.has(at) { can_be_kept(rule, second, to[at]) }
   } by {
     moved_is_best(rule, first, second, to, back, best)
-    prove moved(best, to).has(to[at])
   }
 }
 

@@ -59,7 +59,6 @@ pub fn Chains.heaviest(self) -> List<Size> {
       every at in 0..picks.size { has_no_earlier_clash(:chain, @points, other, picks[at]) }
     }
   } by {
-    prove weight(@points, picks) <= weight(@points, other)
     chain_is_lowest(@points, @links, picks, other, 0)
   }
 
@@ -116,10 +115,6 @@ fn find_links(points: [Point], preference: Preference) -> List<Link> {
 
     // Each link so far is the heaviest chain that ends at its point.
     invariant every i in 0..at { is_link(points, links, i) }
-    invariant if preference is :lowest_index {
-      every i in 0..at { is_lowest_link(points, links, i) }
-    }
-
     invariant every j in 0..at {
       every i in 0..j + 1 { links[i].total <= peaks[j] }
     }

@@ -83,8 +83,6 @@ fn widest_windows(points: [Point], width: Coordinate) -> List<Window> {
 
   var windows = List<Window>(), end: Size = 0, total: i128 = 0
   for start, first in points {
-    invariant windows.size == start and start <= end <= points.size
-
     // The total slides along with the window.
     invariant total == points[start..end].sum(point => point.trust)
 

@@ -95,11 +95,7 @@ proof fn chain_is_lowest(points: [Point], links: [Link], picks: [Size], other: [
   claim every at in from..picks.size { has_no_earlier_clash(:chain, points, other, picks[at]) }
   decreases picks.size - from
 
-  if from + 1 < picks.size {
-    chain_is_lowest(points, links, picks, other, from + 1)
-    prove has_no_earlier_clash(:chain, points, other, picks[from + 1])
-    prove is_lowest_link(points, links, picks[from + 1])
-  }
+  if from + 1 < picks.size { chain_is_lowest(points, links, picks, other, from + 1) }
 
   lighter_points_cannot_clash(points, links, other, picks[from], 0)
 }
@@ -126,10 +122,7 @@ proof fn lighter_points_cannot_clash(
   if from == other.size { return }
   lighter_points_cannot_clash(points, links, other, pick, from + 1)
   link_is_limit(points, links, other[..from + 1])
-  if from + 1 < other.size {
-    heaviest_meets_its_links(points, links, other, from + 1)
-    prove is_link(points, links, other[from + 1])
-  }
+  if from + 1 < other.size { heaviest_meets_its_links(points, links, other, from + 1) }
 }
 
 // Each part of a heaviest chain, up to any of its points, is as heavy as that point's link.
@@ -140,8 +133,5 @@ proof fn heaviest_meets_its_links(points: [Point], links: [Link], picks: [Size],
   claim links[picks[at]].total <= weight(points, picks[..at + 1])
   decreases picks.size - at
 
-  if at + 1 < picks.size {
-    heaviest_meets_its_links(points, links, picks, at + 1)
-    prove is_link(points, links, picks[at + 1])
-  }
+  if at + 1 < picks.size { heaviest_meets_its_links(points, links, picks, at + 1) }
 }
