@@ -10,7 +10,7 @@ SPEC.md doesn't settle these. Each has the answer that the package gives today.
 ## Rules that must always hold
 1. The observations that are kept can all be true together.
 2. No other set of observations that can all be true has more trust in total.
-3. A missing observation is never a suspect, and never makes another one a suspect.
+3. A missing observation is never a suspect, and never changes which others are, even in a tie.
 4. If an equally good explanation blames different observations, I'm told. Every tie that I'm told of is real.
 5. A suspect's expected range has exactly the values that would have fitted with what's kept.
 6. Every observation is accounted for, as kept, suspect or missing, and a bad value in one field doesn't count against another field.
@@ -20,6 +20,6 @@ SPEC.md doesn't settle these. Each has the answer that the package gives today.
 - Two observations that are identical both count, so a duplicated row doubles its trust.
 - A suspect's range is worked out from what's kept, and not from the other suspects. Two suspects that are each corrected within range may still clash with each other.
 - A tied suspect's range goes by the explanation that was chosen.
-- In a tie the lower values are kept: lower for their dates if the rule has a rate, and numbers before labels, which go in byte order. The order of the observations doesn't affect who's blamed.
+- In a tie the lower values are kept: lower for their dates if the rule has a rate, and numbers before labels, which go in byte order. The order of the observations doesn't affect who's blamed, or which ties are reported.
 - Ties may overlap, as when three values are equally trusted. Each is an alternative to what's kept, and two that overlap can't be applied together.
-- If several values can't be checked, the failure names one in the first observation that has any.
+- If several values can't be checked, the failure names one in the first observation that has any. That's the first in the list, and not the earliest.

@@ -50,7 +50,7 @@ demo/main.stet checks a survey of several trees from a CSV file, with all four k
 | `:constant` | Never changes. Only this rule takes labels as well as numbers. |
 | `:rising` | Never falls. It may stay level. |
 | `:advancing(Pace { amount: 24, per: day, slack: 0.5 })` | Keeps step with time. Any two readings may be off that pace by the slack, which is 0 if you leave it out. |
-| `age_in_years` | Is an age in whole years. This is an advancing rule with just over a year of slack, so an age that's off by one may pass. |
+| `age_in_years` | Is an age in whole years. This is an advancing rule with just over a year of slack, so an age that's off by one may pass, and within days of a birthday so may one that's off by two. |
 | `:limited(Limits { least: -0.5, most: 1, per: year })` | Changes no faster than this. A fall is negative, and either limit can be left out. |
 
 Numbers and trust are exact decimals with six places, and trust is above 0. A period is any positive Duration. The package has `day`, and `year`, which is 365.2425 days.
@@ -73,18 +73,24 @@ Observations can be in any order, and a Finding refers to them by their position
 Time grows with the number of readings times the number of suspects, and at worst time and the size of the ties grow with the square of the readings. One field with 10,000 readings takes about 10 ms if 1% are bad, and 0.3 s if half are. A million clean readings take 0.2 s.
 
 ## What's proved
-These hold for every input. rules.stet defines what each rule allows, and the claims are in repeat_visits.stet.
-- The kept observations all have values, and every two of them satisfy the rule. No other such set has more trust.
-- An observation is listed as missing exactly when it has no value, and every other one that isn't kept is a suspect. A suspect always clashes with a value that's kept, so a gap is never the reason.
+These hold for every input. rules.stet defines what each rule allows, and the claims are in repeat_visits.stet and proved.stet.
+- The kept observations all have values, and every two of them satisfy the rule. No other such set has more trust. In particular, what's kept of a constant field never changes, and what's kept of a rising one never falls.
+- An observation is listed as missing exactly when it has no value, and every other one that isn't kept is a suspect. Each is listed once, and in order. A suspect always clashes with a value that's kept, and if every two values agree, nothing is blamed.
+- Adding or removing missing observations, or changing the order, doesn't change who's kept or blamed, even in a tie. Nor does it change a suspect's `is_tied`, or the values in its range. That `ties` groups them in the same way is only tested.
 - A suspect's range includes exactly the values that would fit with all that's kept, and never its own.
-- Every tie is an equally good explanation that blames different observations. Wherever any equally good explanation differs from the chosen one, a tie names that observation, and `is_tied` is true of just the suspects that a tie names.
-- `check` gives each field the result of `check_field` on that field's own values. Both calls fail only for the reasons above, and always do for those.
-- Neither call can panic or overflow, short of running out of memory, and `check_field` always ends.
+- Every tie is an equally good explanation that blames different observations. Wherever any equally good explanation differs from the chosen one, a tie names that observation. `is_tied` is true of just the suspects that such an explanation keeps.
+- Wherever an equally good explanation clashes with what's kept, the kept value is the lower, as NOTES.md defines it.
+- `age_in_years` blames nothing if every age is true, for any birthday and any visits in the years 0 to 9999. An age goes by the date in UTC, and a February 29 birthday falls on March 1 in other years.
+- `check` gives each field the result of `check_field` on that field's own values.
+- Both calls fail only for the reasons above, and always do for those. `NotANumber` names the first label. `BadValue` names a bad value in the first observation that has one, with the right reason.
+- Neither call can panic or overflow, short of running out of memory, and both always end.
 
 ## What's only tested
-- That those definitions mean what the table of rules says. Results are compared with a separate, plain version that tries every subset of up to 8 observations.
-- That adding missing observations changes nothing else, and that the order of the observations doesn't change who's blamed.
-- Which side of a tie is kept, that unrelated ties are reported apart, and that suspects and missing observations are listed once each and in order.
-- That `age_in_years` never blames a true age, which position and reason a failure gives, and the text of values, ranges and failures.
+- That those definitions mean what the table of rules says. Results are compared with a separate, plain version that tries every subset of up to 8 observations. It's given labels, times from a microsecond to thousands of years apart, and numbers from a millionth to trillions.
+- How the disputed observations are grouped into ties: that unrelated ties are reported apart, that a steady drift gives only a few, and that gaps and order don't change them.
+- That `Expected.includes`, which the claims about ranges use, takes in a range's ends and nothing past them.
+- The exact lengths of `day` and `year`, and that the slack of `age_in_years` is no more than 1.01, so that it does blame a wrong age.
+- The text of values, ranges and failures.
+- Speed. test/large.stet checks the sizes above, with a limit that's only meant to catch a search that has become quadratic. The times themselves were measured by hand.
 
 A trust of 0 or less, a negative slack, a period that isn't positive, and limits in the wrong order are checked where your program makes them, and panic there. For a trust that comes from outside, use `Trust.of(number)`, which returns none instead.

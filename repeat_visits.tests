@@ -324,6 +324,12 @@ test "an age can't stand still for 369 days, or go up by two in 361" {
   expect check_field(age_in_years, [first, second]).blamed() == [1]
 }
 
+test "on the eve of a birthday, an age that's too high by two can pass" {
+  first = Reading { at: june(2021), value: :number(30) }
+  second = Reading { at: june(2022) - day, value: :number(32) }
+  expect check_field(age_in_years, [first, second]).blamed() == []
+}
+
 // The days on each side of a birthday are where a true age is furthest from the pace. These lives
 // span 1900 and 2100, which have no leap day.
 test "a true age is never blamed" {
