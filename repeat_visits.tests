@@ -440,6 +440,16 @@ test "a steady drift, where every stretch ties, is reported in a few ties" {
   expect finding.ties.size == 9
 }
 
+// The true history could cross from the old meter to the new one at any of their values.
+test "a meter that's replaced, and counts the same values again, is one tie" {
+  finding = check_field(:rising, daily(List.filled_by(1000, at => Number(at % 500))))
+  expect finding.ties.size == 1
+  expect finding.ties[0] == Tie {
+    kept: List.filled_by(499, at => 500 + at),
+    suspects: List.filled_by(499, at => 1 + at),
+  }
+}
+
 test "a trust, a slack or a period that's out of range can't be made" {
   expect Trust.of(0) is none and Trust.of(-1) is none and Trust.of(0.000001) is not none
   expect Slack.of(-0.000001) is none and Slack.of(0) is not none
