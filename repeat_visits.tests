@@ -1,7 +1,7 @@
 import random
 import time
 import ./model { best_sets, can_hold }
-import ./samples { PlainRule, Visit, Visits, at_each_scale }
+import ./samples { Amount, PlainRule, Scale, Visit, Visits, at_each_scale }
 
 fn june(of_year: Int) -> Moment {
   (time.Date.of(of_year, 6, 1) else panic("that's a date")).start_of_day()
@@ -410,6 +410,16 @@ test "no tie is two smaller ones joined" (plain: PlainRule, visits: Visits) {
   }
 }
 
+type Series = List<Amount> where it.size <= 40
+
+// Visits are too few, and too unevenly trusted, to have one tie inside another very often.
+test "no tie only repeats suspects that another has" (plain: PlainRule, series: Series) {
+  rule = Scale.whole.rule(plain)
+  ties = check_field(rule, daily(series.map(amount => Number(amount)))).ties
+  groups = ties.map(tie => Set.of(tie.suspects))
+  for group in groups { expect groups.count(other => other.has_all(group)) == 1 }
+}
+
 test "the furthest dates, largest values and steepest rates are compared exactly" {
   (least, most) = (Number.units(Int.min_value()), Number.units(Int.max_value()))
   (first, last) = (Moment.from_seconds(-576_460_752_303), Moment.from_seconds(576_460_752_303))
@@ -448,6 +458,27 @@ test "a meter that's replaced, and counts the same values again, is one tie" {
     kept: List.filled_by(499, at => 500 + at),
     suspects: List.filled_by(499, at => 1 + at),
   }
+}
+
+type Cycle = Int where 1 <= it <= 60
+
+// Each rule is broken just where the count starts again.
+test "however often a count restarts, its ties have at most two positions for each reading" (
+  cycle: Cycle,
+  size: u8,
+) {
+  (rule, step): (Rule, Int) = each(
+    (:constant, 0),
+    (:rising, 1),
+    (:advancing(Pace { amount: 1, per: day }), 1),
+    (:limited(Limits { least: 0, most: 2, per: day }), 1),
+    (:limited(Limits { least: -2, most: 0, per: day }), -1),
+    (:limited(Limits { most: 0, per: day }), -1),
+  )
+
+  counts = List.filled_by(size, at => if step == 0 { at / cycle } else { step * (at % cycle) })
+  ties = check_field(rule, daily(counts.map(count => Number(count)))).ties
+  expect ties.sum(tie => tie.kept.size + tie.suspects.size) <= 2 * counts.size
 }
 
 test "a trust, a slack or a period that's out of range can't be made" {
