@@ -21,5 +21,6 @@ SPEC.md doesn't settle these. Each has the answer that the package gives today.
 - A suspect's range is worked out from what's kept, and not from the other suspects. Two suspects that are each corrected within range may still clash with each other.
 - A tied suspect's range goes by the explanation that was chosen.
 - In a tie the lower values are kept: lower for their dates if the rule has a rate, and numbers before labels, which go in byte order. The order of the observations doesn't affect who's blamed, or which ties are reported.
+- A tie isn't listed if a larger one has all its suspects. So a meter that's replaced, and counts the same values again, is one tie, though part of that swap may be just as good.
 - Ties may overlap, as when three values are equally trusted. Each is an alternative to what's kept, and two that overlap can't be applied together.
 - If several values can't be checked, the failure names one in the first observation that has any. That's the first in the list, and not the earliest.

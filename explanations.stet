@@ -40,12 +40,16 @@ pub fn Explanations.new(rule: Rule, readings: [Reading]) -> Explanations {
   Explanations { rule, readings, points, search }
 }
 
-// The positions of the readings that have values, in the order of their points.
-pub fn Explanations.lowest_first(self) -> List<Size> {
+// The positions of the readings that have values. A caller who tries `best_with` in this order, and
+// skips the readings that it has already seen kept, reaches every disputed one in few explanations.
+pub fn Explanations.covering_order(self) -> List<Size> {
   claim every at in result { at < @readings.size }
   claim every at, reading in @readings { reading.value is none or result.has(at) }
 
-  @points.map(point => point.position)
+  match @search {
+    :chains(chains) => chains.furthest_first().map(pick => @points[pick].position)
+    :windows(_) => @points.map(point => point.position)
+  }
 }
 
 pub fn Explanations.best(self) -> List<Size> {

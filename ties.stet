@@ -25,9 +25,9 @@ pub fn find_ties(explanations: Explanations, kept: [Size]) -> List<Tie> {
   is_kept = marks(kept, size)
   var ties = List<Tie>(), is_tied = List.filled(size, false)
 
-  // In this order a steady drift, where every window ties, takes a few ties and not one for each
-  // reading.
-  order = explanations.lowest_first()
+  // Any order would name every reading. This one keeps a tie from being reported again as part of a
+  // larger one, which would make the ties of a drift or a restart grow with the square of its size.
+  order = explanations.covering_order()
   for done, position in order {
     invariant every at in 0..size {
       if is_tied[at] { ties.any(tie => tie.suspects.has(at)) }

@@ -92,6 +92,43 @@ pub fn Chains.heaviest_with(self, pick: Size) -> List<Size>? {
   before + after[1..]
 }
 
+// Every point's index. Those whose own chains have the most points outside the heaviest come first.
+pub fn Chains.furthest_first(self) -> List<Size> {
+  claim every pick in result { pick < @points.size }
+  claim every pick in 0..@points.size { result.has(pick) }
+
+  size = @points.size
+  var is_outside = List.filled(size, true)
+  for pick in @heaviest() { is_outside[pick] = false }
+  before = count_along(@links, is_outside)
+  after = count_along(@mirrored_links, is_outside.reversed()).reversed()
+  var distances = List.filled_by(size, pick => Distance { pick, count: before[pick] + after[pick] })
+  distances.sort_with((a, b) => a.count > b.count)
+  distances.map(distance => distance.pick)
+}
+
+data Distance { pick: Size, count: Int }
+
+// For each link, how many points are marked in the chain that ends there.
+fn count_along(links: [Link], is_marked: [Bool]) -> List<Size> {
+  proved require is_marked.size == links.size
+  proved require every at, link in links {
+    if link.previous is some(previous) { previous < at }
+  }
+
+  claim result.size == links.size
+
+  var counts = List<Size>()
+  for at, link in links {
+    invariant counts.size == at and every count in counts { count <= at }
+
+    earlier = if link.previous is some(previous) { counts[previous] } else { 0 }
+    counts.push(if is_marked[at] { earlier + 1 } else { earlier })
+  }
+
+  counts
+}
+
 fn mirror(picks: [Size], size: Size) -> List<Size> {
   proved require every pick in picks { pick < size }
   claim are_images(picks, result, size)

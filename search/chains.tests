@@ -30,6 +30,12 @@ test "a point that's in no heaviest chain has none" {
   expect chains_of([(1, 1), (9, 1), (2, 1), (3, 1)]).heaviest_with(1) is none
 }
 
+test "the points whose chains stray furthest from the heaviest come first" {
+  chains = chains_of([(3, 1), (1, 1), (4, 1), (2, 1), (5, 1), (3, 1)])
+  expect chains.heaviest() == [0, 2, 4] and chains.heaviest_with(5) == [1, 3, 5]
+  expect chains.furthest_first()[..3] == [5, 3, 1]
+}
+
 test "the heaviest chain with a point leaves the ties on each side of it alone" {
   chains = chains_of([(2, 1), (1, 1), (4, 1), (3, 1), (6, 1), (5, 1)])
   expect chains.heaviest() == [0, 2, 4]
