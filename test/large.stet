@@ -17,13 +17,17 @@ fn hourly(size: Size, step: Int, is_spoiled: fn(Int) -> Bool) -> List<Reading> {
 }
 
 fn check_large(name: Str, rule: Rule, step: Int, size: Size, is_spoiled: fn(Int) -> Bool) {
-  readings = hourly(size, step, is_spoiled)
+  spoiled = List.filled_by(size, at => Size(at)).filter(at => is_spoiled(at))
+  check_blames(name, rule, hourly(size, step, is_spoiled), spoiled)
+}
+
+fn check_blames(name: Str, rule: Rule, readings: [Reading], spoiled: [Size]) {
+  size = readings.size
   start = Clock.monotonic()
   finding = check_field(rule, readings)
   taken = Clock.monotonic() - start
   Console.print("{name}: {size} readings, {finding.suspects.size} suspects, {taken}")
 
-  spoiled = List.filled_by(size, at => Size(at)).filter(at => is_spoiled(at))
   if finding.suspects.map(suspect => suspect.position) != spoiled { panic("the wrong suspects") }
   if finding.kept.size != size - spoiled.size { panic("the wrong number was kept") }
   if not finding.ties.is_empty() { panic("there's no tie") }
@@ -44,4 +48,8 @@ fn main() {
     check_large(name, rule, step, 10_000, at => at % 100 == 99)
     check_large(name, rule, step, 10_000, at => at % 2 == 1)
   }
+
+  var readings = hourly(1_000_000, 1, _ => false)
+  readings[0] = Reading { ..readings[0], value: :number(9_000_000), trust: 500_000 }
+  check_blames("one trusted slip", :rising, readings, [0])
 }
