@@ -1,6 +1,7 @@
 // Checks fields of the sizes that README.md gives times for. Generated tests are too small to
 // notice a search that has become quadratic, which would take far longer than the limit here.
 
+import random
 import repeat_visits { Limits, Number, Pace, Reading, Rule, check_field, day }
 
 const time_limit = 60s
@@ -19,6 +20,24 @@ fn hourly(size: Size, step: Int, is_spoiled: fn(Int) -> Bool) -> List<Reading> {
 fn check_large(name: Str, rule: Rule, step: Int, size: Size, is_spoiled: fn(Int) -> Bool) {
   spoiled = List.filled_by(size, at => Size(at)).filter(at => is_spoiled(at))
   check_blames(name, rule, hourly(size, step, is_spoiled), spoiled)
+}
+
+// A few suspects cost little, wherever they are and however they're trusted. Each is far too high
+// and in the first quarter, or far too low and in the last, so it clashes with more than all of
+// them together are worth.
+fn check_few_slips(name: Str, rule: Rule, step: Int, edit rng: random.Rng) {
+  size = 1_000_000
+  count = 1 + rng.below(4)
+  var readings = hourly(size, step, _ => false), spoiled = Set<Size>()
+  for _ in 0..count {
+    offset = rng.below(size / 4)
+    (at, value) = if rng.below(2) == 0 { (offset, 9 * size) } else { (size - 1 - offset, -size) }
+    readings[at].value = :number(Number(value))
+    readings[at].trust = Number(1 + rng.below(size * 7 / 10 / count))
+    spoiled.add(at)
+  }
+
+  check_blames(name, rule, readings, spoiled.keys().sorted())
 }
 
 fn check_blames(name: Str, rule: Rule, readings: [Reading], spoiled: [Size]) {
@@ -43,10 +62,12 @@ fn main() {
     ("limited", :limited(Limits { least: 0, most: 48, per: day }), 1),
   ]
 
+  var rng = random.new(1)
   for (name, rule, step) in cases {
     check_large(name, rule, step, 1_000_000, _ => false)
     check_large(name, rule, step, 10_000, at => at % 100 == 99)
     check_large(name, rule, step, 10_000, at => at % 2 == 1)
+    for _ in 0..4 { check_few_slips(name, rule, step, edit rng) }
   }
 
   var readings = hourly(1_000_000, 1, _ => false)
