@@ -144,21 +144,20 @@ fn find_links(points: [Point], preference: Preference) -> List<Link> {
     every at in 0..points.size { is_lowest_link(points, result, at) }
   }
 
-  // peaks[i] is the greatest total in links[..=i]. It ends a search as soon as nothing earlier can
-  // do as well, which in clean data is after a step or two.
-  var links = List<Link>(), peaks = List<i128>()
+  // All of links[lighter_from[i]..i] are lighter than links[i], so a search that has already done
+  // as well as that link skips them. In clean data they go back to the start, and a suspect,
+  // however heavy, only adds a step or two.
+  var links = List<Link>(), lighter_from = List<Size>()
   for at, point in points {
-    invariant links.size == at and peaks.size == at
+    invariant links.size == at and are_lighter_runs(links, lighter_from)
 
     // Each link so far is the heaviest chain that ends at its point.
     invariant every i in 0..at { is_link(points, links, i) }
-    invariant every j in 0..at {
-      every i in 0..j + 1 { links[i].total <= peaks[j] }
-    }
 
-    var best = Link { total: 0, previous: none }
-    for earlier in reverse 0..at {
-      invariant every i in earlier..at {
+    var best = Link { total: 0, previous: none }, searched: Size = at
+    while searched > 0 {
+      invariant searched <= at
+      invariant every i in searched..at {
         if points[i].y <= point.y { links[i].total <= best.total }
       }
 
@@ -168,25 +167,42 @@ fn find_links(points: [Point], preference: Preference) -> List<Link> {
       }
 
       invariant if preference is :lowest_index and best.previous is some(previous) {
-        every i in earlier..previous {
+        every i in searched..previous {
           if points[i].y <= point.y { links[i].total < best.total }
         }
       }
 
-      if peaks[earlier] < best.total { break }
-      if points[earlier].y > point.y { continue }
+      decreases searched
+
+      earlier = searched - 1
       total = links[earlier].total
-      if total > best.total or (total == best.total and preference is :lowest_index) {
-        best = Link { total, previous: earlier }
-      }
+      is_better = total > best.total or (total == best.total and preference is :lowest_index)
+      if is_better and points[earlier].y <= point.y { best = Link { total, previous: earlier } }
+      searched = if total <= best.total { lighter_from[earlier] } else { earlier }
     }
 
     best.total += point.trust
-    peaks.push(max(peaks.last() else 0, best.total))
+    lighter_from.push(start_of_lighter(links, lighter_from, best.total))
     links.push(best)
   }
 
   links
+}
+
+// Where the links that are all lighter than this total begin, going back from the last.
+fn start_of_lighter(links: [Link], lighter_from: [Size], total: i128) -> Size {
+  proved require are_lighter_runs(links, lighter_from)
+  claim result <= links.size and every i in result..links.size { links[i].total < total }
+
+  var start: Size = links.size
+  while start > 0 and links[start - 1].total < total {
+    invariant start <= links.size and every i in start..links.size { links[i].total < total }
+    decreases start
+
+    start = lighter_from[start - 1]
+  }
+
+  start
 }
 
 fn chain_to(points: [Point], links: [Link], last: Size) -> List<Size> {

@@ -20,6 +20,12 @@ spec fn is_link(points: [Point], links: [Link], at: Int) -> Bool {
   }
 }
 
+spec fn are_lighter_runs(links: [Link], lighter_from: [Size]) -> Bool {
+  lighter_from.size == links.size and every at, from in lighter_from {
+    from <= at and every i in from..at { links[i].total < links[at].total }
+  }
+}
+
 proof fn link_is_limit(points: [Point], links: [Link], picks: [Size]) {
   require are_links(points, links)
   claim if has_shape(:chain, points, picks) and picks.last() is some(last) {
