@@ -50,14 +50,14 @@ demo/main.stet checks a survey of several trees from a CSV file, with all four k
 | `:constant` | Never changes. Only this rule takes labels as well as numbers. |
 | `:rising` | Never falls. It may stay level. |
 | `:advancing(Pace { amount: 24, per: day, slack: 0.5 })` | Keeps step with time. Any two readings may be off that pace by the slack, which is 0 if you leave it out. |
-| `age_in_years` | Is an age in whole years. This is an advancing rule with just over a year of slack, so an age that's off by one may pass, and within days of a birthday so may one that's off by two. |
+| `age_in_years` | Is an age in whole years. This is an advancing rule with just over a year of slack, so an age that's off by one may pass, even if it has gone down, and within days of a birthday so may one that's off by two. |
 | `:limited(Limits { least: -0.5, most: 1, per: year })` | Changes no faster than this. A fall is negative, and either limit can be left out. |
 
-Numbers and trust are exact decimals with six places, and trust is above 0. A period is any positive Duration. The package has `day`, and `year`, which is 365.2425 days.
+Numbers and trust are exact decimals with six places, and trust is above 0. A period is any positive Duration. The package has `day`, and `year`, which is 365.2425 days. So a limit of 1 a `year` allows only 0.999336 in 365 days.
 
 ## Calls
 - `check(fields, observations)` returns a Finding for each field. Leave a field out of an observation if it wasn't observed. The call fails with `BadValue` if a field has no rule, or has a label where its rule needs a number.
-- `check_field(rule, readings)` checks a single field, and fails with `NotANumber` for such a label. Use it if a visit's fields aren't all trusted alike. `readings_of(observations, field)` gives you readings to adjust.
+- `check_field(rule, readings)` checks a single field, and fails with `NotANumber` for such a label. Use it if a visit's fields aren't all trusted alike. `readings_of(observations, field)` gives you readings to adjust. It can't tell a misspelled field from one that was never observed, and returns every reading as missing.
 
 Observations can be in any order, and a Finding refers to them by their positions in your list.
 
@@ -70,7 +70,7 @@ Observations can be in any order, and a Finding refers to them by their position
 
 **Look at `is_tied` before you discard a suspect.** If it's true, the data gives as much reason to blame something else. The ties name every observation that's in dispute, but don't list every combination.
 
-Time grows with the number of readings times the number of suspects, and at worst time and the size of the ties grow with the square of the readings. One field with 10,000 readings takes about 10 ms if 1% are bad, and 0.3 s if half are. A million clean readings take 0.2 s.
+Time grows with the number of readings times the number of suspects, however they're trusted. One field with 10,000 readings takes about 10 ms if 1% are bad, and 0.3 s if half are. A million readings take 0.2 s if they're clean or have only a few suspects, but 45 s if 1% are bad. At worst the ties' size grows with the square of the readings too, as when two long stretches tie and one has many small ties of its own. That can take over 1 GB for 40,000 readings.
 
 ## What's proved
 These hold for every input. rules.stet defines what each rule allows, and the claims are in repeat_visits.stet and proved.stet.
@@ -87,10 +87,10 @@ These hold for every input. rules.stet defines what each rule allows, and the cl
 
 ## What's only tested
 - That those definitions mean what the table of rules says. Results are compared with a separate, plain version that tries every subset of up to 8 observations. It's given labels, times from a microsecond to thousands of years apart, and numbers from a millionth to trillions.
-- How the disputed observations are grouped into ties: that unrelated ties are reported apart, that a steady drift gives only a few, and that gaps and order don't change them.
+- How the disputed observations are grouped into ties: that unrelated ties are reported apart, that none is inside another, that they stay small when an advancing field drifts or a count restarts, and that gaps and order don't change them.
 - That `Expected.includes`, which the claims about ranges use, takes in a range's ends and nothing past them.
 - The exact lengths of `day` and `year`, and that the slack of `age_in_years` is no more than 1.01, so that it does blame a wrong age.
 - The text of values, ranges and failures.
-- Speed. test/large.stet checks the sizes above, with a limit that's only meant to catch a search that has become quadratic. The times themselves were measured by hand.
+- Speed. test/large.stet checks 10,000 readings with many suspects and a million with a few, with a limit that's only meant to catch a search that has become quadratic. The times themselves were measured by hand.
 
 A trust of 0 or less, a negative slack, a period that isn't positive, and limits in the wrong order are checked where your program makes them, and panic there. For a trust that comes from outside, use `Trust.of(number)`, which returns none instead.

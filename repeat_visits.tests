@@ -258,6 +258,10 @@ test "a field that was never observed is missing throughout" {
   expect check(tree_fields(), [tree(2020, "oak", none)])["height"].missing == [0]
 }
 
+test "readings_of takes a misspelled field for one that was never observed" {
+  expect check_field(:rising, readings_of([tree(2020, "oak", 10)], "hieght")).missing == [0]
+}
+
 test "a misspelled field is refused, and so is a label for a number" {
   var visits = [tree(2020, "oak", 10), tree(2021, "oak", none)]
   (field, reason, message): (Text, Reason, Text) = each(
@@ -328,6 +332,16 @@ test "on the eve of a birthday, an age that's too high by two can pass" {
   first = Reading { at: june(2021), value: :number(30) }
   second = Reading { at: june(2022) - day, value: :number(32) }
   expect check_field(age_in_years, [first, second]).blamed() == []
+}
+
+test "an age that's off by one can pass, even if it has gone down" {
+  expect check_field(age_in_years, yearly([30, 30, 32, 33])).blamed() == []
+  expect check_field(age_in_years, daily([31, 30])).blamed() == []
+}
+
+test "a limit for a year allows a little less than that in 365 days" {
+  finding = check_field(:limited(Limits { least: 0, most: 1, per: year }), yearly([none, 30, 31]))
+  expect finding.ranges() == ["30 to 30.999336"]
 }
 
 // The days on each side of a birthday are where a true age is furthest from the pace. These lives
