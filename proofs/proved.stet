@@ -77,6 +77,8 @@ proof fn kept_stays_kept(
   if after.has(to[at]) { return }
   moved_is_best(rule, first, second, to, back, before)
   moved_is_best(rule, second, first, back, to, after)
+
+  // Each set has the lower value wherever they clash, so they can't clash.
   prove is_lower_in_clashes(rule, first, before, moved(after, back))
   prove is_lower_in_clashes(rule, second, after, moved(before, to))
   best_leaves_no_room(rule, second, after, to[at])

@@ -156,7 +156,6 @@ fn find_links(points: [Point], preference: Preference) -> List<Link> {
 
     var best = Link { total: 0, previous: none }, searched: Size = at
     while searched > 0 {
-      invariant searched <= at
       invariant every i in searched..at {
         if points[i].y <= point.y { links[i].total <= best.total }
       }
@@ -196,7 +195,6 @@ fn start_of_lighter(links: [Link], lighter_from: [Size], total: i128) -> Size {
 
   var start: Size = links.size
   while start > 0 and links[start - 1].total < total {
-    invariant start <= links.size and every i in start..links.size { links[i].total < total }
     decreases start
 
     start = lighter_from[start - 1]
