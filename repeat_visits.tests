@@ -334,9 +334,28 @@ test "on the eve of a birthday, an age that's too high by two can pass" {
   expect check_field(age_in_years, [first, second]).blamed() == []
 }
 
-test "an age that's off by one can pass, even if it has gone down" {
-  expect check_field(age_in_years, yearly([30, 30, 32, 33])).blamed() == []
-  expect check_field(age_in_years, daily([31, 30])).blamed() == []
+test "a pace of 1 a year with slack keeps ages that are off by one, even if they've gone down" {
+  rule = Rule.advancing(Pace { amount: 1, per: year, slack: 1.01 })
+  expect check_field(rule, yearly([30, 30, 32, 33])).kept == [0, 1, 2, 3]
+  expect check_field(rule, [aged(31, "2024-06-01"), aged(30, "2024-06-02")]).kept == [0, 1]
+}
+
+fn aged(age: Number, date: Str, trust: Trust = 1, time_of_day: Duration = 0s) -> Reading {
+  midnight = (time.Date.parse(date) else panic("that's a date")).start_of_day()
+  Reading { at: midnight + time_of_day, value: :number(age), trust }
+}
+
+test "an age that goes down overnight is a tie, and the younger is kept" {
+  finding = check_field(age_in_years, [aged(31, "2024-06-01"), aged(30, "2024-06-02")])
+  expect finding.kept == [1] and finding.ties == [Tie { kept: [1], suspects: [0] }]
+  expect finding.suspects
+    == [Suspect { position: 0, value: :number(31), expected: :between(29, 30), is_tied: true }]
+}
+
+test "an age that's off by one is blamed" {
+  finding = check_field(age_in_years, yearly([30, 30, 32, 33]))
+  expect finding.blamed() == [1] and finding.ties == []
+  expect finding.suspects[0].expected == :exactly(:number(31))
 }
 
 test "a limit for a year allows a little less than that in 365 days" {
