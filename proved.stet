@@ -47,6 +47,31 @@ spec fn is_true_age(born: Date, reading: Reading) -> Bool {
     and number.units == age * 1_000_000
 }
 
+// One birth gives every age that's kept.
+pub proof fn one_birth_explains_the_kept_ages(readings: [Reading]) {
+  require readings.size <= Size.max_items()
+  claim if check_field(age_in_years, readings) returns finding {
+    any born: Birth { explains_all(born, readings, finding.kept) }
+  }
+}
+
+// The birthday is any day of a leap year, whatever the year of birth.
+pub data Birth { year: Int, month: time.Month, day: time.Day }
+  where day <= time.days_in_month(2000, month)
+
+spec fn explains_all(born: Birth, readings: [Reading], positions: [Size]) -> Bool {
+  every at in positions { at < readings.size and explains(born, readings[at]) }
+}
+
+// Apart from any fraction, the reading has the age on its date in UTC.
+spec fn explains(born: Birth, reading: Reading) -> Bool {
+  today = time.date(reading.at)
+  has_had_birthday =
+    today.month > born.month or (today.month == born.month and today.day >= born.day)
+  age = today.year - born.year - if has_had_birthday { 0 } else { 1 }
+  reading.value is some(:number(number)) and age * 1_000_000 <= number.units < (age + 1) * 1_000_000
+}
+
 // What's kept has no species that changes, and no tree that shrinks.
 pub proof fn nothing_impossible_is_kept(
   rule: Rule,

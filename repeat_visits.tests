@@ -1,7 +1,9 @@
 import random
 import time
-import ./model { best_sets, can_hold }
-import ./samples { Amount, PlainRule, Scale, Visit, Visits, at_each_scale }
+import ./model { best_sets, can_hold, latest_birth }
+import ./samples {
+  AgeVisits, Amount, PlainRule, Scale, Visit, Visits, ages_in_each_era, at_each_scale,
+}
 
 fn june(of_year: Int) -> Moment {
   (time.Date.of(of_year, 6, 1) else panic("that's a date")).start_of_day()
@@ -134,6 +136,11 @@ test "an exact pace can call for a value that no Number has" {
 test "a range has exactly the values that would fit" (plain: PlainRule, visits: Visits) {
   (rule, readings) = at_each_scale(plain, visits)
   finding = check_field(rule, readings)
+  if plain is :age {
+    expect_whole_ranges(finding, readings)
+    return
+  }
+
   for suspect in finding.suspects {
     ends: List<Number> = match suspect.expected {
       :exactly(:number(end)) | :at_least(end) | :at_most(end) => [end]
@@ -148,6 +155,24 @@ test "a range has exactly the values that would fit" (plain: PlainRule, visits: 
     for value in numbers.map(n => Value.number(n)) + readings.filter_map(each => each.value) {
       corrected = Reading { ..readings[suspect.position], value }
       expect suspect.expected.includes(value) == can_hold(rule, kept + [corrected])
+    }
+  }
+}
+
+// An age's range runs from the least to the greatest whole age that would fit.
+fn expect_whole_ranges(finding: Finding, readings: [Reading]) {
+  kept = finding.kept.map(at => readings[at])
+  for suspect in finding.suspects {
+    (low, high) = match suspect.expected {
+      :exactly(:number(only)) => (only, only)
+      :between(first, last) if last == first + 1 => (first, last)
+      else => panic("{suspect.expected} isn't one age, or two in a row")
+    }
+
+    expect low % 1 == 0
+    for age in [low - 1, low, high, high + 1] {
+      corrected = Reading { ..readings[suspect.position], value: :number(age) }
+      expect can_hold(age_in_years, kept + [corrected]) == (low <= age <= high)
     }
   }
 }
@@ -210,13 +235,15 @@ test "ties name just the readings that the best subsets dispute" (
   visits: Visits,
 ) {
   (rule, readings) = at_each_scale(plain, visits)
-  finding = check_field(rule, readings)
-  best = best_sets(rule, readings)
+  expect_disputes_named(check_field(rule, readings), best_sets(rule, readings), visits.size)
+}
+
+fn expect_disputes_named(finding: Finding, best: [List<Size>], size: Size) {
   for tie in finding.ties {
     expect best.has((finding.kept.filter(at => not tie.kept.has(at)) + tie.suspects).sorted())
   }
 
-  for at in 0..visits.size {
+  for at in 0..size {
     is_disputed = best.any(set => set.has(at)) and best.any(set => not set.has(at))
     expect finding.ties.any(tie => tie.kept.has(at) or tie.suspects.has(at)) == is_disputed
   }
@@ -356,6 +383,26 @@ test "an age that's off by one is blamed" {
   finding = check_field(age_in_years, yearly([30, 30, 32, 33]))
   expect finding.blamed() == [1] and finding.ties == []
   expect finding.suspects[0].expected == :exactly(:number(31))
+}
+
+test "the ages that are kept are the best that one birth explains, and the youngest of those" (
+  visits: AgeVisits,
+) {
+  readings = ages_in_each_era(visits)
+  finding = check_field(age_in_years, readings)
+  best = best_sets(age_in_years, readings)
+  expect best.has(finding.kept)
+  expect_disputes_named(finding, best, visits.size)
+  if finding.kept.is_empty() { return }
+  births = best.filter_map(set => latest_birth(set.map(at => readings[at])))
+  expect latest_birth(finding.kept.map(at => readings[at])) == births.max()
+}
+
+test "an age's range has the whole ages that would fit, on any day of the year" (
+  visits: AgeVisits,
+) {
+  readings = ages_in_each_era(visits)
+  expect_whole_ranges(check_field(age_in_years, readings), readings)
 }
 
 test "a limit for a year allows a little less than that in 365 days" {

@@ -1,7 +1,8 @@
 // Small fields for tests to generate. The ranges are narrow, so that equal times, equal values and
 // equal totals are all common, and a Scale says what their steps stand for.
 
-import ./repeat_visits { Limits, Number, Pace, Reading, Rule, Value }
+import time
+import ./repeat_visits { Limits, Number, Pace, Reading, Rule, Value, age_in_years }
 
 pub type Tick = Int where -2 <= it <= 4
 pub type Amount = Int where -3 <= it <= 3
@@ -18,6 +19,7 @@ pub type PlainRule =
   | rising
   | advancing(Amount, Few, Few?)    // amount, ticks, slack
   | limited(Amount?, Amount?, Few)  // two limits in either order, ticks
+  | age
 
 // A nudge is a microsecond or a millionth, which puts a reading just inside or outside a limit, and
 // makes totals that almost tie. The vast scale spans nearly every Moment and Number.
@@ -34,6 +36,7 @@ pub fn Scale.rule(self, plain: PlainRule) -> Rule {
   match plain {
     :constant => :constant
     :rising => :rising
+    :age => age_in_years
     :advancing(amount, ticks, slack) =>
       :advancing(Pace { amount: @step * amount, per: @tick * ticks, slack: @step * (slack else 0) })
     :limited(a, b, ticks) => {
@@ -74,4 +77,47 @@ pub fn at_each_scale(plain: PlainRule, visits: [Visit]) -> (Rule, List<Reading>)
   scale = each(Scale.all)
   rule = scale.rule(plain)
   (rule, scale.readings(rule, visits))
+}
+
+// The days where a calendar is easiest to get wrong, and one that's ordinary.
+pub table Occasion | month: Int | day: Int {
+  new_year         | 1          | 1
+  february_28      | 2          | 28
+  leap_day         | 2          | 29
+  march_1          | 3          | 1
+  april_30         | 4          | 30
+  may_1            | 5          | 1
+  june_15          | 6          | 15
+  new_years_eve    | 12         | 31
+}
+
+// The tick is the year. The age goes up with it, and is then off by the slip and a fraction.
+pub data AgeVisit {
+  tick: Tick,
+  occasion: Occasion,
+  is_late_in_day: Bool,
+  slip: Nudge?,
+  has_fraction: Bool,
+  trust: Few,
+}
+
+pub type AgeVisits = List<AgeVisit> where it.size <= 8
+
+// A test that calls this runs once around each of these years. 2100 has no leap day, and the last
+// two run off the ends of the years 0 to 9999. The ages around 2100 are on both sides of 0.
+pub fn ages_in_each_era(visits: [AgeVisit]) -> List<Reading> {
+  (cycles, year, age) = each((0, 2024, 30), (0, 2100, 0), (-5, 2000, 30), (20, 2000, 30))
+  visits.map(visit => {
+    date = time.Date.of(year + visit.tick, visit.occasion.month, visit.occasion.day)
+      else time.Date.of(year + visit.tick, 3, 1)
+      else panic("March 1 comes every year")
+
+    time_of_day = if visit.is_late_in_day { 24h - 1us } else { 0s }
+    fraction: Number = if visit.has_fraction { 0.999999 } else { 0 }
+    Reading {
+      at: date.start_of_day() + 24h * 146_097 * cycles + time_of_day,
+      value: visit.slip.map(slip => :number(Number(age + visit.tick + slip) + fraction)),
+      trust: Number(visit.trust),
+    }
+  })
 }
