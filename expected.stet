@@ -1,6 +1,7 @@
 // Works out which values a suspect could have had, given the readings that are kept.
 
-import ./rules { Number, Period, Reading, Rule, Value, fits, is_consistent }
+import ./births { age_at, days_in_year, latest_birth }
+import ./rules { Number, Period, Reading, Rule, Value, fits, is_consistent, is_in_range }
 
 // A range includes its ends.
 pub type Expected =
@@ -32,14 +33,39 @@ Expected is Shown {
   }
 }
 
+// The kept readings that are enough to decide every range. For ages those are the youngest and the
+// oldest, which saves working out every date again for each suspect.
+pub fn deciding(rule: Rule, readings: [Reading], kept: [Size]) -> List<Size> {
+  proved require is_consistent(rule, readings, kept)
+  proved require every reading in readings { rule.accepts(reading.value) }
+  claim is_consistent(rule, readings, result) and result.is_empty() == kept.is_empty()
+  claim every reading: Reading {
+    fits(rule, readings, result, reading) == fits(rule, readings, kept, reading)
+  }
+
+  if rule is not :age or kept.is_empty() { return kept }
+  births = kept.map(position => birth_of(readings[position]))
+  youngest = kept[births.find_max_by(birth => birth) else never]
+  oldest = kept[births.find_min_by(birth => birth) else never]
+  kept.filter(position => position == youngest or position == oldest)
+}
+
+fn birth_of(reading: Reading) -> Int {
+  proved require reading.value is some(:number(_))
+
+  some(:number(age)) = reading.value else never
+  latest_birth(age, reading.at)
+}
+
 pub fn expected_at(rule: Rule, readings: [Reading], kept: [Size], at: Moment) -> Expected {
   proved require kept.size > 0 and is_consistent(rule, readings, kept)
   proved require every reading in readings { rule.accepts(reading.value) }
   claim every value: Value {
-    result.includes(value) == fits(rule, readings, kept, Reading { at, value })
+    result.includes(value) == is_in_range(rule, readings, kept, at, value)
   }
 
   if rule is :constant { return :exactly(readings[kept[0]].value else never) }
+  if rule is :age { return expected_age(readings, kept, at) }
 
   // The bounds are multiplied by the period, so that they stay exact until they're rounded inward.
   period = period_of(rule).micros()
@@ -60,6 +86,28 @@ pub fn expected_at(rule: Rule, readings: [Reading], kept: [Size], at: Moment) ->
   range_of(-((-low).floor_div(period)), high.floor_div(period))
 }
 
+const one_year = Number(1).units
+
+// The greatest whole age that a Number can hold. The least is its negative.
+const greatest_age = Int.max_value() / one_year
+
+fn expected_age(readings: [Reading], kept: [Size], at: Moment) -> Expected {
+  proved require kept.size > 0 and is_consistent(:age, readings, kept)
+  proved require every reading in readings { Rule.age.accepts(reading.value) }
+  claim every value: Value {
+    result.includes(value) == is_in_range(:age, readings, kept, at, value)
+  }
+
+  var low = -greatest_age, high = greatest_age
+  for position in kept {
+    latest = birth_of(readings[position])
+    low = max(low, age_at(latest, at))
+    high = min(high, age_at(latest - (days_in_year - 1), at))
+  }
+
+  range_of(i128(low) * one_year, i128(high) * one_year)
+}
+
 fn range_of(low: i128, high: i128) -> Expected {
   require low >= Int.min_value() and high <= Int.max_value()
   claim every value: Value {
@@ -75,10 +123,13 @@ fn range_of(low: i128, high: i128) -> Expected {
 }
 
 fn period_of(rule: Rule) -> Period {
+  proved require rule is not :age
+
   match rule {
     :constant | :rising => 1us
     :advancing(pace) => pace.per
     :limited(limits) => limits.per
+    :age => never
   }
 }
 
@@ -90,6 +141,8 @@ const unlimited: Change = 1 << 125
 // The least and the most that a number can change by, times the rule's period. The time is negative
 // when looking back from a later reading.
 fn change_within(rule: Rule, time: Duration) -> (Change, Change) {
+  proved require rule is not :age
+
   elapsed = i128(time.abs().micros())
   (least, most): (Change, Change) = match rule {
     :constant => (0, 0)
@@ -103,6 +156,7 @@ fn change_within(rule: Rule, time: Duration) -> (Change, Change) {
       if limits.least is some(rate) { elapsed * rate.units } else { -unlimited },
       if limits.most is some(rate) { elapsed * rate.units } else { unlimited },
     )
+    :age => never
   }
 
   if time >= 0s { (least, most) } else { (-most, -least) }

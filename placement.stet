@@ -7,7 +7,11 @@
 // For a field with limits, x is how far the value is ahead of the slowest change allowed, and y is
 // how far it's behind the fastest. Neither can fall as time passes, so the readings that agree make
 // a chain. A rising field's slowest change is 0, and it has no fastest.
+//
+// For an age, x is how far back the latest birth that it allows is, so the younger comes first.
+// Ages that share a birth make a window of less than a year.
 
+import ./births { days_in_year, latest_birth }
 import ./rules { Limits, Number, Period, Reading, Rule, Value, agree, comes_before, is_lower }
 import ./search/points { Coordinate, Point, Shape, can_follow }
 import ./search/windows { is_in_order }
@@ -23,6 +27,7 @@ pub fn shape_of(rule: Rule) -> Shape {
     :constant => :window(0)
     :advancing(pace) => :window(i128(pace.slack.units) * pace.per.micros())
     :rising | :limited(_) => :chain
+    :age => :window(days_in_year - 1)
   }
 }
 
@@ -96,6 +101,7 @@ fn coordinates(rule: Rule, known: [Value], value: Value, at: Moment) -> (Coordin
     (:advancing(pace), :number(number)) => (lead(number, at, pace.amount, pace.per), 0)
     (:rising, :number(number)) => margins(number, at, rising_limits)
     (:limited(limits), :number(number)) => margins(number, at, limits)
+    (:age, :number(age)) => (-latest_birth(age, at), 0)
   }
 }
 
@@ -166,6 +172,7 @@ spec fn is_at(rule: Rule, known: [Value], value: Value, at: Moment, x: Int, y: I
     (:advancing(pace), :number(number)) => x == lead(number, at, pace.amount, pace.per)
     (:rising, :number(number)) => (x, y) == margins(number, at, rising_limits)
     (:limited(limits), :number(number)) => (x, y) == margins(number, at, limits)
+    (:age, :number(age)) => x == -latest_birth(age, at)
   }
 }
 

@@ -3,6 +3,7 @@
 part proofs/proved
 
 import time { Date }
+import ./calendar { day_of }
 import ./repeat_visits { Finding, Reading, Rule, Suspect, Value, age_in_years, check_field }
 import ./rules {
   agree, best_leaves_no_room, can_be_kept, fits, is_best, is_consistent, is_lower,
@@ -65,7 +66,7 @@ spec fn explains_all(born: Birth, readings: [Reading], positions: [Size]) -> Boo
 
 // Apart from any fraction, the reading has the age on its date in UTC.
 spec fn explains(born: Birth, reading: Reading) -> Bool {
-  today = time.date(reading.at)
+  today = day_of(reading.at)
   has_had_birthday =
     today.month > born.month or (today.month == born.month and today.day >= born.day)
   age = today.year - born.year - if has_had_birthday { 0 } else { 1 }

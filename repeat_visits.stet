@@ -5,9 +5,9 @@ pub module
 
 must not panic
 
-import ./expected { expected_at }
+import ./expected { deciding, expected_at }
 import ./explanations { Explanations }
-import ./rules { best_leaves_no_room, can_be_kept, fits, is_best, keeps_lower }
+import ./rules { best_leaves_no_room, can_be_kept, is_best, is_in_range, keeps_lower }
 import ./ties { covers, find_ties, is_real, marks, tied_marks }
 
 pub type Number = rules.Number
@@ -26,9 +26,9 @@ pub type Tie = ties.Tie
 pub const day: Period = 24h
 pub const year: Period = 31_556_952s
 
-// The rule for an age in whole years. Such an age can be a year behind the true one, and birthdays
-// stray from the average year by up to three days, which the last 0.01 allows for.
-pub const age_in_years: Rule = :advancing(Pace { amount: 1, per: year, slack: 1.01 })
+// The rule for an age in whole years. Ages can all be true if one year of birth and one birthday
+// give every one of them, going by the date in UTC.
+pub const age_in_years: Rule = :age
 
 // One visit to the subject, with its values by the names of their fields. A field that wasn't
 // observed is left out.
@@ -171,7 +171,8 @@ pub fn check_field(rule: Rule, readings: [Reading]) -> Finding fails NotANumber 
     is_ascending(result.missing) and is_ascending(result.suspects.map(suspect => suspect.position))
   }
 
-  // A suspect's range has just the values that would have fitted, and its own isn't one of them.
+  // A suspect's range has just the values that would have fitted, and its own isn't one of them. An
+  // age's range runs from the least to the greatest whole age that would have.
   claim if succeeds {
     every suspect in result.suspects { is_explained(rule, readings, result.kept, suspect) }
   }
@@ -204,6 +205,7 @@ pub fn check_field(rule: Rule, readings: [Reading]) -> Finding fails NotANumber 
   found_ties = find_ties(explained, kept)
   is_kept = marks(kept, readings.size)
   is_tied = tied_marks(found_ties, readings.size)
+  bounding = deciding(rule, readings, kept)
   var suspects = List<Suspect>(), missing = List<Size>()
   for position, reading in readings {
     value = reading.value else {
@@ -216,7 +218,7 @@ pub fn check_field(rule: Rule, readings: [Reading]) -> Finding fails NotANumber 
     suspects.push(Suspect {
       position,
       value,
-      expected: expected_at(rule, readings, kept, reading.at),
+      expected: expected_at(rule, readings, bounding, reading.at),
       is_tied: is_tied[position],
     })
   }
@@ -235,7 +237,6 @@ spec fn is_explained(rule: Rule, readings: [Reading], kept: [Size], suspect: Sus
   reading.value == suspect.value
     and not suspect.expected.includes(suspect.value)
     and every value: Value {
-      suspect.expected.includes(value)
-        == fits(rule, readings, kept, Reading { at: reading.at, value })
+      suspect.expected.includes(value) == is_in_range(rule, readings, kept, reading.at, value)
     }
 }

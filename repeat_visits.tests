@@ -336,11 +336,13 @@ test "a day is the calendar's, and a year is the average of its 400-year cycle" 
   expect year * 400 == june(2400) - june(2000)
 }
 
-test "an age may be off the pace by 1.01 years, and no more" {
+const yearly_pace: Rule = :advancing(Pace { amount: 1, per: year, slack: 1.01 })
+
+test "a pace of 1 a year may be off by its slack of 1.01, and no more" {
   (age, is_blamed): (Number, Bool) =
     each((428.989999, true), (428.99, false), (431.01, false), (431.010001, true))
 
-  finding = check_field(age_in_years, [
+  finding = check_field(yearly_pace, [
     Reading { at: june(1600), value: :number(30), trust: 2 },
     Reading { at: june(2000), value: :number(age) },
   ])
@@ -355,16 +357,16 @@ test "an age can't stand still for 369 days, or go up by two in 361" {
   expect check_field(age_in_years, [first, second]).blamed() == [1]
 }
 
-test "on the eve of a birthday, an age that's too high by two can pass" {
+test "on the eve of a birthday, an age that's too high by two is blamed" {
   first = Reading { at: june(2021), value: :number(30) }
   second = Reading { at: june(2022) - day, value: :number(32) }
-  expect check_field(age_in_years, [first, second]).blamed() == []
+  expect check_field(age_in_years, [first, second]).blamed() == [1]
+  expect check_field(yearly_pace, [first, second]).blamed() == []
 }
 
 test "a pace of 1 a year with slack keeps ages that are off by one, even if they've gone down" {
-  rule = Rule.advancing(Pace { amount: 1, per: year, slack: 1.01 })
-  expect check_field(rule, yearly([30, 30, 32, 33])).kept == [0, 1, 2, 3]
-  expect check_field(rule, [aged(31, "2024-06-01"), aged(30, "2024-06-02")]).kept == [0, 1]
+  expect check_field(yearly_pace, yearly([30, 30, 32, 33])).kept == [0, 1, 2, 3]
+  expect check_field(yearly_pace, [aged(31, "2024-06-01"), aged(30, "2024-06-02")]).kept == [0, 1]
 }
 
 fn aged(age: Number, date: Str, trust: Trust = 1, time_of_day: Duration = 0s) -> Reading {
@@ -383,6 +385,72 @@ test "an age that's off by one is blamed" {
   finding = check_field(age_in_years, yearly([30, 30, 32, 33]))
   expect finding.blamed() == [1] and finding.ties == []
   expect finding.suspects[0].expected == :exactly(:number(31))
+}
+
+test "an age can stay the same for a day less than a year" {
+  first = aged(30, "2022-06-01")
+  expect check_field(age_in_years, [first, aged(30, "2023-05-31")]).kept == [0, 1]
+  finding = check_field(age_in_years, [first, aged(30, "2023-06-01", trust: 0.5)])
+  expect finding.blamed() == [1] and finding.suspects[0].expected == :exactly(:number(31))
+}
+
+test "an age goes up at midnight, and not during a day" {
+  overnight = [aged(30, "2023-06-01", time_of_day: 23h), aged(31, "2023-06-02", time_of_day: 1h)]
+  expect check_field(age_in_years, overnight).kept == [0, 1]
+  finding = check_field(age_in_years, [
+    aged(30, "2023-06-01", time_of_day: 8h),
+    aged(31, "2023-06-01", trust: 2, time_of_day: 17h),
+  ])
+
+  expect finding.blamed() == [0] and finding.suspects[0].expected == :exactly(:number(31))
+}
+
+test "a birthday on February 29 falls on March 1 in other years" {
+  later = [aged(23, "2023-03-01"), aged(23, "2024-02-28"), aged(24, "2024-02-29")]
+  expect check_field(age_in_years, [aged(22, "2023-02-28")] + later).kept == [0, 1, 2, 3]
+  finding = check_field(age_in_years, [aged(23, "2023-02-28", trust: 0.5)] + later)
+  expect finding.blamed() == [0] and finding.suspects[0].expected == :exactly(:number(22))
+}
+
+test "the birthday may be February 29 though the year of birth has none" {
+  readings = [aged(22, "2024-02-28"), aged(23, "2024-02-29")]
+  expect check_field(age_in_years, readings).kept == [0, 1]
+}
+
+test "an age with a fraction is rounded down to be judged, and reported as it was given" {
+  finding = check_field(age_in_years, yearly([30, 31.5, none, 3.3, 34]))
+  expect finding.kept == [0, 1, 4] and finding.missing == [2]
+  expect finding.suspects == [
+    Suspect { position: 3, value: :number(3.3), expected: :exactly(:number(33)), is_tied: false },
+  ]
+}
+
+test "a negative age is rounded down too" {
+  expect check_field(age_in_years, yearly([-1.5, -0.5, 0.5])).kept == [0, 1, 2]
+  expect check_field(age_in_years, yearly([-2, 0, 0])).ranges() == ["-1"]
+}
+
+test "an age's range leaves out whole ages that a Number can't hold" {
+  (least, most) = (Number.units(Int.min_value()), Number.units(Int.max_value()))
+  (age, date, range): (Number, Text, Text) = each(
+    (most, "2020-06-02", "9223372036854"),
+    (most, "2021-06-01", "a value that a Number can't hold"),
+    (least, "2020-06-01", "a value that a Number can't hold"),
+    (least, "2020-06-02", "-9223372036854"),
+  )
+
+  readings = [aged(age, "2020-06-01", trust: 2), aged(0, date)]
+  expect check_field(age_in_years, readings).ranges() == [range]
+}
+
+test "ages go by the calendar at the furthest moments too" {
+  (first, last) = (Moment.from_seconds(-576_460_752_303), Moment.from_seconds(576_460_752_303))
+  readings = [
+    Reading { at: first, value: :number(0), trust: 2 },
+    Reading { at: last, value: :number(9999) },
+  ]
+
+  expect check_field(age_in_years, readings).ranges() == ["36534 to 36535"]
 }
 
 test "the ages that are kept are the best that one birth explains, and the youngest of those" (

@@ -1,5 +1,7 @@
 // The rules that a field can have, and what it means for readings to keep them.
 
+import ./calendar { day_of }
+
 // Numbers are exact decimals, so that a value on a limit, or two equal totals, never depend on
 // rounding.
 pub type Number = Decimal(6)
@@ -24,6 +26,7 @@ pub type Rule =
   | rising           // It never falls, though it may stay level.
   | advancing(Pace)  // It keeps step with time.
   | limited(Limits)  // It changes, but only so fast.
+  | age              // It's an age in whole years, which goes up on each birthday.
 
 pub type Period = Duration where it > 0s
 pub type Slack = Number where it >= 0
@@ -54,9 +57,23 @@ pub spec fn agree(rule: Rule, a: Reading, b: Reading) -> Bool {
   if rule is :constant { return a.value == b.value }
   some(:number(from)) = a.value else return false
   some(:number(to)) = b.value else return false
+  if rule is :age { return can_age(whole(to) - whole(from), a.at, b.at) }
   change = to.units - from.units
   elapsed = b.at.micros() - a.at.micros()
   if elapsed >= 0 { allows(rule, change, elapsed) } else { allows(rule, -change, -elapsed) }
+}
+
+// An age is rounded down to be judged.
+pub spec fn whole(age: Number) -> Int { age.units.floor_div(1_000_000) }
+
+// Whether so many birthdays can pass between two moments. There's one in each whole year, and there
+// may be another in the days that are left over.
+spec fn can_age(birthdays: Int, from: Moment, to: Moment) -> Bool {
+  (first, second) = (day_of(from), day_of(to))
+  years = second.year - first.year
+  birthdays == years
+    or (birthdays == years + 1 and (second.month, second.day) > (first.month, first.day))
+    or (birthdays == years - 1 and (second.month, second.day) < (first.month, first.day))
 }
 
 // Whether a number can change by so many millionths in so many microseconds. Rates are compared by
@@ -76,6 +93,7 @@ pub spec fn allows(rule: Rule, change: Int, elapsed: Int) -> Bool {
         and (if limits.least is some(least) { scaled >= least.units * elapsed })
         and (if limits.most is some(most) { scaled <= most.units * elapsed })
     }
+    :age => false  // That depends on the dates, and not just on the time between them.
   }
 }
 
@@ -147,6 +165,7 @@ pub spec fn is_lower(rule: Rule, a: Reading, b: Reading) -> Bool {
       limit = if elapsed > 0 { limits.most } else { limits.least }
       limit is some(rate) and change * limits.per.micros() > rate.units * elapsed
     }
+    :age => whole(second) - day_of(b.at).year > whole(first) - day_of(a.at).year
   }
 }
 
@@ -161,6 +180,24 @@ pub spec fn comes_before(a: Value, b: Value) -> Bool {
 // Whether a reading agrees with all of those at these positions.
 pub spec fn fits(rule: Rule, readings: [Reading], positions: [Size], reading: Reading) -> Bool {
   every at in positions { at < readings.size and agree(rule, readings[at], reading) }
+}
+
+// Whether a value belongs in the range of a suspect at this moment, which it does if it would fit.
+// An age's range ends at whole years, so the whole age at or above the value has to fit as well,
+// and both ends have to be Numbers.
+pub spec fn is_in_range(
+  rule: Rule,
+  readings: [Reading],
+  kept: [Size],
+  at: Moment,
+  value: Value,
+) -> Bool {
+  fits(rule, readings, kept, Reading { at, value })
+    and if rule is :age and value is :number(age) {
+      age.round(0, :floor) is not none
+        and age.round(0, :ceiling) is some(above)
+        and fits(rule, readings, kept, Reading { at, value: :number(above) })
+    }
 }
 
 // Nothing is left out of a best set unless it has to be.
