@@ -2,7 +2,8 @@
 // notice a search that has become quadratic, which would take far longer than the limit here.
 
 import random
-import repeat_visits { Limits, Number, Pace, Reading, Rule, check_field, day }
+import repeat_visits { Limits, Number, Pace, Reading, Rule, age_in_years, check_field, day }
+import time
 
 const time_limit = 60s
 
@@ -40,6 +41,19 @@ fn check_few_slips(name: Str, rule: Rule, step: Int, edit rng: random.Rng) {
   check_blames(name, rule, readings, spoiled.keys().sorted())
 }
 
+// One age an hour, of someone who was born as 1970 began. Those that are spoiled are each too high
+// by a different amount.
+fn check_ages(size: Size, is_spoiled: fn(Int) -> Bool) {
+  readings = List.filled_by(size, hours => {
+    at = Moment.epoch() + 1h * hours
+    age = time.date(at).year - 1970 + if is_spoiled(hours) { 2 + hours } else { 0 }
+    Reading { at, value: :number(Number(age)) }
+  })
+
+  spoiled = List.filled_by(size, at => Size(at)).filter(at => is_spoiled(at))
+  check_blames("age", age_in_years, readings, spoiled)
+}
+
 fn check_blames(name: Str, rule: Rule, readings: [Reading], spoiled: [Size]) {
   size = readings.size
   start = Clock.monotonic()
@@ -69,6 +83,11 @@ fn main() {
     check_large(name, rule, step, 10_000, at => at % 2 == 1)
     for _ in 0..4 { check_few_slips(name, rule, step, edit rng) }
   }
+
+  check_ages(1_000_000, _ => false)
+  check_ages(1_000_000, at => at % 250_000 == 99)
+  check_ages(10_000, at => at % 100 == 99)
+  check_ages(10_000, at => at % 2 == 1)
 
   var readings = hourly(1_000_000, 1, _ => false)
   readings[0] = Reading { ..readings[0], value: :number(9_000_000), trust: 500_000 }
