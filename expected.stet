@@ -1,7 +1,9 @@
 // Works out which values a suspect could have had, given the readings that are kept.
 
-import ./births { age_at, days_in_year, latest_birth }
-import ./rules { Number, Period, Reading, Rule, Value, fits, is_consistent, is_in_range }
+import ./births { age_at, ages_agree, days_in_year, latest_birth }
+import ./rules {
+  Number, Period, Reading, Rule, Value, agree, fits, is_consistent, is_in_range, whole,
+}
 
 // A range includes its ends.
 pub type Expected =
@@ -47,6 +49,18 @@ pub fn deciding(rule: Rule, readings: [Reading], kept: [Size]) -> List<Size> {
   births = kept.map(position => birth_of(readings[position]))
   youngest = kept[births.find_max_by(birth => birth) else never]
   oldest = kept[births.find_min_by(birth => birth) else never]
+  prove every reading: Reading {
+    if agree(:age, readings[youngest], reading) and agree(:age, readings[oldest], reading) {
+      every position in kept { agree(:age, readings[position], reading) }
+    }
+  } by {
+    ages_agree(readings[youngest], reading)
+    ages_agree(readings[oldest], reading)
+    prove every position in kept { agree(:age, readings[position], reading) } by {
+      ages_agree(readings[position], reading)
+    }
+  }
+
   kept.filter(position => position == youngest or position == oldest)
 }
 
@@ -99,8 +113,22 @@ fn expected_age(readings: [Reading], kept: [Size], at: Moment) -> Expected {
   }
 
   var low = -greatest_age, high = greatest_age
-  for position in kept {
+  for done, position in kept {
+    invariant -greatest_age <= low and high <= greatest_age
+    invariant every age: Number {
+      (low <= whole(age) <= high)
+        == (whole(age) >= -greatest_age
+          and fits(:age, readings, kept[..done], Reading { at, value: :number(age) }))
+    }
+
     latest = birth_of(readings[position])
+    prove every age: Number {
+      agree(:age, readings[position], Reading { at, value: :number(age) })
+        == (age_at(latest, at) <= whole(age) <= age_at(latest - (days_in_year - 1), at))
+    } by {
+      ages_agree(readings[position], Reading { at, value: :number(age) })
+    }
+
     low = max(low, age_at(latest, at))
     high = min(high, age_at(latest - (days_in_year - 1), at))
   }

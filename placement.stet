@@ -11,7 +11,7 @@
 // For an age, x is how far back the latest birth that it allows is, so the younger comes first.
 // Ages that share a birth make a window of less than a year.
 
-import ./births { days_in_year, latest_birth }
+import ./births { ages_agree, days_in_year, latest_birth }
 import ./rules { Limits, Number, Period, Reading, Rule, Value, agree, comes_before, is_lower }
 import ./search/points { Coordinate, Point, Shape, can_follow }
 import ./search/windows { is_in_order }
@@ -181,4 +181,6 @@ proof fn placed_pair(rule: Rule, readings: [Reading], known: [Value], a: Point, 
   require are_ascending(known)
   require a.x < b.x or (a.x == b.x and a.y <= b.y)
   claim is_faithful(rule, readings, a, b)
+
+  ages_agree(readings[a.position], readings[b.position])
 }

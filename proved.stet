@@ -3,11 +3,12 @@
 part proofs/proved
 
 import time { Date }
+import ./births { latest_birth }
 import ./calendar { day_of }
 import ./repeat_visits { Finding, Reading, Rule, Suspect, Value, age_in_years, check_field }
 import ./rules {
   agree, best_leaves_no_room, can_be_kept, fits, is_best, is_consistent, is_lower,
-  is_lower_in_clashes, keeps_lower, total_trust,
+  is_lower_in_clashes, keeps_lower, total_trust, whole,
 }
 
 // If all the values can be true, nothing is blamed, however many gaps there are between them.
@@ -53,6 +54,10 @@ pub proof fn one_birth_explains_the_kept_ages(readings: [Reading]) {
   require readings.size <= Size.max_items()
   claim if check_field(age_in_years, readings) returns finding {
     any born: Birth { explains_all(born, readings, finding.kept) }
+  }
+
+  if check_field(age_in_years, readings) returns finding {
+    some_birth_explains(readings, finding.kept)
   }
 }
 

@@ -7,7 +7,7 @@ must not panic
 
 import ./expected { deciding, expected_at }
 import ./explanations { Explanations }
-import ./rules { best_leaves_no_room, can_be_kept, is_best, is_in_range, keeps_lower }
+import ./rules { best_leaves_no_room, can_be_kept, fits, is_best, is_in_range, keeps_lower }
 import ./ties { covers, find_ties, is_real, marks, tied_marks }
 
 pub type Number = rules.Number
@@ -235,6 +235,7 @@ spec fn is_ascending(positions: [Size]) -> Bool {
 spec fn is_explained(rule: Rule, readings: [Reading], kept: [Size], suspect: Suspect) -> Bool {
   reading = readings.get(suspect.position) else return false
   reading.value == suspect.value
+    and not fits(rule, readings, kept, reading)
     and not suspect.expected.includes(suspect.value)
     and every value: Value {
       suspect.expected.includes(value) == is_in_range(rule, readings, kept, reading.at, value)

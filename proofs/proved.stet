@@ -132,3 +132,39 @@ proof fn true_ages_agree(born: Date, a: Reading, b: Reading) {
   require is_true_age(born, a) and is_true_age(born, b)
   claim agree(age_in_years, a, b)
 }
+
+// If every two ages agree, the latest birth that the oldest allows gives them all.
+proof fn some_birth_explains(readings: [Reading], positions: [Size]) {
+  require is_consistent(:age, readings, positions)
+  require every reading in readings { Rule.age.accepts(reading.value) }
+  claim any born: Birth { explains_all(born, readings, positions) }
+
+  oldest = positions.min_by(at => birth_number(readings[at])) else {
+    prove explains_all(Birth { year: 0, month: 1, day: 1 }, readings, positions)
+    return
+  }
+
+  born = birth_from(readings[oldest])
+  prove every at in positions { explains(born, readings[at]) } by {
+    agreement_is_mutual(:age, readings[oldest], readings[at])
+    oldest_explains(readings[oldest], readings[at])
+  }
+
+  prove explains_all(born, readings, positions)
+}
+
+spec fn birth_number(reading: Reading) -> Int {
+  if reading.value is some(:number(age)) { latest_birth(age, reading.at) } else { 0 }
+}
+
+// The birth of someone whose birthday it was.
+spec fn birth_from(reading: Reading) -> Birth {
+  today = day_of(reading.at)
+  age = if reading.value is some(:number(number)) { whole(number) } else { 0 }
+  Birth { year: today.year - age, month: today.month, day: today.day }
+}
+
+proof fn oldest_explains(oldest: Reading, other: Reading) {
+  require agree(:age, oldest, other) and birth_number(oldest) <= birth_number(other)
+  claim explains(birth_from(oldest), other)
+}
