@@ -2,13 +2,14 @@
 
 part proofs/proved
 
-import time { Date }
+import time
 import ./births { latest_birth }
 import ./calendar { day_of }
-import ./repeat_visits { Finding, Reading, Rule, Suspect, Value, age_in_years, check_field }
+import ./repeat_visits { Finding, Number, Reading, Rule, Suspect, Value, age_in_years, check_field }
+import ./ties { covers }
 import ./rules {
-  agree, best_leaves_no_room, can_be_kept, fits, is_best, is_consistent, is_lower,
-  is_lower_in_clashes, keeps_lower, total_trust, whole,
+  agree, best_leaves_no_room, can_be_kept, fits, is_ascending, is_best, is_consistent, is_in_range,
+  is_lower, is_lower_in_clashes, keeps_lower, total_trust, whole,
 }
 
 // If all the values can be true, nothing is blamed, however many gaps there are between them.
@@ -21,10 +22,10 @@ pub proof fn clean_data_is_never_blamed(rule: Rule, readings: [Reading]) {
   claim if check_field(rule, readings) returns finding { finding.suspects.is_empty() }
 }
 
-// A true age in whole years is never blamed, whenever the birthday and the visits fall.
-pub proof fn a_true_age_is_never_blamed(born: Date, readings: [Reading]) {
+// A true age is never blamed, whenever the birth and the visits fall.
+pub proof fn a_true_age_is_never_blamed(born: Birth, readings: [Reading]) {
   require readings.size <= Size.max_items()
-  require every reading in readings { reading.value is none or is_true_age(born, reading) }
+  require every reading in readings { reading.value is none or explains(born, reading) }
   claim if check_field(age_in_years, readings) returns finding { finding.suspects.is_empty() }
 
   prove every a in readings {
@@ -36,17 +37,6 @@ pub proof fn a_true_age_is_never_blamed(born: Date, readings: [Reading]) {
   }
 
   clean_data_is_never_blamed(age_in_years, readings)
-}
-
-// The reading is dated in the years 0 to 9999, and has the age on that date in UTC.
-spec fn is_true_age(born: Date, reading: Reading) -> Bool {
-  today = time.date(reading.at)
-  has_had_birthday =
-    today.month > born.month or (today.month == born.month and today.day >= born.day)
-  age = today.year - born.year - if has_had_birthday { 0 } else { 1 }
-  0 <= reading.at.micros() - today.start_of_day().micros() < 24h.micros()
-    and reading.value is some(:number(number))
-    and number.units == age * 1_000_000
 }
 
 // One birth gives every age that's kept.
@@ -61,9 +51,77 @@ pub proof fn one_birth_explains_the_kept_ages(readings: [Reading]) {
   }
 }
 
+// No birth explains more trusted ages than those that are kept. If it explains other ages that are
+// as trusted, the ties name every difference, and it's earlier than any birth that gives what's
+// kept.
+pub proof fn no_birth_explains_more(born: Birth, readings: [Reading], other: [Size]) {
+  require readings.size <= Size.max_items() and other.size <= Size.max_items()
+  require is_ascending(other) and explains_all(born, readings, other)
+  claim if check_field(age_in_years, readings) returns finding {
+    total_trust(readings, other) <= total_trust(readings, finding.kept)
+  }
+
+  claim if check_field(age_in_years, readings) returns finding
+      and total_trust(readings, other) == total_trust(readings, finding.kept) {
+    covers(finding.ties, finding.kept, other)
+  }
+
+  claim if check_field(age_in_years, readings) returns finding
+      and total_trust(readings, other) == total_trust(readings, finding.kept)
+      and other.any(at => not finding.kept.has(at)) {
+    every chosen: Birth {
+      if explains_all(chosen, readings, finding.kept) { is_earlier(born, chosen) }
+    }
+  }
+
+  true_ages_are_consistent(born, readings, other)
+  if check_field(age_in_years, readings) returns finding
+      and total_trust(readings, other) == total_trust(readings, finding.kept) {
+    prove is_best(:age, readings, other)
+    if other.first_where(at => not finding.kept.has(at)) is some(rival) {
+      best_leaves_no_room(:age, readings, finding.kept, rival)
+      if finding.kept.first_where(at => not agree(:age, readings[at], readings[rival]))
+          is some(clash) {
+        prove is_lower(:age, readings[clash], readings[rival])
+        prove every chosen: Birth {
+          if explains(chosen, readings[clash]) { is_earlier(born, chosen) }
+        } by {
+          lower_is_younger(chosen, readings[clash], born, readings[rival])
+        }
+      }
+    }
+  }
+}
+
+// A suspect's range has one age, or two in a row.
+pub proof fn an_age_is_expected_within_a_year(readings: [Reading], first: Number, second: Number) {
+  require readings.size <= Size.max_items()
+  claim if check_field(age_in_years, readings) returns finding {
+    every suspect in finding.suspects {
+      if suspect.expected.includes(:number(first)) and suspect.expected.includes(:number(second)) {
+        second.units - first.units <= 1_000_000
+      }
+    }
+  }
+
+  if check_field(age_in_years, readings) returns finding {
+    prove every suspect in finding.suspects {
+      if suspect.expected.includes(:number(first)) and suspect.expected.includes(:number(second)) {
+        second.units - first.units <= 1_000_000
+      }
+    } by {
+      range_is_narrow(readings, finding.kept, readings[suspect.position].at, first, second)
+    }
+  }
+}
+
 // The birthday is any day of a leap year, whatever the year of birth.
 pub data Birth { year: Int, month: time.Month, day: time.Day }
   where day <= time.days_in_month(2000, month)
+
+spec fn is_earlier(a: Birth, b: Birth) -> Bool {
+  (a.year, a.month, a.day) < (b.year, b.month, b.day)
+}
 
 spec fn explains_all(born: Birth, readings: [Reading], positions: [Size]) -> Bool {
   every at in positions { at < readings.size and explains(born, readings[at]) }

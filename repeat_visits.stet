@@ -7,7 +7,9 @@ must not panic
 
 import ./expected { deciding, expected_at }
 import ./explanations { Explanations }
-import ./rules { best_leaves_no_room, can_be_kept, fits, is_best, is_in_range, keeps_lower }
+import ./rules {
+  best_leaves_no_room, can_be_kept, fits, is_ascending, is_best, is_in_range, keeps_lower,
+}
 import ./ties { covers, find_ties, is_real, marks, tied_marks }
 
 pub type Number = rules.Number
@@ -224,12 +226,6 @@ pub fn check_field(rule: Rule, readings: [Reading]) -> Finding fails NotANumber 
   }
 
   Finding { kept, suspects, missing, ties: found_ties }
-}
-
-spec fn is_ascending(positions: [Size]) -> Bool {
-  every j in 0..positions.size {
-    every i in 0..j { positions[i] < positions[j] }
-  }
 }
 
 spec fn is_explained(rule: Rule, readings: [Reading], kept: [Size], suspect: Suspect) -> Bool {

@@ -107,6 +107,12 @@ pub spec fn is_consistent(rule: Rule, readings: [Reading], positions: [Size]) ->
     }
 }
 
+pub spec fn is_ascending(positions: [Size]) -> Bool {
+  every j in 0..positions.size {
+    every i in 0..j { positions[i] < positions[j] }
+  }
+}
+
 pub spec fn total_trust(readings: [Reading], positions: [Size]) -> Int {
   positions.sum(at => if at < readings.size { readings[at].trust.units } else { 0 })
 }
@@ -194,9 +200,11 @@ pub spec fn is_in_range(
 ) -> Bool {
   fits(rule, readings, kept, Reading { at, value })
     and if rule is :age and value is :number(age) {
-      age.round(0, :floor) is not none
-        and age.round(0, :ceiling) is some(above)
-        and fits(rule, readings, kept, Reading { at, value: :number(above) })
+      below = whole(age) * 1_000_000
+      above = if below == age.units { below } else { below + 1_000_000 }
+      Int.min_value() <= below
+        and above <= Int.max_value()
+        and fits(rule, readings, kept, Reading { at, value: :number(Number.units(above)) })
     }
 }
 

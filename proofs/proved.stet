@@ -128,9 +128,26 @@ proof fn same_values_fit(
   }
 }
 
-proof fn true_ages_agree(born: Date, a: Reading, b: Reading) {
-  require is_true_age(born, a) and is_true_age(born, b)
+proof fn true_ages_agree(born: Birth, a: Reading, b: Reading) {
+  require explains(born, a) and explains(born, b)
   claim agree(age_in_years, a, b)
+}
+
+proof fn true_ages_are_consistent(born: Birth, readings: [Reading], positions: [Size]) {
+  require is_ascending(positions) and explains_all(born, readings, positions)
+  claim is_consistent(:age, readings, positions)
+
+  prove every a in positions {
+    every b in positions { agree(:age, readings[a], readings[b]) }
+  } by {
+    true_ages_agree(born, readings[a], readings[b])
+  }
+}
+
+proof fn lower_is_younger(born: Birth, lower: Reading, other_born: Birth, higher: Reading) {
+  require explains(born, lower) and explains(other_born, higher)
+  require is_lower(:age, lower, higher) and not agree(:age, lower, higher)
+  claim is_earlier(other_born, born)
 }
 
 // If every two ages agree, the latest birth that the oldest allows gives them all.
@@ -167,4 +184,19 @@ spec fn birth_from(reading: Reading) -> Birth {
 proof fn oldest_explains(oldest: Reading, other: Reading) {
   require agree(:age, oldest, other) and birth_number(oldest) <= birth_number(other)
   claim explains(birth_from(oldest), other)
+}
+
+// One kept age is enough to narrow another to two in a row.
+proof fn range_is_narrow(
+  readings: [Reading],
+  kept: [Size],
+  at: Moment,
+  first: Number,
+  second: Number,
+) {
+  claim if kept.size > 0
+      and is_in_range(:age, readings, kept, at, :number(first))
+      and is_in_range(:age, readings, kept, at, :number(second)) {
+    second.units - first.units <= 1_000_000
+  }
 }
