@@ -1,5 +1,6 @@
 import random
 import time
+import zone
 import ./model { best_sets, can_hold, latest_birth }
 import ./samples {
   AgeVisits, Amount, PlainRule, Scale, Visit, Visits, ages_in_each_era, at_each_scale,
@@ -385,6 +386,26 @@ test "an age that's off by one is blamed" {
   finding = check_field(age_in_years, yearly([30, 30, 32, 33]))
   expect finding.blamed() == [1] and finding.ties == []
   expect finding.suspects[0].expected == :exactly(:number(31))
+}
+
+test "among six yearly visits, a slip of one either way is blamed wherever it is" {
+  (at, slip) = (each(0..6), each(-1, 1))
+  var readings = yearly([30, 31, 32, 33, 34, 35])
+  readings[at].value = :number(Number(30 + at + slip))
+  finding = check_field(age_in_years, readings)
+  expect finding.blamed() == [at] and finding.ranges() == ["{30 + at}"] and finding.ties == []
+}
+
+// These visits are on each side of midnight at UTC+10, but on one date in UTC.
+test "a local date is passed as midnight in UTC on that date" {
+  local = zone.parse_posix("AEST-10") else panic("that's a zone")
+  var readings = [
+    aged(30, "2023-06-01", time_of_day: 13h),
+    aged(31, "2023-06-01", time_of_day: 15h),
+  ]
+  expect check_field(age_in_years, readings).kept == [0]
+  for edit reading in readings { reading.at = local.to_local(reading.at).date.start_of_day() }
+  expect check_field(age_in_years, readings).kept == [0, 1]
 }
 
 test "an age can stay the same for a day less than a year" {
