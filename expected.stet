@@ -114,7 +114,6 @@ fn expected_age(readings: [Reading], kept: [Size], at: Moment) -> Expected {
 
   var low = -greatest_age, high = greatest_age
   for done, position in kept {
-    invariant -greatest_age <= low and high <= greatest_age
     invariant every age: Number {
       (low <= whole(age) <= high)
         == (whole(age) >= -greatest_age

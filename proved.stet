@@ -28,14 +28,6 @@ pub proof fn a_true_age_is_never_blamed(born: Birth, readings: [Reading]) {
   require every reading in readings { reading.value is none or explains(born, reading) }
   claim if check_field(age_in_years, readings) returns finding { finding.suspects.is_empty() }
 
-  prove every a in readings {
-    every b in readings {
-      a.value is none or b.value is none or agree(age_in_years, a, b)
-    }
-  } by {
-    if a.value is not none and b.value is not none { true_ages_agree(born, a, b) }
-  }
-
   clean_data_is_never_blamed(age_in_years, readings)
 }
 
@@ -82,6 +74,7 @@ pub proof fn no_birth_explains_more(born: Birth, readings: [Reading], other: [Si
       best_leaves_no_room(:age, readings, finding.kept, rival)
       if finding.kept.first_where(at => not agree(:age, readings[at], readings[rival]))
           is some(clash) {
+        // The two sets clash here, and the kept age is the lower, so its births are all later.
         prove is_lower(:age, readings[clash], readings[rival])
         prove every chosen: Birth {
           if explains(chosen, readings[clash]) { is_earlier(born, chosen) }

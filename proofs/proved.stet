@@ -84,7 +84,6 @@ proof fn kept_stays_kept(
   best_leaves_no_room(rule, second, after, to[at])
   if after.first_where(other => not agree(rule, second[other], first[at])) is some(clash) {
     agreement_is_mutual(rule, second[clash], first[at])
-    prove moved(before, to).has(to[at]) and moved(after, back).has(back[clash])
 
     // These can't both be so.
     prove is_lower(rule, second[clash], first[at]) and is_lower(rule, first[at], second[clash])
@@ -128,20 +127,9 @@ proof fn same_values_fit(
   }
 }
 
-proof fn true_ages_agree(born: Birth, a: Reading, b: Reading) {
-  require explains(born, a) and explains(born, b)
-  claim agree(age_in_years, a, b)
-}
-
 proof fn true_ages_are_consistent(born: Birth, readings: [Reading], positions: [Size]) {
   require is_ascending(positions) and explains_all(born, readings, positions)
   claim is_consistent(:age, readings, positions)
-
-  prove every a in positions {
-    every b in positions { agree(:age, readings[a], readings[b]) }
-  } by {
-    true_ages_agree(born, readings[a], readings[b])
-  }
 }
 
 proof fn lower_is_younger(born: Birth, lower: Reading, other_born: Birth, higher: Reading) {
@@ -163,11 +151,8 @@ proof fn some_birth_explains(readings: [Reading], positions: [Size]) {
 
   born = birth_from(readings[oldest])
   prove every at in positions { explains(born, readings[at]) } by {
-    agreement_is_mutual(:age, readings[oldest], readings[at])
     oldest_explains(readings[oldest], readings[at])
   }
-
-  prove explains_all(born, readings, positions)
 }
 
 spec fn birth_number(reading: Reading) -> Int {
