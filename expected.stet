@@ -40,10 +40,7 @@ Expected is Shown {
 pub fn deciding(rule: Rule, readings: [Reading], kept: [Size]) -> List<Size> {
   proved require is_consistent(rule, readings, kept)
   proved require every reading in readings { rule.accepts(reading.value) }
-  claim is_consistent(rule, readings, result) and result.is_empty() == kept.is_empty()
-  claim every reading: Reading {
-    fits(rule, readings, result, reading) == fits(rule, readings, kept, reading)
-  }
+  claim decides_alike(rule, readings, result, kept) and result.is_empty() == kept.is_empty()
 
   if rule is not :age or kept.is_empty() { return kept }
   births = kept.map(position => birth_of(readings[position]))
@@ -62,6 +59,12 @@ pub fn deciding(rule: Rule, readings: [Reading], kept: [Size]) -> List<Size> {
   }
 
   kept.filter(position => position == youngest or position == oldest)
+}
+
+pub spec fn decides_alike(rule: Rule, readings: [Reading], few: [Size], kept: [Size]) -> Bool {
+  is_consistent(rule, readings, few) and every reading: Reading {
+    fits(rule, readings, few, reading) == fits(rule, readings, kept, reading)
+  }
 }
 
 fn birth_of(reading: Reading) -> Int {
@@ -100,6 +103,7 @@ pub fn expected_at(rule: Rule, readings: [Reading], kept: [Size], at: Moment) ->
   range_of(-((-low).floor_div(period)), high.floor_div(period))
 }
 
+// A year of age, in a Number's units.
 const one_year = Number(1).units
 
 // The greatest whole age that a Number can hold. The least is its negative.

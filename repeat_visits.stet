@@ -5,7 +5,7 @@ pub module
 
 must not panic
 
-import ./expected { deciding, expected_at }
+import ./expected { decides_alike, deciding, expected_at }
 import ./explanations { Explanations }
 import ./rules {
   best_leaves_no_room, can_be_kept, fits, is_ascending, is_best, is_in_range, keeps_lower,
@@ -207,15 +207,20 @@ pub fn check_field(rule: Rule, readings: [Reading]) -> Finding fails NotANumber 
   found_ties = find_ties(explained, kept)
   is_kept = marks(kept, readings.size)
   is_tied = tied_marks(found_ties, readings.size)
-  bounding = deciding(rule, readings, kept)
+
+  // This waits for the first suspect, since most fields have none.
+  var bounding = List<Size>()
   var suspects = List<Suspect>(), missing = List<Size>()
   for position, reading in readings {
+    invariant bounding.is_empty() or decides_alike(rule, readings, bounding, kept)
+
     value = reading.value else {
       missing.push(position)
       continue
     }
 
     if is_kept[position] { continue }
+    if bounding.is_empty() { bounding = deciding(rule, readings, kept) }
     proof best_leaves_no_room(rule, readings, kept, position)
     suspects.push(Suspect {
       position,
