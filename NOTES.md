@@ -4,18 +4,23 @@
 None.
 
 ## Rules that must always hold
-1. The observations that are kept can all be true together.
+1. The observations that are kept can all be true together: one true history keeps the rule exactly, and passes within the margin of each, ends included.
 2. No other set of observations that can all be true has more trust in total.
 3. A missing observation is never a suspect, and never changes which others are, even in a tie.
 4. If an equally good explanation blames different observations, I'm told. Every tie that I'm told of is real.
-5. A suspect's expected range has exactly the values that would have fitted with what's kept. For an age, it runs from the least to the greatest whole age that would have.
+5. A suspect's expected range has exactly the recorded values that would have fitted with what's kept, allowing for its own margin as well as theirs. For an age, it runs from the least to the greatest whole age that would have.
 6. Every observation is accounted for, as kept, suspect or missing, and a bad value in one field doesn't count against another field.
-7. One birthday explains all the ages that are kept, and no set of ages that one birthday explains has more trust.
-8. If every age is true, none is blamed.
+7. One birthday explains all the ages that are kept, to within their margins, and no set of ages that one birthday explains has more trust.
+8. If every reading is within its margin of one history that keeps the rule, none is blamed. So if every age is true, none is.
 9. If an equally trusted set of ages points to a different birthday and blames different visits, I'm told.
+10. Margins of 0 give exactly the answers that no margins do.
+11. Nothing panics, even with the largest margins and values.
 
 ## Other rules
-- Outside an advancing field's slack, a measurement is exact, so the smallest fall breaks a rising field's rule, and two different values at the same moment clash. Ages are rounded down first.
+- Outside its margin and an advancing field's slack, a measurement is exact. So a fall of more than two readings' margins together breaks a rising field's rule, and values at the same moment that differ by more than that clash. Ages and their margins are each rounded down first.
+- A reading's own margin replaces the field's, whether it's wider, narrower or 0. A margin doesn't change a reading's trust.
+- A margin on a missing reading or a label changes nothing about who's blamed, or which ties are reported. But if a label is a suspect among numbers, its range allows for its margin.
+- A true value may be one that a Number can't hold. A range only has those that it can.
 - Labels are compared exactly, so "Oak" isn't "oak", and the label "5" isn't the number 5.
 - Two observations that are identical both count, so a duplicated row doubles its trust.
 - A suspect's range is worked out from what's kept, and not from the other suspects. Two suspects that are each corrected within range may still clash with each other.
