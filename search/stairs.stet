@@ -1,0 +1,193 @@
+// Finds the staircase that's worth the most. Stakes are scattered over a plane, and each is a gain
+// or a loss to a staircase that covers it. A step covers all that's below it in both x and y.
+//
+// A staircase can't cover a gain without the losses below it, so each gain is paired off against
+// those. No staircase is worth more than the gains that are left over. One that covers them, and
+// splits no pair, is worth just that.
+
+part proofs/stairs
+
+pub data Spot { x: i128, y: i128 }
+
+// The worth of a loss is negative.
+pub data Stake { spot: Spot, worth: Int } where worth > Int.min_value()
+
+// Returns the steps of the lowest staircase that's worth the most. Every other that's worth as much
+// covers all that this one does.
+pub fn best_stairs(stakes: [Stake]) -> List<Spot> {
+  proved require is_in_order(stakes)
+  claim terminates
+  claim is_descending(result)
+  claim every other: List<Spot> { total_worth(stakes, other) <= total_worth(stakes, result) }
+  claim every other: List<Spot> {
+    if total_worth(stakes, other) == total_worth(stakes, result) { covers_all(other, result) }
+  }
+
+  pairing = pair_off(stakes)
+  steps = lowest_stairs(pairing)
+  proof tight_is_best(pairing, steps)
+  prove every other: List<Spot> {
+    total_worth(stakes, other) <= total_worth(stakes, steps)
+      and if total_worth(stakes, other) == total_worth(stakes, steps) { covers_all(other, steps) }
+  } by {
+    only_tight_is_best(pairing, other)
+  }
+
+  steps
+}
+
+// Whether a staircase from `best_stairs` covers this spot.
+pub fn is_covered(steps: [Spot], spot: Spot) -> Bool {
+  proved require is_descending(steps)
+  claim result == covers(steps, spot)
+
+  steps.get(steps.partition_point(step => step.y < spot.y)) is some(step) and spot.x <= step.x
+}
+
+// Stakes go in order of x, and a loss comes before a gain at the same x.
+pub fn is_before(a: Stake, b: Stake) -> Bool {
+  a.spot.x < b.spot.x or (a.spot.x == b.spot.x and a.worth < 0 <= b.worth)
+}
+
+// So much of a gain is canceled by a loss below it. If there's no loss, that much is left over.
+data Pair { gain: Spot, loss: Spot?, amount: Int } where amount > 0
+
+// unpaired has what's left of each loss, from the highest y down.
+data Pairing { pairs: List<Pair>, unpaired: List<Stake> }
+
+// Each gain takes the highest losses that it can, since the lower ones are of use to more gains.
+fn pair_off(stakes: [Stake]) -> Pairing {
+  proved require is_in_order(stakes)
+  claim is_greedy(result.pairs, result.unpaired)
+  claim every steps: List<Spot> {
+    total_worth(stakes, steps)
+      == paired_worth(result.pairs, steps) + total_worth(result.unpaired, steps)
+  }
+
+  var pairs = List<Pair>(), unpaired = List<Stake>()
+  for at, stake in stakes {
+    invariant is_greedy(pairs, unpaired) and are_behind(pairs, unpaired, stakes[at..])
+    invariant every steps: List<Spot> {
+      total_worth(stakes[..at], steps) == paired_worth(pairs, steps) + total_worth(unpaired, steps)
+    }
+
+    if stake.worth < 0 {
+      unpaired.insert(unpaired.partition_point(loss => loss.spot.y >= stake.spot.y), stake)
+      continue
+    }
+
+    var left = stake.worth
+    while left > 0 {
+      invariant left >= 0
+        and is_greedy(pairs, unpaired)
+        and are_behind(pairs, unpaired, stakes[at..])
+      invariant every steps: List<Spot> {
+        total_worth(stakes[..at], steps)
+            + (if covers(steps, stake.spot) { stake.worth - left } else { 0 })
+          == paired_worth(pairs, steps) + total_worth(unpaired, steps)
+      }
+
+      decreases left
+
+      pair = take_highest(edit unpaired, stake.spot, left)
+      pairs.push(pair)
+      left -= pair.amount
+    }
+  }
+
+  Pairing { pairs, unpaired }
+}
+
+// Pairs as much of a gain as it can with the highest loss that's no higher.
+fn take_highest(edit losses: List<Stake>, gain: Spot, worth: Int) -> Pair {
+  proved require worth > 0 and are_losses(losses)
+  claim are_losses(losses) and result.gain == gain and result.amount <= worth
+  claim if result.loss is some(loss) {
+    loss.y <= gain.y and any before in old losses { before.spot == loss }
+  }
+
+  claim every loss in losses {
+    not passes_over(result, loss.spot) and any before in old losses { before.spot == loss.spot }
+  }
+
+  claim every steps: List<Spot> {
+    total_worth(losses, steps)
+      == total_worth(old losses, steps) + if is_lost(result, steps) { result.amount } else { 0 }
+  }
+
+  highest = losses.get(losses.partition_point(loss => loss.spot.y > gain.y))?.spot
+    else return Pair { gain, loss: none, amount: worth }
+
+  // Of those that are as high, the last is the cheapest to remove.
+  at = losses.partition_point(loss => loss.spot.y >= highest.y) - 1
+  pair = Pair { gain, loss: losses[at].spot, amount: min(worth, -losses[at].worth) }
+  losses[at].worth += pair.amount
+  if losses[at].worth == 0 { _ = losses.remove(at) }
+  pair
+}
+
+// Covers each gain that's left over, and each whose loss is then covered. One pass back is enough,
+// since a loss that an earlier gain newly covers would have gone to that gain.
+fn lowest_stairs(pairing: Pairing) -> List<Spot> {
+  spec pairs = pairing.pairs
+
+  proved require is_greedy(pairs, pairing.unpaired)
+  claim is_descending(result) and is_tight(pairs, result) and loses_none(pairing.unpaired, result)
+  claim every other: List<Spot> {
+    if is_tight(pairs, other) { covers_all(other, result) }
+  }
+
+  var steps = List<Spot>()
+  for at, pair in reverse pairing.pairs {
+    invariant is_descending(steps) and loses_none(pairing.unpaired, steps)
+    invariant every i in at..pairs.size { keeps_together(pairs[i], steps) }
+    invariant every step in steps {
+      every i in 0..at { pairs[i].gain.x <= step.x }
+    }
+
+    invariant every other: List<Spot> {
+      if is_tight(pairs, other) { covers_all(other, steps) }
+    }
+
+    is_new = match steps.last() {
+      none => pair.loss is none
+      some(top) => top.y < pair.gain.y
+        and if pair.loss is some(loss) { loss.y <= top.y } else { true }
+    }
+
+    if is_new { steps.push(pair.gain) }
+  }
+
+  steps
+}
+
+pub spec fn is_below(spot: Spot, step: Spot) -> Bool { spot.x <= step.x and spot.y <= step.y }
+
+pub spec fn covers(steps: [Spot], spot: Spot) -> Bool {
+  any step in steps { is_below(spot, step) }
+}
+
+pub spec fn covers_all(steps: [Spot], spots: [Spot]) -> Bool {
+  every spot in spots { covers(steps, spot) }
+}
+
+pub spec fn worth_to(steps: [Spot], stake: Stake) -> Int {
+  if covers(steps, stake.spot) { stake.worth } else { 0 }
+}
+
+pub spec fn total_worth(stakes: [Stake], steps: [Spot]) -> Int {
+  stakes.sum(stake => worth_to(steps, stake))
+}
+
+pub spec fn is_in_order(stakes: [Stake]) -> Bool {
+  every j in 0..stakes.size {
+    every i in 0..j { not is_before(stakes[j], stakes[i]) }
+  }
+}
+
+// The steps go back in x as they go up in y.
+pub spec fn is_descending(steps: [Spot]) -> Bool {
+  every j in 0..steps.size {
+    every i in 0..j { steps[i].x >= steps[j].x and steps[i].y < steps[j].y }
+  }
+}

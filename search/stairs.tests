@@ -1,0 +1,59 @@
+fn stakes_of(drawn: [(Int, Int, Int)]) -> List<Stake> {
+  var stakes = drawn.map(((x, y, worth)) => Stake { spot: Spot { x, y }, worth })
+  stakes.sort_with((a, b) => is_before(a, b))
+  stakes
+}
+
+fn steps_for(drawn: [(Int, Int, Int)]) -> List<(i128, i128)> {
+  best_stairs(stakes_of(drawn)).map(step => (step.x, step.y))
+}
+
+test "a gain is only covered if it's worth more than the losses below it" {
+  expect steps_for([]) == []
+  expect steps_for([(1, 1, 2), (1, 1, -2)]) == []
+  expect steps_for([(1, 1, 3), (0, 1, -2), (0, 2, -9), (2, 0, -9)]) == [(1, 1)]
+}
+
+test "two gains can share the cost of one loss" {
+  expect steps_for([(0, 0, -3), (1, 2, 2), (2, 1, 2)]) == [(2, 1), (1, 2)]
+}
+
+test "a total can be larger than an Int" {
+  most = Int.max_value()
+  losses = [(0, 0, -most), (0, 0, -most)]
+  expect steps_for(losses + [(1, 1, most), (2, 2, most), (3, 3, 1)]) == [(3, 3)]
+}
+
+type Place = Int where 0 <= it <= 4
+type Worth = Int where -3 <= it <= 3
+type Drawn = List<(Place, Place, Worth)> where it.size <= 8
+
+test "the stairs cover just what every best choice of steps does" (drawn: Drawn) {
+  stakes = stakes_of(drawn.map(((x, y, worth)) => (Int(x), Int(y), Int(worth))))
+  var choices: List<List<Bool>> = [List.filled(stakes.size, false)]
+  for step in stakes {
+    choices.append(
+      choices.map(
+        covered => List.filled_by(
+          stakes.size,
+          at => covered[at]
+            or (stakes[at].spot.x <= step.spot.x and stakes[at].spot.y <= step.spot.y),
+        )
+      )
+    )
+  }
+
+  worths = choices.map(
+    covered => List
+      .filled_by(stakes.size, at => if covered[at] { stakes[at].worth } else { 0 })
+      .sum()
+  )
+
+  most = worths.max()
+  steps = best_stairs(stakes)
+  for at, stake in stakes {
+    is_needed =
+      List.filled_by(choices.size, n => worths[n] != most or choices[n][at]).all(is_so => is_so)
+    expect is_covered(steps, stake.spot) == is_needed
+  }
+}
