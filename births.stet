@@ -5,7 +5,7 @@
 // doesn't have, such as February 29, comes just before the next day that it does.
 
 import ./calendar { day_of }
-import ./rules { Number, Reading, agree, is_lower }
+import ./rules { Number, Reading, Rule, agree, is_lower }
 
 pub const days_in_year = 12 * 31
 
@@ -26,10 +26,12 @@ fn day_number(at: Moment) -> Int {
   days_in_year * date.year + 31 * (date.month - 1) + date.day - 1
 }
 
-// Two ages agree when their years of births overlap. If they clash, the later birth is the lower.
+// Two ages agree when the births that they allow overlap. Each year of margin allows another year
+// of births on each side. If they clash, the later birth is the lower.
 pub proof fn ages_agree(a: Reading, b: Reading) {
   claim if a.value is some(:number(first)) and b.value is some(:number(second)) {
     gap = latest_birth(first, a.at) - latest_birth(second, b.at)
-    agree(:age, a, b) == (gap.abs() < days_in_year) and (gap < days_in_year or is_lower(:age, a, b))
+    reach = days_in_year * (1 + Rule.age.leeway(a) + Rule.age.leeway(b))
+    agree(:age, a, b) == (gap.abs() < reach) and (gap < reach or is_lower(:age, a, b))
   }
 }

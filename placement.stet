@@ -10,10 +10,15 @@
 //
 // For an age, x is how far back the latest birth that it allows is, so the younger comes first.
 // Ages that share a birth make a window of less than a year.
+//
+// All of that is for readings that are exact. extents.stet widens a point by its reading's margin.
+
+part extents
 
 import ./births { ages_agree, days_in_year, latest_birth }
 import ./rules { Limits, Number, Period, Reading, Rule, Value, agree, comes_before, is_lower }
 import ./search/points { Coordinate, Point, Shape, can_follow }
+import ./search/stairs { Spot, is_below }
 import ./search/windows { is_in_order }
 
 // More than the difference of any two Numbers' units. A rate of this much in each microsecond
@@ -21,6 +26,11 @@ import ./search/windows { is_in_order }
 const unlimited: i128 = 1 << 64
 
 const rising_limits = Limits { least: 0, per: 1us }
+
+// A margin has no effect on a label, or on a reading that's missing.
+pub fn is_exact(rule: Rule, reading: Reading) -> Bool {
+  rule.leeway(reading) == 0 or reading.value is not some(:number(_))
+}
 
 pub fn shape_of(rule: Rule) -> Shape {
   match rule {
@@ -33,7 +43,10 @@ pub fn shape_of(rule: Rule) -> Shape {
 
 // Returns a point for each reading that has a value, in the order that the searches need.
 pub fn place(rule: Rule, readings: [Reading]) -> List<Point> {
-  proved require every reading in readings { rule.accepts(reading.value) }
+  proved require every reading in readings {
+    rule.accepts(reading.value) and is_exact(rule, reading)
+  }
+
   claim is_placement(rule, readings, result)
 
   known = if rule is :constant { distinct_values(readings) } else { List<Value>() }
@@ -99,13 +112,13 @@ fn coordinates(rule: Rule, known: [Value], value: Value, at: Moment) -> (Coordin
     (:constant, _) => (known.find(value) else never, 0)
     (_, :label(_)) => never
     (:advancing(pace), :number(number)) => (lead(number, at, pace.amount, pace.per), 0)
-    (:rising, :number(number)) => margins(number, at, rising_limits)
-    (:limited(limits), :number(number)) => margins(number, at, limits)
+    (:rising, :number(number)) => leads(number, at, rising_limits)
+    (:limited(limits), :number(number)) => leads(number, at, limits)
     (:age, :number(age)) => (-latest_birth(age, at), 0)
   }
 }
 
-fn margins(number: Number, at: Moment, limits: Limits) -> (Coordinate, Coordinate) {
+fn leads(number: Number, at: Moment, limits: Limits) -> (Coordinate, Coordinate) {
   x = match limits.least {
     some(least) => lead(number, at, least, limits.per)
     none => unlimited * at.micros() + number.units
@@ -170,14 +183,15 @@ spec fn is_at(rule: Rule, known: [Value], value: Value, at: Moment, x: Int, y: I
     (:constant, _) => known.find(value) == x
     (_, :label(_)) => false
     (:advancing(pace), :number(number)) => x == lead(number, at, pace.amount, pace.per)
-    (:rising, :number(number)) => (x, y) == margins(number, at, rising_limits)
-    (:limited(limits), :number(number)) => (x, y) == margins(number, at, limits)
+    (:rising, :number(number)) => (x, y) == leads(number, at, rising_limits)
+    (:limited(limits), :number(number)) => (x, y) == leads(number, at, limits)
     (:age, :number(age)) => x == -latest_birth(age, at)
   }
 }
 
 proof fn placed_pair(rule: Rule, readings: [Reading], known: [Value], a: Point, b: Point) {
   require is_point(rule, readings, known, a) and is_point(rule, readings, known, b)
+  require is_exact(rule, readings[a.position]) and is_exact(rule, readings[b.position])
   require are_ascending(known)
   require a.x < b.x or (a.x == b.x and a.y <= b.y)
   claim is_faithful(rule, readings, a, b)

@@ -14,6 +14,7 @@ import ./ties { covers, find_ties, is_real, marks, tied_marks }
 
 pub type Number = rules.Number
 pub type Trust = rules.Trust
+pub type Margin = rules.Margin
 pub type Value = rules.Value
 pub type Reading = rules.Reading
 pub type Rule = rules.Rule

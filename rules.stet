@@ -18,8 +18,12 @@ Value is Shown {
   }
 }
 
-// What one visit found for one field. The value is none if the field wasn't observed.
-pub data Reading { at: Moment, value: Value?, trust: Trust = 1 }
+// How far a recorded number may be from the truth, either way.
+pub type Margin = Number where it >= 0
+
+// What one visit found for one field. The value is none if the field wasn't observed. A reading
+// that has no margin of its own has the field's.
+pub data Reading { at: Moment, value: Value?, trust: Trust = 1, margin: Margin? = none }
 
 pub type Rule =
   | constant         // It never changes. This is the only rule that takes labels.
@@ -49,49 +53,69 @@ pub fn Rule.accepts(self, value: Value?) -> Bool {
   self is :constant or value is not some(:label(_))
 }
 
+// How far this reading's number may be off: in whole years for an age, and otherwise in millionths.
+pub fn Rule.leeway(self, reading: Reading) -> Int {
+  claim result >= 0
+
+  margin = reading.margin else return 0
+  if self is :age { margin.to_int(:floor) } else { margin.units }
+}
+
 // The package's claims are written in terms of these definitions, which are never compiled.
 
-// Whether both readings have values, and both values can be true.
+// Whether both readings have values, and true values within their margins can keep the rule.
 pub spec fn agree(rule: Rule, a: Reading, b: Reading) -> Bool {
   if a.value is none or b.value is none { return false }
-  if rule is :constant { return a.value == b.value }
+  if rule is :constant and a.value is some(:label(_)) { return a.value == b.value }
   some(:number(from)) = a.value else return false
   some(:number(to)) = b.value else return false
-  if rule is :age { return can_age(whole(to) - whole(from), a.at, b.at) }
+  if rule is :age {
+    return can_age(whole(to) - whole(from), whole(margin_of(a)) + whole(margin_of(b)), a.at, b.at)
+  }
+
+  error = margin_of(a).units + margin_of(b).units
   change = to.units - from.units
   elapsed = b.at.micros() - a.at.micros()
-  if elapsed >= 0 { allows(rule, change, elapsed) } else { allows(rule, -change, -elapsed) }
+  if elapsed >= 0 {
+    allows(rule, change, error, elapsed)
+  } else {
+    allows(rule, -change, error, -elapsed)
+  }
 }
+
+// A field's margin is given to its readings before they're judged.
+pub spec fn margin_of(reading: Reading) -> Margin { reading.margin else 0 }
 
 // An age is rounded down to be judged.
 pub spec fn whole(age: Number) -> Int { age.units.floor_div(1_000_000) }
 
-// Whether so many birthdays can pass between two moments. There's one in each whole year, and there
-// may be another in the days that are left over.
-spec fn can_age(birthdays: Int, from: Moment, to: Moment) -> Bool {
+// Whether so many birthdays, give or take the error, can pass between two moments. There's one in
+// each whole year, and there may be another in the days that are left over.
+spec fn can_age(birthdays: Int, error: Int, from: Moment, to: Moment) -> Bool {
   (first, second) = (day_of(from), day_of(to))
   years = second.year - first.year
-  birthdays == years
-    or (birthdays == years + 1 and (second.month, second.day) > (first.month, first.day))
-    or (birthdays == years - 1 and (second.month, second.day) < (first.month, first.day))
+  fewest = if (second.month, second.day) < (first.month, first.day) { years - 1 } else { years }
+  most = if (second.month, second.day) > (first.month, first.day) { years + 1 } else { years }
+  fewest - error <= birthdays <= most + error
 }
 
-// Whether a number can change by so many millionths in so many microseconds. Rates are compared by
-// multiplying across, so nothing is rounded.
-pub spec fn allows(rule: Rule, change: Int, elapsed: Int) -> Bool {
+// Whether a number can change by so many millionths, give or take the error, in so many
+// microseconds. Rates are compared by multiplying across, so nothing is rounded.
+pub spec fn allows(rule: Rule, change: Int, error: Int, elapsed: Int) -> Bool {
+  can_be_level = 0 - error <= change <= error
   match rule {
-    :constant => change == 0
-    :rising => if elapsed == 0 { change == 0 } else { change >= 0 }
+    :constant => can_be_level
+    :rising => if elapsed == 0 { can_be_level } else { change + error >= 0 }
     :advancing(pace) => {
       drift = change * pace.per.micros() - pace.amount.units * elapsed
-      margin = pace.slack.units * pace.per.micros()
-      0 - margin <= drift <= margin
+      allowed = (pace.slack.units + error) * pace.per.micros()
+      0 - allowed <= drift <= allowed
     }
     :limited(limits) => {
-      scaled = change * limits.per.micros()
-      (elapsed > 0 or change == 0)
-        and (if limits.least is some(least) { scaled >= least.units * elapsed })
-        and (if limits.most is some(most) { scaled <= most.units * elapsed })
+      period = limits.per.micros()
+      (elapsed > 0 or can_be_level)
+        and (if limits.least is some(least) { (change + error) * period >= least.units * elapsed })
+        and (if limits.most is some(most) { (change - error) * period <= most.units * elapsed })
     }
     :age => false  // That depends on the dates, and not just on the time between them.
   }
