@@ -36,16 +36,18 @@ Expected is Shown {
 }
 
 // The kept readings that are enough to decide every range. For ages those are the youngest and the
-// oldest, which saves working out every date again for each suspect.
+// oldest, allowing for their margins, which saves working out every date again for each suspect.
 pub fn deciding(rule: Rule, readings: [Reading], kept: [Size]) -> List<Size> {
   proved require is_consistent(rule, readings, kept)
   proved require every reading in readings { rule.accepts(reading.value) }
   claim decides_alike(rule, readings, result, kept) and result.is_empty() == kept.is_empty()
 
   if rule is not :age or kept.is_empty() { return kept }
-  births = kept.map(position => birth_of(readings[position]))
-  youngest = kept[births.find_max_by(birth => birth) else never]
-  oldest = kept[births.find_min_by(birth => birth) else never]
+  births = kept.map(
+    position => (birth_of(readings[position]), days_in_year * Rule.age.leeway(readings[position]))
+  )
+  youngest = kept[births.find_max_by(((birth, reach)) => birth - reach) else never]
+  oldest = kept[births.find_min_by(((birth, reach)) => birth + reach) else never]
   prove every reading: Reading {
     if agree(:age, readings[youngest], reading) and agree(:age, readings[oldest], reading) {
       every position in kept { agree(:age, readings[position], reading) }
@@ -74,15 +76,20 @@ fn birth_of(reading: Reading) -> Int {
   latest_birth(age, reading.at)
 }
 
-pub fn expected_at(rule: Rule, readings: [Reading], kept: [Size], at: Moment) -> Expected {
+pub fn expected_at(rule: Rule, readings: [Reading], kept: [Size], suspect: Reading) -> Expected {
   proved require kept.size > 0 and is_consistent(rule, readings, kept)
   proved require every reading in readings { rule.accepts(reading.value) }
   claim every value: Value {
-    result.includes(value) == is_in_range(rule, readings, kept, at, value)
+    result.includes(value) == is_in_range(rule, readings, kept, suspect, value)
   }
 
-  if rule is :constant { return :exactly(readings[kept[0]].value else never) }
-  if rule is :age { return expected_age(readings, kept, at) }
+  if rule is :age { return expected_age(readings, kept, suspect) }
+  own = rule.leeway(suspect)
+  if rule is :constant {
+    first = readings[kept[0]]
+    value = first.value else never
+    if value is :label(_) or (own == 0 and rule.leeway(first) == 0) { return :exactly(value) }
+  }
 
   // The bounds are multiplied by the period, so that they stay exact until they're rounded inward.
   period = period_of(rule).micros()
@@ -90,14 +97,15 @@ pub fn expected_at(rule: Rule, readings: [Reading], kept: [Size], at: Moment) ->
   for done, position in kept {
     invariant every number: Number {
       (low <= number.units * period <= high)
-        == fits(rule, readings, kept[..done], Reading { at, value: :number(number) })
+        == fits(rule, readings, kept[..done], Reading { ..suspect, value: :number(number) })
     }
 
     reading = readings[position]
     some(:number(from)) = reading.value else never
-    (least, most) = change_within(rule, at - reading.at)
-    low = max(low, i128(from.units) * period + least)
-    high = min(high, i128(from.units) * period + most)
+    (least, most) = change_within(rule, suspect.at - reading.at)
+    error = i128(own) + rule.leeway(reading)
+    low = max(low, (from.units - error) * period + least)
+    high = min(high, (from.units + error) * period + most)
   }
 
   range_of(-((-low).floor_div(period)), high.floor_div(period))
@@ -109,11 +117,11 @@ const one_year = Number(1).units
 // The greatest whole age that a Number can hold. The least is its negative.
 const greatest_age = Int.max_value() / one_year
 
-fn expected_age(readings: [Reading], kept: [Size], at: Moment) -> Expected {
+fn expected_age(readings: [Reading], kept: [Size], suspect: Reading) -> Expected {
   proved require kept.size > 0 and is_consistent(:age, readings, kept)
   proved require every reading in readings { Rule.age.accepts(reading.value) }
   claim every value: Value {
-    result.includes(value) == is_in_range(:age, readings, kept, at, value)
+    result.includes(value) == is_in_range(:age, readings, kept, suspect, value)
   }
 
   var low = -greatest_age, high = greatest_age
@@ -121,19 +129,22 @@ fn expected_age(readings: [Reading], kept: [Size], at: Moment) -> Expected {
     invariant every age: Number {
       (low <= whole(age) <= high)
         == (whole(age) >= -greatest_age
-          and fits(:age, readings, kept[..done], Reading { at, value: :number(age) }))
+          and fits(:age, readings, kept[..done], Reading { ..suspect, value: :number(age) }))
     }
 
     latest = birth_of(readings[position])
+    error = Rule.age.leeway(suspect) + Rule.age.leeway(readings[position])
+    least = age_at(latest, suspect.at) - error
+    most = age_at(latest - (days_in_year - 1), suspect.at) + error
     prove every age: Number {
-      agree(:age, readings[position], Reading { at, value: :number(age) })
-        == (age_at(latest, at) <= whole(age) <= age_at(latest - (days_in_year - 1), at))
+      agree(:age, readings[position], Reading { ..suspect, value: :number(age) })
+        == (least <= whole(age) <= most)
     } by {
-      ages_agree(readings[position], Reading { at, value: :number(age) })
+      ages_agree(readings[position], Reading { ..suspect, value: :number(age) })
     }
 
-    low = max(low, age_at(latest, at))
-    high = min(high, age_at(latest - (days_in_year - 1), at))
+    low = max(low, least)
+    high = min(high, most)
   }
 
   range_of(i128(low) * one_year, i128(high) * one_year)
@@ -180,8 +191,8 @@ fn change_within(rule: Rule, time: Duration) -> (Change, Change) {
     :rising | :limited(_) if elapsed == 0 => (0, 0)
     :rising => (0, unlimited)
     :advancing(pace) => {
-      margin = i128(pace.slack.units) * pace.per.micros()
-      (elapsed * pace.amount.units - margin, elapsed * pace.amount.units + margin)
+      slack = i128(pace.slack.units) * pace.per.micros()
+      (elapsed * pace.amount.units - slack, elapsed * pace.amount.units + slack)
     }
     :limited(limits) => (
       if limits.least is some(rate) { elapsed * rate.units } else { -unlimited },

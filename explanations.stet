@@ -3,7 +3,9 @@
 
 part proofs/explanations
 
-import ./placement { is_placement, place, shape_of }
+import ./crossings { Crossings }
+import ./placement { is_exact, is_placement, place, shape_of }
+import ./rivals { Rivals }
 import ./rules {
   Reading, Rule, agree, is_best, is_consistent, is_lower, is_lower_in_clashes, keeps_lower,
   total_trust,
@@ -12,7 +14,8 @@ import ./search/chains { Chains }
 import ./search/points { Point, has_shape, is_heaviest, is_lowest, weight }
 import ./search/windows { Windows }
 
-type Search = chains(Chains) | windows(Windows)
+// Chains and windows are faster, but only work on exact readings, which are points.
+type Search = chains(Chains) | windows(Windows) | margins(Rivals)
 
 pub type Explanations {
   pub readonly rule: Rule,
@@ -20,16 +23,22 @@ pub type Explanations {
   points: List<Point>,
   search: Search,
 }
-  claim is_placement(@rule, @readings, @points)
+  claim @search is :margins(_) or is_placement(@rule, @readings, @points)
   claim every reading in @readings { @rule.accepts(reading.value) }
   claim match @search {
     :chains(chains) => chains.points == @points and shape_of(@rule) is :chain
     :windows(windows) => windows.points == @points and shape_of(@rule) == :window(windows.width)
+    :margins(rivals) => rivals.crossings.rule == @rule and rivals.crossings.readings == @readings
   }
 
 pub fn Explanations.new(rule: Rule, readings: [Reading]) -> Explanations {
   proved require every reading in readings { rule.accepts(reading.value) }
   claim result.rule == rule and result.readings == readings
+
+  if not readings.all(reading => is_exact(rule, reading)) {
+    rivals = Rivals.new(Crossings.new(rule, readings))
+    return Explanations { rule, readings, points: [], search: :margins(rivals) }
+  }
 
   points = place(rule, readings)
   search: Search = match shape_of(rule) {
@@ -49,6 +58,7 @@ pub fn Explanations.covering_order(self) -> List<Size> {
   match @search {
     :chains(chains) => chains.furthest_first().map(pick => @points[pick].position)
     :windows(_) => @points.map(point => point.position)
+    :margins(rivals) => rivals.largest_first()
   }
 }
 
@@ -58,6 +68,7 @@ pub fn Explanations.best(self) -> List<Size> {
   picks = match @search {
     :chains(chains) => chains.heaviest()
     :windows(windows) => windows.heaviest()
+    :margins(rivals) => return rivals.crossings.best
   }
 
   kept = @positions_of(picks)
@@ -79,10 +90,12 @@ pub fn Explanations.best_with(self, position: Size) -> List<Size>? {
     }
   }
 
+  if @search is :margins(rivals) { return rivals.best_with(position) }
   pick = try @points.find_where(point => point.position == position)
   found = match @search {
     :chains(chains) => chains.heaviest_with(pick)
     :windows(windows) => windows.heaviest_with(pick)
+    :margins(_) => never
   }
 
   picks = found else {
@@ -99,7 +112,7 @@ pub fn Explanations.best_with(self, position: Size) -> List<Size>? {
 }
 
 fn Explanations.positions_of(self, picks: [Size]) -> List<Size> {
-  proved require is_heaviest(shape_of(@rule), @points, picks)
+  proved require @search is not :margins(_) and is_heaviest(shape_of(@rule), @points, picks)
   claim is_best(@rule, @readings, result)
   claim every pick in picks { result.has(@points[pick].position) }
   claim every at in result { picks.any(pick => @points[pick].position == at) }

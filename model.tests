@@ -2,11 +2,11 @@
 // code, or with the definitions that the claims use.
 
 import time
-import ./repeat_visits { Number, Period, Reading, Rule, age_in_years }
+import ./repeat_visits { Limits, Reading, Rule, age_in_years }
 
-// Whether one true history could pass through all of these readings, which have values.
+// Whether one true history could pass within the margins of all these readings, which have values.
 pub fn can_hold(rule: Rule, readings: [Reading]) -> Bool {
-  if rule is :constant {
+  if rule is :constant and readings.any(reading => reading.value is some(:label(_))) {
     return readings.all(reading => reading.value == readings[0].value)
   }
 
@@ -18,33 +18,46 @@ pub fn can_hold(rule: Rule, readings: [Reading]) -> Bool {
 
   // Slack doesn't add up, so neighbors alone don't decide it.
   if rule is :advancing(pace) {
-    starts = history.map(((time, value)) => value * pace.per.micros() - time * pace.amount.units)
-    spread = (starts.max() else 0) - (starts.min() else 0)
-    return spread <= i128(pace.slack.units) * pace.per.micros()
+    period = pace.per.micros()
+    return history.all(
+      ((time, value, margin)) => history.all(
+        ((other_time, other, other_margin)) => (value - other) * period
+            - (time - other_time) * pace.amount.units
+          <= (margin + other_margin + pace.slack.units) * period
+      )
+    )
   }
 
-  for next in 1..history.size {
-    elapsed = history[next].0 - history[next - 1].0
-    change = history[next].1 - history[next - 1].1
-    if elapsed == 0 and change != 0 { return false }
-    if rule is :rising and change < 0 { return false }
-    :limited(limits) = rule else continue
-    if limits.least is some(rate) and excess(change, elapsed, rate, limits.per) < 0 { return false }
-    if limits.most is some(rate) and excess(change, elapsed, rate, limits.per) > 0 { return false }
+  limits = match rule {
+    :limited(given) => given
+    :rising => Limits { least: 0, per: 1us }
+    else => Limits { least: 0, most: 0, per: 1us }
+  }
+
+  // This follows the least and the most that the true value can be, times the period.
+  period = limits.per.micros()
+  var low = -endless, high = endless
+  for index, (time, value, margin) in history {
+    elapsed = if index == 0 { 0 } else { time - history[index - 1].0 }
+    if elapsed > 0 {
+      low = if limits.least is some(rate) { low + elapsed * rate.units } else { -endless }
+      high = if limits.most is some(rate) { high + elapsed * rate.units } else { endless }
+    }
+
+    low = max(low, (value - margin) * period)
+    high = min(high, (value + margin) * period)
+    if low > high { return false }
   }
 
   true
 }
 
-// A reading's time in microseconds, and its number in millionths.
-fn in_units(reading: Reading) -> (i128, i128) {
-  some(:number(number)) = reading.value else panic("it has a number")
-  (reading.at.micros(), number.units)
-}
+const endless: i128 = 1 << 126
 
-// This is positive if the change is faster than the rate, and negative if it's slower.
-fn excess(change: i128, elapsed: i128, rate: Number, per: Period) -> i128 {
-  change * per.micros() - elapsed * rate.units
+// A reading's time in microseconds, and its number and margin in millionths.
+fn in_units(reading: Reading) -> (i128, i128, i128) {
+  some(:number(number)) = reading.value else panic("it has a number")
+  (reading.at.micros(), number.units, (reading.margin else 0).units)
 }
 
 // A year, a month and a day.
@@ -55,14 +68,21 @@ const birthdays: List<(Int, Int)> = List
   .filled_by(12, at => at + 1)
   .flat_map(month => List.filled_by(time.days_in_month(2000, month), at => (month, at + 1)))
 
-// The latest birth that gives all of these ages, if any does. There has to be at least one age.
+// The latest birth that gives all of these ages to within their margins, if any does. There has to
+// be at least one age.
 pub fn latest_birth(readings: [Reading]) -> Day? {
-  ages =
-    readings.map(reading => (day_of(reading.at), Int(in_units(reading).1.floor_div(1_000_000))))
-  ((first_year, _, _), first_age) = ages[0]
-  for year in [first_year - first_age, first_year - first_age - 1] {
+  ages = readings.map(reading => {
+    (_, age, margin) = in_units(reading)
+    (day_of(reading.at), Int(age.floor_div(1_000_000)), Int(margin / 1_000_000))
+  })
+
+  // A birth in any later year makes one of them too young.
+  last_year = ages.map(((today, age, margin)) => today.0 - (age - margin)).min() else 0
+  for year in [last_year, last_year - 1] {
     for _, (month, day) in reverse birthdays {
-      if ages.all(((today, age)) => age_on(today, (year, month, day)) == age) {
+      if ages.all(
+        ((today, age, margin)) => (age_on(today, (year, month, day)) - age).abs() <= margin
+      ) {
         return (year, month, day)
       }
     }

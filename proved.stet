@@ -103,7 +103,7 @@ pub proof fn an_age_is_expected_within_a_year(readings: [Reading], first: Number
         second.units - first.units <= 1_000_000
       }
     } by {
-      range_is_narrow(readings, finding.kept, readings[suspect.position].at, first, second)
+      range_is_narrow(readings, finding.kept, readings[suspect.position], first, second)
     }
   }
 }

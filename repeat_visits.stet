@@ -226,7 +226,7 @@ pub fn check_field(rule: Rule, readings: [Reading]) -> Finding fails NotANumber 
     suspects.push(Suspect {
       position,
       value,
-      expected: expected_at(rule, readings, bounding, reading.at),
+      expected: expected_at(rule, readings, bounding, reading),
       is_tied: is_tied[position],
     })
   }
@@ -240,6 +240,6 @@ spec fn is_explained(rule: Rule, readings: [Reading], kept: [Size], suspect: Sus
     and not fits(rule, readings, kept, reading)
     and not suspect.expected.includes(suspect.value)
     and every value: Value {
-      suspect.expected.includes(value) == is_in_range(rule, readings, kept, reading.at, value)
+      suspect.expected.includes(value) == is_in_range(rule, readings, kept, reading, value)
     }
 }

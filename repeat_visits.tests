@@ -4,6 +4,7 @@ import zone
 import ./model { best_sets, can_hold, latest_birth }
 import ./samples {
   AgeVisits, Amount, PlainRule, Scale, Visit, Visits, ages_in_each_era, at_each_scale,
+  with_and_without_margins,
 }
 
 fn june(of_year: Int) -> Moment {
@@ -79,7 +80,9 @@ test "what's kept is one of the best, for any rule, dates and values" (
   rule: Rule,
   drawn: AnyReadings,
 ) {
-  readings = drawn.filter(reading => rule is :constant or reading.value is not some(:label(_)))
+  readings = with_and_without_margins(
+    drawn.filter(reading => rule is :constant or reading.value is not some(:label(_)))
+  )
   expect best_sets(rule, readings).has(check_field(rule, readings).kept)
 }
 
@@ -160,18 +163,20 @@ test "a range has exactly the values that would fit" (plain: PlainRule, visits: 
   }
 }
 
-// An age's range runs from the least to the greatest whole age that would fit.
+// An age's range runs from the least to the greatest whole age that would fit. It takes a margin to
+// make that more than two in a row.
 fn expect_whole_ranges(finding: Finding, readings: [Reading]) {
+  has_margin = readings.any(reading => (reading.margin else 0) >= 1)
   kept = finding.kept.map(at => readings[at])
   for suspect in finding.suspects {
     (low, high) = match suspect.expected {
       :exactly(:number(only)) => (only, only)
-      :between(first, last) if last == first + 1 => (first, last)
+      :between(first, last) if last == first + 1 or has_margin => (first, last)
       else => panic("{suspect.expected} isn't one age, or two in a row")
     }
 
-    expect low % 1 == 0
-    for age in [low - 1, low, high, high + 1] {
+    expect low % 1 == 0 and high % 1 == 0
+    for age in [low.checked_sub(1), low, high, high.checked_add(1)].filter_map(end => end) {
       corrected = Reading { ..readings[suspect.position], value: :number(age) }
       expect can_hold(age_in_years, kept + [corrected]) == (low <= age <= high)
     }

@@ -212,23 +212,23 @@ pub spec fn fits(rule: Rule, readings: [Reading], positions: [Size], reading: Re
   every at in positions { at < readings.size and agree(rule, readings[at], reading) }
 }
 
-// Whether a value belongs in the range of a suspect at this moment, which it does if it would fit.
+// Whether a value belongs in the range of a suspect, which it does if it would fit in its place.
 // An age's range ends at whole years, so the whole age at or above the value has to fit as well,
 // and both ends have to be Numbers.
 pub spec fn is_in_range(
   rule: Rule,
   readings: [Reading],
   kept: [Size],
-  at: Moment,
+  suspect: Reading,
   value: Value,
 ) -> Bool {
-  fits(rule, readings, kept, Reading { at, value })
+  fits(rule, readings, kept, Reading { ..suspect, value })
     and if rule is :age and value is :number(age) {
       below = whole(age) * 1_000_000
       above = if below == age.units { below } else { below + 1_000_000 }
       Int.min_value() <= below
         and above <= Int.max_value()
-        and fits(rule, readings, kept, Reading { at, value: :number(Number.units(above)) })
+        and fits(rule, readings, kept, Reading { ..suspect, value: :number(Number.units(above)) })
     }
 }
 

@@ -2,15 +2,23 @@
 // equal totals are all common, and a Scale says what their steps stand for.
 
 import time
-import ./repeat_visits { Limits, Number, Pace, Reading, Rule, Value, age_in_years }
+import ./repeat_visits { Limits, Margin, Number, Pace, Reading, Rule, Value, age_in_years }
 
 pub type Tick = Int where -2 <= it <= 4
 pub type Amount = Int where -3 <= it <= 3
 pub type Few = Int where 1 <= it <= 3
 pub type Nudge = Int where -1 <= it <= 1
+pub type Halves = Int where 0 <= it <= 4
 
-// The nudges are to the time, the value and the trust.
-pub data Visit { tick: Tick, value: Amount?, trust: Few, nudges: [Nudge; 3] = [0, 0, 0] }
+// The nudges are to the time, the value and the trust. The margin is in halves of a step.
+pub data Visit {
+  tick: Tick,
+  value: Amount?,
+  trust: Few,
+  nudges: [Nudge; 3] = [0, 0, 0],
+  margin: Halves?,
+}
+
 pub type Visits = List<Visit> where it.size <= 8
 
 // Rates are for so many ticks.
@@ -61,6 +69,7 @@ pub fn Scale.readings(self, rule: Rule, visits: [Visit]) -> List<Reading> {
       at: Moment.epoch() + @tick * visit.tick + 1us * time,
       value: visit.value.map(amount => @value(rule, amount, value)),
       trust: @step * visit.trust + Number.units(trust),
+      margin: visit.margin.map(halves => Margin(@step.div(2, :ceiling) * halves)),
     }
   })
 }
@@ -72,11 +81,17 @@ fn Scale.value(self, rule: Rule, amount: Amount, nudge: Int) -> Value {
   :number(@step * amount + Number.units(nudge))
 }
 
-// A test that calls this runs once at each scale.
+// A test that calls this runs at each scale, with the visits' margins and without.
 pub fn at_each_scale(plain: PlainRule, visits: [Visit]) -> (Rule, List<Reading>) {
   scale = each(Scale.all)
   rule = scale.rule(plain)
-  (rule, scale.readings(rule, visits))
+  (rule, with_and_without_margins(scale.readings(rule, visits)))
+}
+
+// Exact readings have searches of their own, which drawn margins would seldom reach.
+pub fn with_and_without_margins(readings: [Reading]) -> List<Reading> {
+  if each(true, false) { return readings }
+  readings.map(reading => Reading { ..reading, margin: none })
 }
 
 // The days where a calendar is easiest to get wrong, and one that's ordinary.
@@ -99,15 +114,17 @@ pub data AgeVisit {
   slip: Nudge?,
   has_fraction: Bool,
   trust: Few,
+  margin: Halves?,
 }
 
 pub type AgeVisits = List<AgeVisit> where it.size <= 8
 
 // A test that calls this runs once around each of these years. 2100 has no leap day, and the last
-// two run off the ends of the years 0 to 9999. The ages around 2100 are on both sides of 0.
+// two run off the ends of the years 0 to 9999. The ages around 2100 are on both sides of 0. It
+// runs with the visits' margins, which are in halves of a year, and without.
 pub fn ages_in_each_era(visits: [AgeVisit]) -> List<Reading> {
   (cycles, year, age) = each((0, 2024, 30), (0, 2100, 0), (-5, 2000, 30), (20, 2000, 30))
-  visits.map(visit => {
+  readings = visits.map(visit => {
     date = time.Date.of(year + visit.tick, visit.occasion.month, visit.occasion.day)
       else time.Date.of(year + visit.tick, 3, 1)
       else panic("March 1 comes every year")
@@ -118,6 +135,9 @@ pub fn ages_in_each_era(visits: [AgeVisit]) -> List<Reading> {
       at: date.start_of_day() + 24h * 146_097 * cycles + time_of_day,
       value: visit.slip.map(slip => :number(Number(age + visit.tick + slip) + fraction)),
       trust: Number(visit.trust),
+      margin: visit.margin.map(halves => Margin(Number(0.5) * halves)),
     }
   })
+
+  with_and_without_margins(readings)
 }

@@ -175,13 +175,13 @@ proof fn oldest_explains(oldest: Reading, other: Reading) {
 proof fn range_is_narrow(
   readings: [Reading],
   kept: [Size],
-  at: Moment,
+  suspect: Reading,
   first: Number,
   second: Number,
 ) {
   claim if kept.size > 0
-      and is_in_range(:age, readings, kept, at, :number(first))
-      and is_in_range(:age, readings, kept, at, :number(second)) {
+      and is_in_range(:age, readings, kept, suspect, :number(first))
+      and is_in_range(:age, readings, kept, suspect, :number(second)) {
     second.units - first.units <= 1_000_000
   }
 }
