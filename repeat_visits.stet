@@ -143,8 +143,11 @@ pub fn readings_of(observations: [Observation], field: Str) -> List<Reading> {
 }
 
 // Finds the most trusted set of one field's readings that can all be true. They may be in any
-// order.
-pub fn check_field(rule: Rule, readings: [Reading]) -> Finding fails NotANumber {
+// order. The margin is the field's, and applies to each reading that has none of its own.
+pub fn check_field(rule: Rule, readings: [Reading], margin: Margin = 0) -> Finding
+    fails NotANumber {
+  spec judged = with_margin(readings, margin)
+
   claim terminates
   claim fails == readings.any(reading => not rule.accepts(reading.value))
 
@@ -155,10 +158,10 @@ pub fn check_field(rule: Rule, readings: [Reading]) -> Finding fails NotANumber 
   }
 
   // What's kept can all be true, and nothing else that can has more trust.
-  claim if succeeds { is_best(rule, readings, result.kept) }
+  claim if succeeds { is_best(rule, judged, result.kept) }
 
   // In a tie, the lower values are kept.
-  claim if succeeds { keeps_lower(rule, readings, result.kept) }
+  claim if succeeds { keeps_lower(rule, judged, result.kept) }
 
   // The missing readings are those with no value, and the suspects are all the rest.
   claim if succeeds {
@@ -177,25 +180,25 @@ pub fn check_field(rule: Rule, readings: [Reading]) -> Finding fails NotANumber 
   // A suspect's range has just the values that would have fitted, and its own isn't one of them. An
   // age's range runs from the least to the greatest whole age that would have.
   claim if succeeds {
-    every suspect in result.suspects { is_explained(rule, readings, result.kept, suspect) }
+    every suspect in result.suspects { is_explained(rule, judged, result.kept, suspect) }
   }
 
   // Each tie is an equally good explanation, and wherever any such explanation differs from what's
   // kept, a tie says so.
   claim if succeeds {
-    every tie in result.ties { is_real(rule, readings, result.kept, tie) }
+    every tie in result.ties { is_real(rule, judged, result.kept, tie) }
   }
 
   claim if succeeds {
     every other: List<Size> {
-      if is_best(rule, readings, other) { covers(result.ties, result.kept, other) }
+      if is_best(rule, judged, other) { covers(result.ties, result.kept, other) }
     }
   }
 
   claim if succeeds {
     every suspect in result.suspects {
       suspect.is_tied == result.ties.any(tie => tie.suspects.has(suspect.position))
-        and suspect.is_tied == can_be_kept(rule, readings, suspect.position)
+        and suspect.is_tied == can_be_kept(rule, judged, suspect.position)
     }
   }
 
@@ -203,7 +206,17 @@ pub fn check_field(rule: Rule, readings: [Reading]) -> Finding fails NotANumber 
     fail NotANumber { position }
   }
 
-  explained = Explanations.new(rule, readings)
+  // Readings are only copied if there's a margin to give them.
+  widened = if margin > 0 {
+    readings.map(reading => Reading { ..reading, margin: reading.margin else margin })
+  } else {
+    List<Reading>()
+  }
+
+  given: [Reading] = if margin > 0 { widened } else { readings }
+  prove given == judged
+
+  explained = Explanations.new(rule, given)
   kept = explained.best()
   found_ties = find_ties(explained, kept)
   is_kept = marks(kept, readings.size)
@@ -212,8 +225,8 @@ pub fn check_field(rule: Rule, readings: [Reading]) -> Finding fails NotANumber 
   // This waits for the first suspect, since most fields have none.
   var bounding = List<Size>()
   var suspects = List<Suspect>(), missing = List<Size>()
-  for position, reading in readings {
-    invariant bounding.is_empty() or decides_alike(rule, readings, bounding, kept)
+  for position, reading in given {
+    invariant bounding.is_empty() or decides_alike(rule, given, bounding, kept)
 
     value = reading.value else {
       missing.push(position)
@@ -221,17 +234,23 @@ pub fn check_field(rule: Rule, readings: [Reading]) -> Finding fails NotANumber 
     }
 
     if is_kept[position] { continue }
-    if bounding.is_empty() { bounding = deciding(rule, readings, kept) }
-    proof best_leaves_no_room(rule, readings, kept, position)
+    if bounding.is_empty() { bounding = deciding(rule, given, kept) }
+    proof best_leaves_no_room(rule, given, kept, position)
     suspects.push(Suspect {
       position,
       value,
-      expected: expected_at(rule, readings, bounding, reading),
+      expected: expected_at(rule, given, bounding, reading),
       is_tied: is_tied[position],
     })
   }
 
   Finding { kept, suspects, missing, ties: found_ties }
+}
+
+// The readings as they're judged, in a field that has this margin.
+pub spec fn with_margin(readings: [Reading], margin: Margin) -> [Reading] {
+  if margin == 0 { return readings }
+  readings.map(reading => Reading { ..reading, margin: reading.margin else margin })
 }
 
 spec fn is_explained(rule: Rule, readings: [Reading], kept: [Size], suspect: Suspect) -> Bool {
