@@ -33,6 +33,9 @@ pub const year: Period = 31_556_952s
 // give every one of them, going by the date in UTC.
 pub const age_in_years: Rule = :age
 
+// How a field can change, and how far its recorded numbers may be from the truth.
+pub data Field { rule: Rule, margin: Margin = 0 }
+
 // One visit to the subject, with its values by the names of their fields. A field that wasn't
 // observed is left out.
 pub data Observation { at: Moment, values: Map<Text, Value>, trust: Trust = 1 }
@@ -74,20 +77,20 @@ pub fn check(fields: Map<Text, Rule>, observations: [Observation]) -> Map<Text, 
     fails BadValue {
   claim terminates
   claim fails == any observation in observations {
-    any name, value in observation.values { refusal(fields, name, value) is not none }
+    any name, value in observation.values { refusal(fields.get(name), value) is not none }
   }
 
   // The failure gives a true reason, for a value in the first observation that has a bad one.
   claim if fails BadValue(bad) {
     bad.position < observations.size
       and observations[bad.position].values.get(bad.field) is some(value)
-      and refusal(fields, bad.field, value) == bad.reason
+      and refusal(fields.get(bad.field), value) == bad.reason
   }
 
   claim if fails BadValue(bad) {
     every at, observation in observations {
       every name, value in observation.values {
-        at >= bad.position or refusal(fields, name, value) is none
+        at >= bad.position or refusal(fields.get(name), value) is none
       }
     }
   }
@@ -102,7 +105,9 @@ pub fn check(fields: Map<Text, Rule>, observations: [Observation]) -> Map<Text, 
 
   for position, observation in observations {
     for field, value in observation.values {
-      if refusal(fields, field, value) is some(reason) { fail BadValue { position, field, reason } }
+      if refusal(fields.get(field), value) is some(reason) {
+        fail BadValue { position, field, reason }
+      }
     }
   }
 
@@ -114,16 +119,68 @@ pub fn check(fields: Map<Text, Rule>, observations: [Observation]) -> Map<Text, 
   findings
 }
 
-fn refusal(fields: Map<Text, Rule>, field: Str, value: Value) -> Reason? {
-  claim match result {
-    some(:no_rule) => not fields.has(field)
-    some(:not_a_number) =>
-      value is :label(_) and fields.get(field) is some(rule) and rule is not :constant
-    none => fields.get(field) is some(rule) and (value is :number(_) or rule is :constant)
+// The same as `check`, for fields that may have margins.
+pub fn check_with_margins(
+  fields: Map<Text, Field>,
+  observations: [Observation],
+) -> Map<Text, Finding> fails BadValue {
+  claim terminates
+  claim fails == any observation in observations {
+    any name, value in observation.values { refusal(fields.get(name)?.rule, value) is not none }
   }
 
-  rule = fields.get(field) else return :no_rule
-  if rule.accepts(value) { none } else { :not_a_number }
+  claim if fails BadValue(bad) {
+    bad.position < observations.size
+      and observations[bad.position].values.get(bad.field) is some(value)
+      and refusal(fields.get(bad.field)?.rule, value) == bad.reason
+  }
+
+  claim if fails BadValue(bad) {
+    every at, observation in observations {
+      every name, value in observation.values {
+        at >= bad.position or refusal(fields.get(name)?.rule, value) is none
+      }
+    }
+  }
+
+  claim if succeeds { result.keys() == fields.keys() }
+  claim if succeeds {
+    every name, field in fields {
+      result.get(name) == check_field(field.rule, readings_of(observations, name), field.margin)
+    }
+  }
+
+  for position, observation in observations {
+    for name, value in observation.values {
+      if refusal(fields.get(name)?.rule, value) is some(reason) {
+        fail BadValue { position, field: name, reason }
+      }
+    }
+  }
+
+  var findings = Map<Text, Finding>()
+  for name, field in fields {
+    findings[name] = check_field(
+      field.rule,
+      readings_of(observations, name),
+      field.margin,
+    ) catch _ {
+      never
+    }
+  }
+
+  findings
+}
+
+fn refusal(rule: Rule?, value: Value) -> Reason? {
+  claim match result {
+    some(:no_rule) => rule is none
+    some(:not_a_number) => value is :label(_) and rule is some(given) and given is not :constant
+    none => rule is some(given) and (value is :number(_) or given is :constant)
+  }
+
+  given = rule else return :no_rule
+  if given.accepts(value) { none } else { :not_a_number }
 }
 
 // One field's part of each observation, at the same positions.

@@ -782,3 +782,35 @@ test "a margin of 0, or any margin on a missing reading, changes nothing" (
 
   expect check_field(rule, zeroed, margin: 5) == check_field(rule, exact)
 }
+
+test "each field has its own margin when they're checked together" {
+  fields: Map<Text, Field> = Map.of_pairs([
+    ("diameter", Field { rule: :rising, margin: 0.1 }),
+    ("height", Field { rule: :rising }),
+  ])
+
+  visits: List<(Int, Number, Number)> = [(0, 20.3, 15.3), (1, 20.1, 15.1)]
+  findings = check_with_margins(fields, visits.map(((days, diameter, height)) => Observation {
+    at: june(2020) + day * days,
+    values: Map.of_pairs([("diameter", :number(diameter)), ("height", :number(height))]),
+  }))
+
+  expect findings.keys() == ["diameter", "height"] and findings["diameter"].kept == [0, 1]
+  expect findings["height"].blamed() == [0] and findings["height"].tied() == [true]
+  expect findings["height"].ranges() == ["at most 15.1"]
+}
+
+test "with margins too, a misspelled field is refused, and so is a label for a number" {
+  fields: Map<Text, Field> = Map.of_pairs([
+    ("species", Field { rule: :constant, margin: 1 }),
+    ("height", Field { rule: :rising, margin: 1 }),
+  ])
+
+  var visits = [tree(2020, "oak", 10), tree(2021, "oak", none)]
+  (field, reason): (Text, Reason) = each(("hieght", :no_rule), ("height", :not_a_number))
+  visits[1].values[field] = :label("tall")
+  expect check_with_margins(fields, visits) fails BadValue { position: 1, .. }
+  _ = check_with_margins(fields, visits) catch problem {
+    expect problem == BadValue { position: 1, field, reason }
+  }
+}
