@@ -93,22 +93,28 @@ pub fn expected_at(rule: Rule, readings: [Reading], kept: [Size], suspect: Readi
 
   // The bounds are multiplied by the period, so that they stay exact until they're rounded inward.
   period = period_of(rule).micros()
-  var low = i128(Int.min_value()) * period, high = i128(Int.max_value()) * period
+  reach = i128(own) * period
+  var low = i128(Int.min_value()) * period + reach, high = i128(Int.max_value()) * period - reach
   for done, position in kept {
     invariant every number: Number {
-      (low <= number.units * period <= high)
+      (low - reach <= number.units * period <= high + reach)
         == fits(rule, readings, kept[..done], Reading { ..suspect, value: :number(number) })
     }
 
     reading = readings[position]
     some(:number(from)) = reading.value else never
     (least, most) = change_within(rule, suspect.at - reading.at)
-    error = i128(own) + rule.leeway(reading)
-    low = max(low, (from.units - error) * period + least)
-    high = min(high, (from.units + error) * period + most)
+    start = i128(from.units) * period
+    if reading.margin is some(margin) {
+      low = max(low, start + least - i128(margin.units) * period)
+      high = min(high, start + most + i128(margin.units) * period)
+    } else {
+      low = max(low, start + least)
+      high = min(high, start + most)
+    }
   }
 
-  range_of(-((-low).floor_div(period)), high.floor_div(period))
+  range_of(-((reach - low).floor_div(period)), (high + reach).floor_div(period))
 }
 
 // A year of age, in a Number's units.
