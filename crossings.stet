@@ -7,7 +7,9 @@
 
 import ./placement { Extent, are_extents, extents_of }
 import ./rules { Reading, Rule, is_best, keeps_lower }
-import ./search/stairs { Spot, Stake, best_stairs, is_before, is_covered, is_descending }
+import ./search/stairs {
+  Spot, Stairs, Stake, best_stairs, is_before, is_below, is_covered, is_descending,
+}
 
 pub type Crossings {
   pub readonly rule: Rule,
@@ -15,6 +17,7 @@ pub type Crossings {
   pub readonly best: List<Size>,
   extents: List<Extent?>,
   stakes: List<Stake>,
+  stairs: Stairs,
 }
 
 pub fn Crossings.new(rule: Rule, readings: [Reading]) -> Crossings {
@@ -22,19 +25,24 @@ pub fn Crossings.new(rule: Rule, readings: [Reading]) -> Crossings {
 
   extents = extents_of(rule, readings)
   stakes = stakes_of(readings, extents)
-  Crossings { rule, readings, best: crossed_by(best_stairs(stakes), extents), extents, stakes }
+  stairs = best_stairs(stakes)
+  Crossings { rule, readings, best: crossed_by(stairs.steps, extents), extents, stakes, stairs }
 }
 
 // Returns the lowest of the best explanations that keep this reading, if any does.
 pub fn Crossings.lowest_with(self, position: Size) -> List<Size>? {
   proved require position < @readings.size
 
-  // The least bit of extra trust settles a tie in the reading's favor, and can do no more.
+  // Most suspects are below every best staircase, or plainly above, which saves another search.
   extent = try @extents[position]
+  if is_covered(@stairs.steps, extent.past) { return none }
+  if @stairs.avoided.any(loss => is_below(loss.spot, extent.low)) { return none }
+
+  // The least bit of extra trust settles a tie in the reading's favor, and can do no more.
   var stakes = @stakes
   insert(edit stakes, Stake { spot: extent.low, worth: 1 })
   insert(edit stakes, Stake { spot: extent.past, worth: -1 })
-  kept = crossed_by(best_stairs(stakes), @extents)
+  kept = crossed_by(best_stairs(stakes).steps, @extents)
   if kept.has(position) and @trust_of(kept) == @trust_of(@best) { kept } else { none }
 }
 

@@ -12,28 +12,25 @@ pub data Spot { x: i128, y: i128 }
 // The worth of a loss is negative.
 pub data Stake { spot: Spot, worth: Int } where worth > Int.min_value()
 
-// Returns the steps of the lowest staircase that's worth the most. Every other that's worth as much
-// covers all that this one does.
-pub fn best_stairs(stakes: [Stake]) -> List<Spot> {
+// steps is the lowest staircase that's worth the most. Every other that's worth as much covers all
+// that this one does, and none of the losses in avoided.
+pub data Stairs { steps: List<Spot>, avoided: List<Stake> }
+
+pub fn best_stairs(stakes: [Stake]) -> Stairs {
   proved require is_in_order(stakes)
   claim terminates
-  claim is_descending(result)
-  claim every other: List<Spot> { total_worth(stakes, other) <= total_worth(stakes, result) }
-  claim every other: List<Spot> {
-    if total_worth(stakes, other) == total_worth(stakes, result) { covers_all(other, result) }
-  }
+  claim is_best_for(stakes, result)
 
   pairing = pair_off(stakes)
   steps = lowest_stairs(pairing)
   proof tight_is_best(pairing, steps)
-  prove every other: List<Spot> {
-    total_worth(stakes, other) <= total_worth(stakes, steps)
-      and if total_worth(stakes, other) == total_worth(stakes, steps) { covers_all(other, steps) }
-  } by {
-    only_tight_is_best(pairing, other)
+  spec whole = pairing
+  stairs = Stairs { steps, avoided: pairing.unpaired }
+  prove every other: List<Spot> { is_no_better(stakes, stairs, other) } by {
+    only_tight_is_best(whole, other)
   }
 
-  steps
+  stairs
 }
 
 // Whether a staircase from `best_stairs` covers this spot.
@@ -43,6 +40,8 @@ pub fn is_covered(steps: [Spot], spot: Spot) -> Bool {
 
   steps.get(steps.partition_point(step => step.y < spot.y)) is some(step) and spot.x <= step.x
 }
+
+pub fn is_below(spot: Spot, step: Spot) -> Bool { spot.x <= step.x and spot.y <= step.y }
 
 // Stakes go in order of x, and a loss comes before a gain at the same x.
 pub fn is_before(a: Stake, b: Stake) -> Bool {
@@ -161,7 +160,20 @@ fn lowest_stairs(pairing: Pairing) -> List<Spot> {
   steps
 }
 
-pub spec fn is_below(spot: Spot, step: Spot) -> Bool { spot.x <= step.x and spot.y <= step.y }
+pub spec fn is_best_for(stakes: [Stake], stairs: Stairs) -> Bool {
+  is_descending(stairs.steps) and every other: List<Spot> { is_no_better(stakes, stairs, other) }
+}
+
+pub spec fn is_no_better(stakes: [Stake], stairs: Stairs, other: [Spot]) -> Bool {
+  total_worth(stakes, other) <= total_worth(stakes, stairs.steps)
+    and if total_worth(stakes, other) == total_worth(stakes, stairs.steps) {
+      covers_all(other, stairs.steps) and loses_none(stairs.avoided, other)
+    }
+}
+
+pub spec fn loses_none(losses: [Stake], steps: [Spot]) -> Bool {
+  every loss in losses { not covers(steps, loss.spot) }
+}
 
 pub spec fn covers(steps: [Spot], spot: Spot) -> Bool {
   any step in steps { is_below(spot, step) }

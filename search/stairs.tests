@@ -5,7 +5,7 @@ fn stakes_of(drawn: [(Int, Int, Int)]) -> List<Stake> {
 }
 
 fn steps_for(drawn: [(Int, Int, Int)]) -> List<(i128, i128)> {
-  best_stairs(stakes_of(drawn)).map(step => (step.x, step.y))
+  best_stairs(stakes_of(drawn)).steps.map(step => (step.x, step.y))
 }
 
 test "a gain is only covered if it's worth more than the losses below it" {
@@ -50,10 +50,15 @@ test "the stairs cover just what every best choice of steps does" (drawn: Drawn)
   )
 
   most = worths.max()
-  steps = best_stairs(stakes)
+  steps = best_stairs(stakes).steps
   for at, stake in stakes {
     is_needed =
       List.filled_by(choices.size, n => worths[n] != most or choices[n][at]).all(is_so => is_so)
     expect is_covered(steps, stake.spot) == is_needed
   }
+}
+
+test "a loss that outweighs the gains above it is avoided" {
+  stairs = best_stairs(stakes_of([(0, 0, -1), (1, 1, 2), (2, 2, -3), (3, 3, 2)]))
+  expect stairs.avoided.map(loss => loss.spot) == [Spot { x: 2, y: 2 }]
 }

@@ -65,10 +65,6 @@ spec fn is_tight(pairs: [Pair], steps: [Spot]) -> Bool {
   every pair in pairs { keeps_together(pair, steps) }
 }
 
-spec fn loses_none(losses: [Stake], steps: [Spot]) -> Bool {
-  every loss in losses { not covers(steps, loss.spot) }
-}
-
 proof fn tight_is_best(pairing: Pairing, steps: [Spot]) {
   require is_tight(pairing.pairs, steps) and loses_none(pairing.unpaired, steps)
   claim paired_worth(pairing.pairs, steps) == left_over(pairing.pairs)
@@ -78,6 +74,7 @@ proof fn tight_is_best(pairing: Pairing, steps: [Spot]) {
 proof fn only_tight_is_best(pairing: Pairing, steps: [Spot]) {
   require is_greedy(pairing.pairs, pairing.unpaired)
   claim total_worth(pairing.unpaired, steps) <= 0
+  claim total_worth(pairing.unpaired, steps) < 0 or loses_none(pairing.unpaired, steps)
   claim paired_worth(pairing.pairs, steps) <= left_over(pairing.pairs)
   claim paired_worth(pairing.pairs, steps) < left_over(pairing.pairs)
     or is_tight(pairing.pairs, steps)
