@@ -589,7 +589,8 @@ type Series = List<Amount> where it.size <= 40
 // Visits are too few, and too unevenly trusted, to have one tie inside another very often.
 test "no tie only repeats suspects that another has" (plain: PlainRule, series: Series) {
   rule = Scale.whole.rule(plain)
-  ties = check_field(rule, daily(series.map(amount => Number(amount)))).ties
+  margin: Margin = each(0, 0.5, 1)
+  ties = check_field(rule, daily(series.map(amount => Number(amount))), margin).ties
   groups = ties.map(tie => Set.of(tie.suspects))
   for group in groups { expect groups.count(other => other.has_all(group)) == 1 }
 }
@@ -813,4 +814,69 @@ test "with margins too, a misspelled field is refused, and so is a label for a n
   _ = check_with_margins(fields, visits) catch problem {
     expect problem == BadValue { position: 1, field, reason }
   }
+}
+
+test "with a margin, a steady drift is reported in a few ties under any rule" {
+  rule: Rule = each(:constant, :rising, one_a_day, :advancing(Pace { amount: 0, per: day }))
+  finding = check_field(rule, daily(List.filled_by(200, at => Number(-at))), margin: 9.5)
+  expect finding.kept == List.filled_by(20, at => 180 + at) and finding.tied().all(is_so => is_so)
+  expect finding.ties.size == 9
+}
+
+test "with a margin, a meter that's replaced is still one tie" {
+  finding = check_field(:rising, daily(List.filled_by(200, at => Number(at % 100))), margin: 1)
+  expect finding.ties.size == 1
+}
+
+test "a margin that's too small to matter leaves the ties as they were, and in the same order" {
+  (rule, readings): (Rule, List<Reading>) = each(
+    (:rising, yearly([2, 1, 3, 4, 0, 5, 7, 6])),
+    (:rising, yearly([2, 1, 5, 6, 3, 4])),
+    (:constant, yearly([5, 1, 9])),
+  )
+
+  expect check_field(rule, readings, margin: 0.1).ties == check_field(rule, readings).ties
+}
+
+// A margin of a millionth can't close a gap between whole numbers, so the two searches must agree.
+test "with a tiny margin, a long series has the same suspects as with none" (
+  plain: PlainRule,
+  series: Series,
+) {
+  rule = Scale.whole.rule(plain)
+  readings = daily(series.map(amount => Number(amount)))
+  (exact, rough) = (check_field(rule, readings), check_field(rule, readings, margin: 0.000001))
+  expect rough.kept == exact.kept and rough.tied() == exact.tied()
+}
+
+test "the largest margins and values are compared exactly" {
+  (least, most) = (Number.units(Int.min_value()), Number.units(Int.max_value()))
+  (first, last) = (Moment.from_seconds(-576_460_752_303), Moment.from_seconds(576_460_752_303))
+  rule: Rule = each(
+    :constant,
+    :rising,
+    age_in_years,
+    :limited(Limits { least, most, per: 1us }),
+    :limited(Limits { least: most, per: last - first }),
+    :limited(Limits { most: least, per: last - first }),
+    :advancing(Pace { amount: least, per: last - first, slack: most }),
+  )
+
+  readings = [
+    Reading { at: each(first, last), value: :number(each(least, most)), trust: most },
+    Reading { at: last, value: :number(most), margin: each(none, 0) },
+    Reading { at: last, value: :number(least), trust: most },
+  ]
+
+  finding = check_field(rule, readings, margin: most)
+  given = readings.map(reading => Reading { ..reading, margin: reading.margin else most })
+  expect best_sets(rule, given).has(finding.kept)
+  expect finding.suspects.all(suspect => not suspect.expected.includes(suspect.value))
+}
+
+test "a range that the margins take past the largest Number ends there" {
+  most = Number.units(Int.max_value())
+  var readings = daily([most, 0])
+  readings[0].trust = 2
+  expect check_field(:constant, readings, margin: 1).ranges() == ["at least 9223372036852.775807"]
 }

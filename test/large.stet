@@ -2,7 +2,7 @@
 // notice a search that has become quadratic, which would take far longer than the limit here.
 
 import random
-import repeat_visits { Limits, Number, Pace, Reading, Rule, age_in_years, check_field, day }
+import repeat_visits { Limits, Margin, Number, Pace, Reading, Rule, age_in_years, check_field, day }
 import time
 
 const time_limit = 60s
@@ -54,10 +54,41 @@ fn check_ages(size: Size, is_spoiled: fn(Int) -> Bool) {
   check_blames("age", age_in_years, readings, spoiled)
 }
 
-fn check_blames(name: Str, rule: Rule, readings: [Reading], spoiled: [Size]) {
+// One reading in ten is far too high or far too low, and the rest are within their margin of 2.
+// None is spoiled near the ends, where a rising field couldn't tell.
+fn rough(
+  size: Size,
+  gap: Duration,
+  truth: fn(Moment) -> Int,
+  edit rng: random.Rng,
+) -> List<Reading> {
+  List.filled_by(size, index => {
+    at = Moment.epoch() + gap * index
+    error = if index % 10 == 5 { 1_000_000 * (2 * rng.below(2) - 1) } else { rng.below(5) - 2 }
+    Reading { at, value: :number(Number(truth(at) + error)) }
+  })
+}
+
+// The sizes that should each take no more than a few seconds with margins.
+fn check_with_margin(name: Str, rule: Rule, truth: fn(Moment) -> Int, edit rng: random.Rng) {
+  spoiled = List.filled_by(365, at => Size(10 * at + 5))
+  check_blames("{name} with a margin", rule, rough(3650, day, truth, edit rng), spoiled, 2)
+
+  start = Clock.monotonic()
+  for _ in 0..100_000 {
+    finding = check_field(rule, rough(10, day * 365, truth, edit rng), 2)
+    if finding.suspects.map(suspect => suspect.position) != [5] { panic("the wrong suspects") }
+  }
+
+  taken = Clock.monotonic() - start
+  Console.print("{name} with a margin: 100000 subjects, {taken}")
+  if taken > time_limit { panic("too slow") }
+}
+
+fn check_blames(name: Str, rule: Rule, readings: [Reading], spoiled: [Size], margin: Margin = 0) {
   size = readings.size
   start = Clock.monotonic()
-  finding = check_field(rule, readings)
+  finding = check_field(rule, readings, margin)
   taken = Clock.monotonic() - start
   Console.print("{name}: {size} readings, {finding.suspects.size} suspects, {taken}")
 
@@ -83,6 +114,12 @@ fn main() {
     check_large(name, rule, step, 10_000, at => at % 2 == 1)
     for _ in 0..4 { check_few_slips(name, rule, step, edit rng) }
   }
+
+  for (name, rule, step) in cases {
+    check_with_margin(name, rule, at => step * (at.seconds() / 3600), edit rng)
+  }
+
+  check_with_margin("age", age_in_years, at => time.date(at).year - 1970, edit rng)
 
   check_ages(1_000_000, _ => false)
   check_ages(1_000_000, at => at % 250_000 == 99)
