@@ -1,6 +1,6 @@
 // Works out which values a suspect could have had, given the readings that are kept.
 
-import ./births { age_at, ages_agree, days_in_year, latest_birth }
+import ./births { BirthNumber, age_at, ages_agree, days_in_year, latest_birth }
 import ./rules {
   Number, Period, Reading, Rule, Value, agree, fits, is_consistent, is_in_range, whole,
 }
@@ -43,11 +43,9 @@ pub fn deciding(rule: Rule, readings: [Reading], kept: [Size]) -> List<Size> {
   claim decides_alike(rule, readings, result, kept) and result.is_empty() == kept.is_empty()
 
   if rule is not :age or kept.is_empty() { return kept }
-  births = kept.map(
-    position => (birth_of(readings[position]), days_in_year * Rule.age.leeway(readings[position]))
-  )
-  youngest = kept[births.find_max_by(((birth, reach)) => birth - reach) else never]
-  oldest = kept[births.find_min_by(((birth, reach)) => birth + reach) else never]
+  births = kept.map(position => widened_birth(readings[position]))
+  youngest = kept[births.find_max_by(((earlier, _)) => earlier) else never]
+  oldest = kept[births.find_min_by(((_, later)) => later) else never]
   prove every reading: Reading {
     if agree(:age, readings[youngest], reading) and agree(:age, readings[oldest], reading) {
       every position in kept { agree(:age, readings[position], reading) }
@@ -69,11 +67,19 @@ pub spec fn decides_alike(rule: Rule, readings: [Reading], few: [Size], kept: [S
   }
 }
 
-fn birth_of(reading: Reading) -> Int {
+fn birth_of(reading: Reading) -> BirthNumber {
   proved require reading.value is some(:number(_))
 
   some(:number(age)) = reading.value else never
   latest_birth(age, reading.at)
+}
+
+// The latest birth that an age allows, moved back and forward by its margin.
+fn widened_birth(reading: Reading) -> (Int, Int) {
+  proved require reading.value is some(:number(_))
+
+  (birth, reach) = (birth_of(reading), days_in_year * Rule.age.leeway(reading))
+  (birth - reach, birth + reach)
 }
 
 pub fn expected_at(rule: Rule, readings: [Reading], kept: [Size], suspect: Reading) -> Expected {

@@ -18,12 +18,22 @@ pub fn extents_of(rule: Rule, readings: [Reading]) -> List<Extent?> {
   claim are_extents(rule, readings, result)
 
   known = if rule is :constant { distinct_values(readings) } else { List<Value>() }
-  readings.map(reading => extent_of(rule, known, reading))
+  extents = readings.map(reading => extent_of(rule, known, reading))
+  prove every i, first in extents {
+    every j, second in extents {
+      if first is some(a) and second is some(b) { is_true_to(rule, readings[i], readings[j], a, b) }
+    }
+  } by {
+    widened_pair(rule, known, readings[i], readings[j])
+  }
+
+  extents
 }
 
 fn extent_of(rule: Rule, known: [Value], reading: Reading) -> Extent? {
   proved require rule.accepts(reading.value)
   proved require if rule is :constant and reading.value is some(value) { known.has(value) }
+  claim (result is none) == (reading.value is none)
 
   value = try reading.value
   :number(number) = value else return in_line(first_label + (known.find(value) else never), 0, 0)

@@ -13,10 +13,12 @@
 //
 // All of that is for readings that are exact. extents.stet widens a point by its reading's margin.
 
-part extents
+part extents, proofs/extents
 
 import ./births { ages_agree, days_in_year, latest_birth }
-import ./rules { Limits, Number, Period, Reading, Rule, Value, agree, comes_before, is_lower }
+import ./rules {
+  Limits, Number, Period, Reading, Rule, Value, agree, allows, comes_before, is_lower, margin_of,
+}
 import ./search/points { Coordinate, Point, Shape, can_follow }
 import ./search/stairs { Spot, is_below }
 import ./search/windows { is_in_order }
@@ -194,7 +196,10 @@ proof fn placed_pair(rule: Rule, readings: [Reading], known: [Value], a: Point, 
   require is_exact(rule, readings[a.position]) and is_exact(rule, readings[b.position])
   require are_ascending(known)
   require a.x < b.x or (a.x == b.x and a.y <= b.y)
-  claim is_faithful(rule, readings, a, b)
+  claim is_faithful(rule, readings, a, b) by { cases rule }
 
   ages_agree(readings[a.position], readings[b.position])
+  if rule is :limited(limits) {
+    limited_pair(limits, readings[a.position], readings[b.position])
+  }
 }

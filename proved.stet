@@ -3,13 +3,14 @@
 part proofs/proved
 
 import time
-import ./births { latest_birth }
+import ./births { ages_agree, days_in_year, latest_birth }
 import ./calendar { day_of }
 import ./repeat_visits { Finding, Number, Reading, Rule, Suspect, Value, age_in_years, check_field }
 import ./ties { covers }
 import ./rules {
-  agree, best_leaves_no_room, can_be_kept, fits, is_ascending, is_best, is_consistent, is_in_range,
-  is_lower, is_lower_in_clashes, keeps_lower, total_trust, whole,
+  agree, agreement_is_mutual, best_leaves_no_room, can_be_kept, fits, is_ascending, is_best,
+  is_consistent, is_in_range, is_lower, is_lower_in_clashes, keeps_lower, margin_of, total_trust,
+  whole,
 }
 
 // If all the values can be true, nothing is blamed, however many gaps there are between them.
@@ -27,6 +28,12 @@ pub proof fn a_true_age_is_never_blamed(born: Birth, readings: [Reading]) {
   require readings.size <= Size.max_items()
   require every reading in readings { reading.value is none or explains(born, reading) }
   claim if check_field(age_in_years, readings) returns finding { finding.suspects.is_empty() }
+
+  prove every a in readings {
+    every b in readings { a.value is none or b.value is none or agree(:age, a, b) }
+  } by {
+    true_ages_agree(born, a, b)
+  }
 
   clean_data_is_never_blamed(age_in_years, readings)
 }
@@ -86,9 +93,9 @@ pub proof fn no_birth_explains_more(born: Birth, readings: [Reading], other: [Si
   }
 }
 
-// A suspect's range has one age, or two in a row.
+// Without a margin of a year or more, a suspect's range has one age, or two in a row.
 pub proof fn an_age_is_expected_within_a_year(readings: [Reading], first: Number, second: Number) {
-  require readings.size <= Size.max_items()
+  require readings.size <= Size.max_items() and every reading in readings { margin_of(reading) < 1 }
   claim if check_field(age_in_years, readings) returns finding {
     every suspect in finding.suspects {
       if suspect.expected.includes(:number(first)) and suspect.expected.includes(:number(second)) {
@@ -120,16 +127,18 @@ spec fn explains_all(born: Birth, readings: [Reading], positions: [Size]) -> Boo
   every at in positions { at < readings.size and explains(born, readings[at]) }
 }
 
-// Apart from any fraction, the reading has the age on its date in UTC.
+// Apart from any fractions, the reading is within its margin of the age on its date in UTC.
 spec fn explains(born: Birth, reading: Reading) -> Bool {
   today = day_of(reading.at)
   has_had_birthday =
     today.month > born.month or (today.month == born.month and today.day >= born.day)
   age = today.year - born.year - if has_had_birthday { 0 } else { 1 }
-  reading.value is some(:number(number)) and age * 1_000_000 <= number.units < (age + 1) * 1_000_000
+  years = whole(margin_of(reading))
+  reading.value is some(:number(number))
+    and (age - years) * 1_000_000 <= number.units < (age + years + 1) * 1_000_000
 }
 
-// What's kept has no species that changes, and no tree that shrinks.
+// What's kept has no species that changes, and no tree that shrinks by more than two margins.
 pub proof fn nothing_impossible_is_kept(
   rule: Rule,
   readings: [Reading],
@@ -141,12 +150,13 @@ pub proof fn nothing_impossible_is_kept(
   claim if check_field(rule, readings) returns finding
       and finding.kept.has(earlier)
       and finding.kept.has(later) {
-    (if rule is :constant { readings[earlier].value == readings[later].value })
-      and if rule is :rising {
-        readings[earlier].value is some(:number(first))
-          and readings[later].value is some(:number(second))
-          and first <= second
-      }
+    error = margin_of(readings[earlier]).units + margin_of(readings[later]).units
+    match (readings[earlier].value, readings[later].value) {
+      (some(:number(first)), some(:number(second))) => (if rule is :constant {
+        (second.units - first.units).abs() <= error
+      }) and if rule is :rising { first.units - second.units <= error }
+      (first, second) => rule is :constant and first == second
+    }
   }
 }
 

@@ -65,6 +65,8 @@ pub fn Rule.leeway(self, reading: Reading) -> Int {
 
 // Whether both readings have values, and true values within their margins can keep the rule.
 pub spec fn agree(rule: Rule, a: Reading, b: Reading) -> Bool {
+  opaque
+
   if a.value is none or b.value is none { return false }
   if rule is :constant and a.value is some(:label(_)) { return a.value == b.value }
   some(:number(from)) = a.value else return false
@@ -232,6 +234,12 @@ pub spec fn is_in_range(
     }
 }
 
+pub proof fn agreement_is_mutual(rule: Rule, a: Reading, b: Reading) {
+  about agree(rule, a, b)
+  claim agree(rule, a, b) == agree(rule, b, a)
+  claim not (is_lower(rule, a, b) and is_lower(rule, b, a))
+}
+
 // Nothing is left out of a best set unless it has to be.
 pub proof fn best_leaves_no_room(rule: Rule, readings: [Reading], best: [Size], at: Size) {
   require is_best(rule, readings, best) and readings.size <= Size.max_items()
@@ -239,6 +247,12 @@ pub proof fn best_leaves_no_room(rule: Rule, readings: [Reading], best: [Size], 
   claim not fits(rule, readings, best, readings[at])
 
   pigeonhole_in_range(best + [at], position => position, 0, readings.size)
+  prove every kept in best {
+    agree(rule, readings[kept], readings[at]) == agree(rule, readings[at], readings[kept])
+  } by {
+    agreement_is_mutual(rule, readings[kept], readings[at])
+  }
+
   spec larger = (best + [at]).sorted()
   prove if fits(rule, readings, best, readings[at]) { is_consistent(rule, readings, larger) }
 }
