@@ -1,14 +1,16 @@
 // Laws that compare calls of the package, or say what a call must never do.
 
-part proofs/proved
+part histories, proofs/histories, proofs/proved
 
 import time
 import ./births { ages_agree, days_in_year, latest_birth }
 import ./calendar { day_of }
-import ./repeat_visits { Finding, Number, Reading, Rule, Suspect, Value, age_in_years, check_field }
+import ./repeat_visits {
+  Finding, Margin, Number, Reading, Rule, Suspect, Value, age_in_years, check_field, with_margin,
+}
 import ./ties { covers }
 import ./rules {
-  agree, agreement_is_mutual, best_leaves_no_room, can_be_kept, fits, is_ascending, is_best,
+  agree, agreement_is_mutual, allows, best_leaves_no_room, can_be_kept, fits, is_ascending, is_best,
   is_consistent, is_in_range, is_lower, is_lower_in_clashes, keeps_lower, margin_of, total_trust,
   whole,
 }
