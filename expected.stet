@@ -91,6 +91,8 @@ pub fn expected_at(rule: Rule, readings: [Reading], kept: [Size], suspect: Readi
 
   if rule is :age { return expected_age(readings, kept, suspect) }
   own = rule.leeway(suspect)
+
+  // One label or one exact number settles a constant field.
   if rule is :constant {
     first = readings[kept[0]]
     value = first.value else never
@@ -98,6 +100,8 @@ pub fn expected_at(rule: Rule, readings: [Reading], kept: [Size], suspect: Readi
   }
 
   // The bounds are multiplied by the period, so that they stay exact until they're rounded inward.
+  // The suspect's own margin widens them at the end, so they start that far inside a Number's
+  // range.
   period = period_of(rule).micros()
   reach = i128(own) * period
   var low = i128(Int.min_value()) * period + reach, high = i128(Int.max_value()) * period - reach

@@ -164,10 +164,17 @@ pub proof fn nothing_impossible_is_kept(
 
 // A missing reading changes nothing about the others, wherever it's put in the list, whenever it's
 // dated and however it's trusted.
-pub proof fn a_gap_is_ignored(rule: Rule, readings: [Reading], padded: [Reading], gap: Size) {
+pub proof fn a_gap_is_ignored(
+  rule: Rule,
+  readings: [Reading],
+  padded: [Reading],
+  gap: Size,
+  margin: Margin,
+) {
   require gap < padded.size <= Size.max_items() and padded[gap].value is none
   require readings == padded[..gap] + padded[gap + 1..]
-  claim if check_field(rule, readings) returns before and check_field(rule, padded) returns after {
+  claim if check_field(rule, readings, margin) returns before
+      and check_field(rule, padded, margin) returns after {
     every at in 0..readings.size {
       has_same_verdict(before, at, after, if at < gap { at } else { at + 1 })
     }
@@ -175,7 +182,7 @@ pub proof fn a_gap_is_ignored(rule: Rule, readings: [Reading], padded: [Reading]
 
   spec to = range_list(0, readings.size).map(at => Size(if at < gap { at } else { at + 1 }))
   spec back = range_list(0, padded.size).map(at => Size(if at <= gap { at } else { at - 1 }))
-  gaps_and_order_are_ignored(rule, readings, padded, to, back)
+  gaps_and_order_are_ignored(rule, readings, padded, to, back, margin)
 }
 
 // If two lists have the same values, in any order and among any gaps, each gets the same verdict.
@@ -185,22 +192,28 @@ pub proof fn gaps_and_order_are_ignored(
   second: [Reading],
   to: [Size],
   back: [Size],
+  margin: Margin,
 ) {
   require first.size <= Size.max_items() and second.size <= Size.max_items()
   require is_carried(first, second, to, back) and is_carried(second, first, back, to)
-  claim if check_field(rule, first) returns before and check_field(rule, second) returns after {
+  claim if check_field(rule, first, margin) returns before
+      and check_field(rule, second, margin) returns after {
     every at, reading in first {
       reading.value is none or has_same_verdict(before, at, after, to[at])
     }
   }
 
-  if check_field(rule, first) returns before and check_field(rule, second) returns after {
+  spec one = with_margin(first, margin)
+  spec two = with_margin(second, margin)
+  prove is_carried(one, two, to, back) and is_carried(two, one, back, to)
+  if check_field(rule, first, margin) returns before
+      and check_field(rule, second, margin) returns after {
     prove every at in before.kept { after.kept.has(to[at]) } by {
-      kept_stays_kept(rule, first, second, to, back, before.kept, after.kept, at)
+      kept_stays_kept(rule, one, two, to, back, before.kept, after.kept, at)
     }
 
     prove every at in after.kept { before.kept.has(back[at]) } by {
-      kept_stays_kept(rule, second, first, back, to, after.kept, before.kept, at)
+      kept_stays_kept(rule, two, one, back, to, after.kept, before.kept, at)
     }
 
     prove every a in before.suspects {
@@ -209,9 +222,9 @@ pub proof fn gaps_and_order_are_ignored(
       }
     } by {
       if b.position == to[a.position] {
-        tied_stays_tied(rule, first, second, to, back, a.position)
-        tied_stays_tied(rule, second, first, back, to, b.position)
-        same_values_fit(rule, first, second, to, back, before.kept, after.kept)
+        tied_stays_tied(rule, one, two, to, back, a.position)
+        tied_stays_tied(rule, two, one, back, to, b.position)
+        same_values_fit(rule, one, two, to, back, before.kept, after.kept)
       }
     }
   }

@@ -160,13 +160,8 @@ pub fn check_with_margins(
 
   var findings = Map<Text, Finding>()
   for name, field in fields {
-    findings[name] = check_field(
-      field.rule,
-      readings_of(observations, name),
-      field.margin,
-    ) catch _ {
-      never
-    }
+    readings = readings_of(observations, name)
+    findings[name] = check_field(field.rule, readings, field.margin) catch _ { never }
   }
 
   findings
@@ -190,6 +185,7 @@ pub fn readings_of(observations: [Observation], field: Str) -> List<Reading> {
     reading.at == observations[at].at
       and reading.value == observations[at].values.get(field)
       and reading.trust == observations[at].trust
+      and reading.margin is none
   }
 
   observations.map(seen => Reading {
