@@ -1,7 +1,7 @@
 # Notes
 
 ## Open questions
-None.
+- Programs that give no margin must still compile, and one kind doesn't: one that takes a `Reading` apart with a pattern that lists every field, as in `Reading { at, value, trust } = reading`. It needs a `..` added, since a Reading now has a `margin`. Building a Reading or reading its fields is unaffected. Is that acceptable? Avoiding it would take a second kind of reading for margins, with calls of its own.
 
 ## Rules that must always hold
 1. The observations that are kept can all be true together: one true history keeps the rule exactly, and passes within the margin of each, ends included.
@@ -28,5 +28,6 @@ None.
 - A tied suspect's range goes by the explanation that was chosen.
 - In a tie the lower values are kept: lower for their dates if the rule has a rate or is for ages, and numbers before labels, which go in byte order. The order of the observations doesn't affect who's blamed, or which ties are reported.
 - A tie isn't listed if a larger one has all its suspects. So a meter that's replaced, and counts the same values again, is one tie, though part of that swap may be just as good.
+- With margins, ties are listed with the most suspects first, and then from the lowest up. Where equally large ties would overlap, as in a drift, a few that name every disputed reading are listed.
 - Ties may overlap, as when three values are equally trusted. Each is an alternative to what's kept, so applying two that overlap may break the rule.
 - If several values can't be checked, the failure names one in the first observation that has any. That's the first in the list, and not the earliest.

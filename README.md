@@ -56,18 +56,59 @@ demo/main.stet checks a survey of several trees from a CSV file, with four kinds
 Numbers and trust are exact decimals with six places, and trust is above 0. A period is any positive Duration. The package has `day`, and `year`, which is 365.2425 days. So a limit of 1 a `year` allows only 0.999336 in 365 days.
 
 ### Ages
-- An age goes up at the start of the birthday, by the date in UTC, so ages on one date must be equal. The birthday may be February 29, whatever the year of birth. It falls on March 1 in years that have no such day.
+- An age goes up at the start of the birthday, by the date in UTC, so without margins, ages on one date must be equal. The birthday may be February 29, whatever the year of birth. It falls on March 1 in years that have no such day.
 - **To go by a local date,** pass midnight in UTC on that date. That's `date.start_of_day()` for a `time.Date`, as above, or `local.to_local(moment).date.start_of_day()` for a moment and a `zone.Zone`. Don't pass local midnight, which is on the day before in UTC if you're ahead of UTC.
 - A fraction is rounded down to be judged, so 31.5 counts as 31, and -0.5 as -1. A suspect's value is reported as you gave it.
-- A suspect's range runs from the least to the greatest whole age that would have fitted, so it's one age, or two in a row.
+- A suspect's range runs from the least to the greatest whole age that would have fitted, so without margins it's one age, or two in a row.
 - In a tie the younger explanation is kept, which is the one with the later birth.
 - Outside the years 0 to 9999 the calendar carries on, with the same leap years.
 
 For a looser rule that lets an age be off by one, use `:advancing(Pace { amount: 1, per: year, slack: 1.01 })`.
 
+## Margins
+No tape is exact, but without a margin the smallest fall counts as impossible. A margin is how far a recorded number may be from the truth, either way, in the field's own units. It's an exact decimal, it works under any rule, and it's 0 unless you give one.
+
+```stet
+import surveys/repeat_visits { Field }
+
+fields: Map<Text, Field> = Map.of_pairs([
+  ("species", Field { rule: :constant }),
+  ("diameter", Field { rule: :rising, margin: 0.3 }),
+])
+
+findings = repeat_visits.check_with_margins(fields, visits)
+```
+
+When you check one field alone, a reading can have its own margin in place of the field's, whether wider, narrower or 0.
+
+```stet
+var readings = repeat_visits.readings_of(visits, "diameter")
+readings[2].margin = 2  // This one was guessed by eye.
+finding = repeat_visits.check_field(:rising, readings, margin: 0.3)
+```
+
+Readings can all be true when one true history keeps the rule exactly, and passes within the margin of each, ends included. So margins don't add up from visit to visit, and a rough reading can't reconcile two that clash.
+
+| Rule | With margins |
+|-|-|
+| Constant | One true number is within every margin. Labels are still compared exactly. |
+| Rising or limited | The true value never falls, or keeps within the limits. Readings at one moment may differ by their two margins together. |
+| Advancing | Any two readings may be off the pace by the slack plus both their margins. |
+| Ages | The age and its margin are each rounded down to whole years, so 35 with a margin of 4.5 fits a true age from 31 to 39. |
+
+A suspect's range has the recorded values that would have fitted, allowing for its own margin as well as the others'. A margin doesn't change a reading's trust, and has no effect on a missing reading.
+
+### Choosing one
+- **Start at about twice the standard deviation** of your measuring error, which you can find by measuring some subjects twice. For a tape that's good to 0.15 cm, that's 0.3. In a simulated constant field with ten visits, a margin of one standard deviation blamed 20% of the good readings, two blamed 1.3%, and three blamed fewer than 1 in 10,000.
+- Go nearer three for a long series that hardly changes, where more readings have the chance to clash.
+- Don't go wider than you need. A fall of up to two margins is never noticed, even if it's a real slip.
+- If values were rounded, add half of the step that they were rounded to.
+- Use a margin for how precise a reading is, and trust for how likely it is to be a blunder. A rough reading may deserve a wider margin and less trust.
+
 ## Calls
 - `check(fields, observations)` returns a Finding for each field. Leave a field out of an observation if it wasn't observed. The call fails with `BadValue` if a field has no rule, or has a label where its rule needs a number.
-- `check_field(rule, readings)` checks a single field, and fails with `NotANumber` for such a label. Use it if a visit's fields aren't all trusted alike. `readings_of(observations, field)` gives you readings to adjust. It can't tell a misspelled field from one that was never observed, and returns every reading as missing.
+- `check_with_margins(fields, observations)` does the same, and takes a `Field { rule, margin }` for each name.
+- `check_field(rule, readings, margin: 0)` checks a single field, and fails with `NotANumber` for such a label. Use it if a visit's fields aren't all trusted alike, or if readings have their own margins. `readings_of(observations, field)` gives you readings to adjust. It can't tell a misspelled field from one that was never observed, and returns every reading as missing.
 
 Observations can be in any order, and a Finding refers to them by their positions in your list.
 
@@ -80,27 +121,34 @@ Observations can be in any order, and a Finding refers to them by their position
 
 **Look at `is_tied` before you discard a suspect.** If it's true, the data gives as much reason to blame something else. The ties name every observation that's in dispute, but don't list every combination.
 
+## Costs
 The package is built for fields of up to some tens of thousands of readings. Time grows with the number of readings times the number of suspects, however they're trusted. One field with 10,000 readings takes about 10 ms if 1% are bad, and 0.3 s if half are. A million readings take 0.2 s if they're clean or have only a few suspects, but 45 s if 1% are bad. At worst the ties' size grows with the square of the readings too, as when two long stretches tie and one has many small ties of its own. That can take over 1 GB for 40,000 readings.
 
+A field with margins uses another search, which is slower. 100,000 subjects with ten visits each take about 0.3 s for each field. Ten years of daily readings with a tenth of them bad take 10 to 100 ms, and 30,000 readings take 0.8 s. Two things cost more:
+- Each suspect that's tied, or nearly, costs a search or two of its own. Ten years of daily readings take up to 2 s if hundreds or thousands of them tie, and 10,000 readings in 5,000 ties take 16 s.
+- If a rising or limited field hardly changes next to its noise, each search grows with the square of the readings. For 100,000 it takes 3 s, even if they're clean.
+
 ## What's proved
-These hold for every input. rules.stet defines what each rule allows, and the claims are in repeat_visits.stet and proved.stet.
-- The kept observations all have values, and every two of them satisfy the rule. No other such set has more trust. In particular, what's kept of a constant field never changes, and what's kept of a rising one never falls.
+These hold for every input, with margins or without. rules.stet defines what each rule allows, and the claims are in repeat_visits.stet, proved.stet and histories.stet.
+- If every reading is within its margin of one history that keeps the rule, none is blamed. One such history passes within the margin of every kept reading, and no set for which that's so has more trust. A history is one birth, one label, or an exact true value at each reading's moment.
+- The kept observations all have values, and every two of them satisfy the rule, to within their margins. No other such set has more trust. In particular, what's kept of a constant field never changes, and what's kept of a rising one never falls, by more than the two readings' margins.
 - An observation is listed as missing exactly when it has no value, and every other one that isn't kept is a suspect. Each is listed once, and in order. A suspect always clashes with a value that's kept, and if every two values agree, nothing is blamed.
 - Adding or removing missing observations, or changing the order, doesn't change who's kept or blamed, even in a tie. Nor does it change a suspect's `is_tied`, or the values in its range. That `ties` groups them in the same way is only tested.
-- A suspect's range includes exactly the values that would fit with all that's kept, and never its own. For an age, it includes exactly the values from the least to the greatest whole age that would fit, which are at most a year apart.
+- A suspect's range includes exactly the values that would fit with all that's kept, and never its own. For an age, it includes exactly the values from the least to the greatest whole age that would fit. Without margins, those are at most a year apart.
 - Every tie is an equally good explanation that blames different observations. Wherever any equally good explanation differs from the chosen one, a tie names that observation. `is_tied` is true of just the suspects that such an explanation keeps.
 - Wherever an equally good explanation clashes with what's kept, the kept value is the lower, as NOTES.md defines it.
-- One birth explains all the ages that are kept, and no set of ages that one birth explains has more trust. If every age is true, none is blamed. If another birth explains ages that are as trusted, the ties name each visit that the two disagree about, and if it keeps a suspect, it's earlier than any birth that explains what's kept. Dates are those of `time.date` in the years 0 to 9999. Finding a date outside those is only tested.
-- `check` gives each field the result of `check_field` on that field's own values.
-- Both calls fail only for the reasons above, and always do for those. `NotANumber` names the first label. `BadValue` names a bad value in the first observation that has one, with the right reason.
-- Neither call can panic or overflow, short of running out of memory, and both always end.
+- One birth explains all the ages that are kept, to within their margins, and no set of ages that one birth explains has more trust. If every age is true, none is blamed. If another birth explains ages that are as trusted, the ties name each visit that the two disagree about, and if it keeps a suspect, it's earlier than any birth that explains what's kept. Dates are those of `time.date` in the years 0 to 9999. Finding a date outside those is only tested.
+- `check` and `check_with_margins` give each field the result of `check_field` on that field's own values, with its margin if it has one.
+- The three calls fail only for the reasons above, and always do for those. `NotANumber` names the first label. `BadValue` names a bad value in the first observation that has one, with the right reason.
+- No call can panic or overflow, even with the largest margins, short of running out of memory. Each always ends.
 
 ## What's only tested
-- That those definitions mean what the table of rules says. Results are compared with a separate, plain version that tries every subset of up to 8 observations. It's given labels, times from a microsecond to thousands of years apart, and numbers from a millionth to trillions. For ages it tries all 366 birthdays, and is also given visits around leap days and New Year.
-- How the disputed observations are grouped into ties: that unrelated ties are reported apart, that none is inside another, that they stay small when an advancing field drifts or a count restarts, and that gaps and order don't change them.
+- That those definitions mean what the table of rules says. Results are compared with a separate, plain version that tries every subset of up to 8 observations. It's run with margins and without, and given labels, times from a microsecond to thousands of years apart, and numbers from a millionth to trillions. For ages it tries all 366 birthdays, and is also given visits around leap days and New Year.
+- How the disputed observations are grouped into ties: that unrelated ties are reported apart, that none is inside another, that they stay small when an advancing field, or any with a margin, drifts or when a count restarts, and that gaps and order don't change them.
+- That margins of 0 give the very same Finding as none, down to how its ties are grouped, and that a field's margin gives the same one as putting that margin on each reading.
 - That `Expected.includes`, which the claims about ranges use, takes in a range's ends and nothing past them.
 - The exact lengths of `day` and `year`, and the dates of moments outside the years 0 to 9999.
 - The text of values, ranges and failures.
-- Speed. test/large.stet checks 10,000 readings with many suspects and a million with a few, with a limit that's only meant to catch a search that has become quadratic. The times themselves were measured by hand.
+- Speed. test/large.stet checks 10,000 readings with many suspects and a million with a few, and with margins, ten years of daily readings and 100,000 subjects. It has a limit that's only meant to catch a search that has become quadratic. The times themselves were measured by hand.
 
-A trust of 0 or less, a negative slack, a period that isn't positive, and limits in the wrong order are checked where your program makes them, and panic there. For a trust that comes from outside, use `Trust.of(number)`, which returns none instead.
+A trust of 0 or less, a negative slack or margin, a period that isn't positive, and limits in the wrong order are checked where your program makes them, and panic there. For a trust that comes from outside, use `Trust.of(number)`, which returns none instead, as `Margin.of(number)` does for a margin.
