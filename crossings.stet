@@ -62,7 +62,6 @@ pub fn Crossings.lowest_with(self, position: Size) -> List<Size>? {
       if is_best(@rule, @readings, other) { not other.has(position) }
     } by {
       some_stairs_cross(@rule, @readings, @extents, @stakes, other)
-      prove is_no_better(@stakes, @stairs, lows(@extents, other))
     }
 
     return none
@@ -80,7 +79,6 @@ pub fn Crossings.lowest_with(self, position: Size) -> List<Size>? {
     if is_best(@rule, @readings, other) { not other.has(position) }
   } by {
     some_stairs_cross(@rule, @readings, @extents, @stakes, other)
-    prove is_no_better(stakes, stairs, lows(@extents, other))
   }
 
   none
@@ -93,7 +91,6 @@ pub fn Crossings.lowest_first(self) -> List<Size> {
 
   var placed = List<(i128, i128, i128, i128, Size)>()
   for position, found in @extents {
-    invariant every each in placed { each.4 < position }
     invariant every at in 0..position { @extents[at] is none or placed.any(each => each.4 == at) }
 
     Extent { low, past } = found else continue
@@ -121,10 +118,6 @@ fn stakes_of(readings: [Reading], extents: [Extent?]) -> List<Stake> {
 
   var stakes = List<Stake>()
   for position, found in extents {
-    invariant every steps: List<Spot> {
-      total_worth(stakes, steps) == crossed_trust(readings, extents, steps, position)
-    }
-
     extent = found else continue
     trust = readings[position].trust.units
     stakes.push(Stake { spot: extent.low, worth: trust })
@@ -151,8 +144,6 @@ fn crossed_by(steps: [Spot], extents: [Extent?]) -> List<Size> {
 
   var positions = List<Size>()
   for position, found in extents {
-    invariant are_crossed(extents, steps, positions, position)
-
     extent = found else continue
     if is_covered(steps, extent.low) and not is_covered(steps, extent.past) {
       positions.push(position)

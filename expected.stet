@@ -2,7 +2,7 @@
 
 import ./births { BirthNumber, age_at, ages_agree, days_in_year, latest_birth }
 import ./rules {
-  Number, Period, Reading, Rule, Value, agree, fits, is_consistent, is_in_range, whole,
+  Number, Period, Reading, Rule, Value, agree, fits, is_consistent, is_in_range, margin_of, whole,
 }
 
 // A range includes its ends.
@@ -115,6 +115,17 @@ pub fn expected_at(rule: Rule, readings: [Reading], kept: [Size], suspect: Readi
     some(:number(from)) = reading.value else never
     (least, most) = change_within(rule, suspect.at - reading.at)
     start = i128(from.units) * period
+
+    // These are the values that agree with this one reading.
+    spec leeway = reach + margin_of(reading).units * period
+    prove every number: Number {
+      agree(rule, reading, Reading { ..suspect, value: :number(number) })
+        == (start + least - leeway <= number.units * period <= start + most + leeway)
+    } by {
+      cases rule
+    }
+
+    // This loop is most of the work, so an exact reading skips the margin's arithmetic.
     if reading.margin is some(margin) {
       low = max(low, start + least - i128(margin.units) * period)
       high = min(high, start + most + i128(margin.units) * period)

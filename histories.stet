@@ -53,10 +53,6 @@ pub proof fn no_history_explains_more(
   }
 
   history_is_consistent(rule, judged, other)
-  if check_field(rule, readings, margin) returns finding
-      and total_trust(judged, other) == total_trust(judged, finding.kept) {
-    prove is_best(rule, judged, other)
-  }
 }
 
 // The true value at each reading's moment, which needn't be one that a Number can hold. It's

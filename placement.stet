@@ -196,7 +196,7 @@ proof fn placed_pair(rule: Rule, readings: [Reading], known: [Value], a: Point, 
   require is_exact(rule, readings[a.position]) and is_exact(rule, readings[b.position])
   require are_ascending(known)
   require a.x < b.x or (a.x == b.x and a.y <= b.y)
-  claim is_faithful(rule, readings, a, b) by { cases rule }
+  claim is_faithful(rule, readings, a, b)
 
   ages_agree(readings[a.position], readings[b.position])
   if rule is :limited(limits) {

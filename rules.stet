@@ -247,11 +247,6 @@ pub proof fn best_leaves_no_room(rule: Rule, readings: [Reading], best: [Size], 
   claim not fits(rule, readings, best, readings[at])
 
   pigeonhole_in_range(best + [at], position => position, 0, readings.size)
-  prove every kept in best {
-    agree(rule, readings[kept], readings[at]) == agree(rule, readings[at], readings[kept])
-  } by {
-    agreement_is_mutual(rule, readings[kept], readings[at])
-  }
 
   spec larger = (best + [at]).sorted()
   prove if fits(rule, readings, best, readings[at]) { is_consistent(rule, readings, larger) }

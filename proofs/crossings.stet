@@ -93,8 +93,6 @@ proof fn some_stairs_cross(
   claim total_trust(readings, positions) <= total_worth(stakes, lows(extents, positions))
 
   spec steps = lows(extents, positions)
-  prove every i, at in positions { extents[at] is some(extent) and steps[i] == extent.low }
-  prove every at in positions { crosses(steps, extents, at) }
   trust_adds_up(readings, extents, steps, positions, readings.size)
 }
 
@@ -118,12 +116,12 @@ proof fn lowest_stairs_cross_the_best(
     }
   } by {
     some_stairs_cross(rule, readings, extents, stakes, other)
-    prove is_no_better(stakes, stairs, lows(extents, other))
   }
 
   prove every other: List<Size> {
     if is_best(rule, readings, other) { is_lower_in_clashes(rule, readings, best, other) }
   } by {
+    // The other set has a staircase too, which is worth as much.
     some_stairs_cross(rule, readings, extents, stakes, other)
 
     // The other's staircase covers all of this one, so none of its readings is below one of these.

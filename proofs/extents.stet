@@ -10,6 +10,7 @@ proof fn widened_pair(rule: Rule, known: [Value], first: Reading, second: Readin
   claim if extent_of(rule, known, first) is some(a) and extent_of(rule, known, second) is some(b) {
     is_true_to(rule, first, second, a, b)
   } by {
+    // Each rule places its readings in its own way.
     cases rule
   }
 
@@ -35,7 +36,11 @@ proof fn limited_pair(limits: Limits, first: Reading, second: Reading) {
   error = margin_of(first).units + margin_of(second).units
   elapsed = second.at.micros() - first.at.micros()
   below_is_outrun(limits, from, first, to, second)
+
+  // Either reading may be the one that's below.
   below_is_outrun(limits, to, second, from, first)
+
+  // The rule is stated from the earlier reading to the later.
   if elapsed >= 0 {
     allowed_unless_outrun(limits, change, error, elapsed)
   } else {

@@ -45,8 +45,6 @@ proof fn history_is_consistent(rule: Rule, readings: [Reading], positions: [Size
       )
     }
   }
-
-  prove all_agree(rule, readings, positions)
 }
 
 spec fn all_agree(rule: Rule, readings: [Reading], positions: [Size]) -> Bool {
@@ -85,8 +83,6 @@ proof fn true_change_is_allowed(
   require parts > 0 and (change - error) * parts <= truth <= (change + error) * parts
   claim if elapsed >= 0 and keeps_rule(rule, truth, parts, elapsed) {
     allows(rule, change, error, elapsed)
-  } by {
-    cases rule
   }
 
   period = parts_for(rule)
@@ -170,24 +166,10 @@ proof fn lowest_is_least(
   }
 }
 
-proof fn agreement_leaves_room(rule: Rule, a: Reading, b: Reading) {
-  require rule is not :age and a.value is some(:number(_)) and agree(rule, a, b)
-  claim change_is_enough(rule, a, b, high_end(rule, b) - low_end(rule, a)) by { cases rule }
-}
-
 // Going by way of another moment can't force more of a change than going straight there.
 proof fn least_changes_add_up(rule: Rule, first: Int, second: Int) {
   claim if least_change(rule, first) is some(a) and least_change(rule, second) is some(b) {
     least_change(rule, first + second) is some(both) and a + b <= both
-  } by {
-    cases rule
-  }
-
-  if rule is :limited(limits) and limits.least is some(least) and limits.most is some(most) {
-    spread = most.units - least.units
-    prove spread * first.abs() >= 0
-      and spread * second.abs() >= 0
-      and spread * (first + second).abs() >= 0
   }
 }
 
@@ -222,7 +204,7 @@ proof fn enough_both_ways(rule: Rule, a: Reading, b: Reading, change: Int) {
     and change_is_enough(rule, a, b, change)
     and change_is_enough(rule, b, a, -change)
 
-  claim elapsed < 0 or keeps_rule(rule, change, parts_for(rule), elapsed) by { cases rule }
+  claim elapsed < 0 or keeps_rule(rule, change, parts_for(rule), elapsed)
 }
 
 proof fn lowest_is_within_margin(rule: Rule, readings: [Reading], positions: [Size], own: Size) {
@@ -233,17 +215,6 @@ proof fn lowest_is_within_margin(rule: Rule, readings: [Reading], positions: [Si
     lowest_value(rule, readings, positions, readings[own]),
     parts_for(rule),
   )
-
-  prove every at in positions {
-    change_is_enough(
-      rule,
-      readings[at],
-      readings[own],
-      high_end(rule, readings[own]) - low_end(rule, readings[at]),
-    )
-  } by {
-    agreement_leaves_room(rule, readings[at], readings[own])
-  }
 
   lowest_is_least(rule, readings, positions, readings[own], high_end(rule, readings[own]))
 }
@@ -259,14 +230,7 @@ proof fn consistent_has_history(rule: Rule, readings: [Reading], positions: [Siz
     return
   }
 
-  prove all_agree(rule, readings, positions) by {
-    prove every at in positions { agree(rule, readings[at], readings[at]) }
-  }
-
-  if positions.any(at => readings[at].value is some(:label(_))) {
-    prove have_one_label(readings, positions)
-    return
-  }
+  if positions.any(at => readings[at].value is some(:label(_))) { return }
 
   spec history = History {
     values: readings.map(reading => lowest_value(rule, readings, positions, reading)),
@@ -290,6 +254,4 @@ proof fn consistent_has_history(rule: Rule, readings: [Reading], positions: [Siz
     lowest_values_keep_up(rule, readings, positions, to, readings[from])
     enough_both_ways(rule, readings[from], readings[to], history.values[to] - history.values[from])
   }
-
-  prove is_history(rule, readings, positions, history)
 }

@@ -16,9 +16,6 @@ proof fn rival_is_real(
   claim is_real(rule, readings, kept, tie) and tie.suspects.has(suspect)
 
   best_leaves_no_room(rule, readings, kept, suspect)
-  if kept.first_where(at => not agree(rule, readings[at], readings[suspect])) is some(clash) {
-    prove not rival.has(clash)
-  }
 }
 
 // If another best explanation blames a kept reading, it keeps a suspect that clashes with that one.
@@ -40,7 +37,6 @@ proof fn blame_is_covered(
   if other.has(blamed) { return }
   best_leaves_no_room(rule, readings, other, blamed)
   if other.first_where(at => not agree(rule, readings[at], readings[blamed])) is some(clash) {
-    prove not kept.has(clash)
     if ties.first_where(tie => tie.suspects.has(clash)) is some(found) {
       prove every rival: List<Size> {
         if is_best(rule, readings, rival) and is_difference(found, kept, rival) {

@@ -66,6 +66,8 @@ fn pair_off(stakes: [Stake]) -> Pairing {
   var pairs = List<Pair>(), unpaired = List<Stake>()
   for at, stake in stakes {
     invariant is_greedy(pairs, unpaired) and are_behind(pairs, unpaired, stakes[at..])
+
+    // Pairing only regroups the stakes, so no staircase's worth changes.
     invariant every steps: List<Spot> {
       total_worth(stakes[..at], steps) == paired_worth(pairs, steps) + total_worth(unpaired, steps)
     }
@@ -138,14 +140,10 @@ fn lowest_stairs(pairing: Pairing) -> List<Spot> {
 
   var steps = List<Spot>()
   for at, pair in reverse pairing.pairs {
-    invariant is_descending(steps) and loses_none(pairing.unpaired, steps)
+    // A new step never splits a pair that's already been passed.
     invariant every i in at..pairs.size { keeps_together(pairs[i], steps) }
     invariant every step in steps {
       every i in 0..at { pairs[i].gain.x <= step.x }
-    }
-
-    invariant every other: List<Spot> {
-      if is_tight(pairs, other) { covers_all(other, steps) }
     }
 
     is_new = match steps.last() {

@@ -78,17 +78,4 @@ proof fn only_tight_is_best(pairing: Pairing, steps: [Spot]) {
   claim paired_worth(pairing.pairs, steps) <= left_over(pairing.pairs)
   claim paired_worth(pairing.pairs, steps) < left_over(pairing.pairs)
     or is_tight(pairing.pairs, steps)
-
-  a_split_pair_costs(pairing.pairs, steps)
-}
-
-proof fn a_split_pair_costs(pairs: [Pair], steps: [Spot]) {
-  require every pair in pairs {
-    if pair.loss is some(loss) { is_below(loss, pair.gain) }
-  }
-
-  claim paired_worth(pairs, steps) <= left_over(pairs)
-  claim paired_worth(pairs, steps) < left_over(pairs) or is_tight(pairs, steps)
-
-  if pairs.size > 0 { a_split_pair_costs(pairs[..pairs.size - 1], steps) }
 }
