@@ -55,40 +55,47 @@ pub proof fn one_birth_explains_the_kept_ages(readings: [Reading]) {
 // No birth explains more trusted ages than those that are kept. If it explains other ages that are
 // as trusted, the ties name every difference, and it's earlier than any birth that gives what's
 // kept.
-pub proof fn no_birth_explains_more(born: Birth, readings: [Reading], other: [Size]) {
+pub proof fn no_birth_explains_more(
+  born: Birth,
+  readings: [Reading],
+  other: [Size],
+  margin: Margin,
+) {
+  spec judged = with_margin(readings, margin)
+
   require readings.size <= Size.max_items() and other.size <= Size.max_items()
-  require is_ascending(other) and explains_all(born, readings, other)
-  claim if check_field(age_in_years, readings) returns finding {
-    total_trust(readings, other) <= total_trust(readings, finding.kept)
+  require is_ascending(other) and explains_all(born, judged, other)
+
+  claim if check_field(age_in_years, readings, margin) returns finding {
+    total_trust(judged, other) <= total_trust(judged, finding.kept)
   }
 
-  claim if check_field(age_in_years, readings) returns finding
-      and total_trust(readings, other) == total_trust(readings, finding.kept) {
+  claim if check_field(age_in_years, readings, margin) returns finding
+      and total_trust(judged, other) == total_trust(judged, finding.kept) {
     covers(finding.ties, finding.kept, other)
   }
 
-  claim if check_field(age_in_years, readings) returns finding
-      and total_trust(readings, other) == total_trust(readings, finding.kept)
+  claim if check_field(age_in_years, readings, margin) returns finding
+      and total_trust(judged, other) == total_trust(judged, finding.kept)
       and other.any(at => not finding.kept.has(at)) {
     every chosen: Birth {
-      if explains_all(chosen, readings, finding.kept) { is_earlier(born, chosen) }
+      if explains_all(chosen, judged, finding.kept) { is_earlier(born, chosen) }
     }
   }
 
-  true_ages_are_consistent(born, readings, other)
-  if check_field(age_in_years, readings) returns finding
-      and total_trust(readings, other) == total_trust(readings, finding.kept) {
-    prove is_best(:age, readings, other)
+  true_ages_are_consistent(born, judged, other)
+  if check_field(age_in_years, readings, margin) returns finding
+      and total_trust(judged, other) == total_trust(judged, finding.kept) {
+    prove is_best(:age, judged, other)
     if other.first_where(at => not finding.kept.has(at)) is some(rival) {
-      best_leaves_no_room(:age, readings, finding.kept, rival)
-      if finding.kept.first_where(at => not agree(:age, readings[at], readings[rival]))
-          is some(clash) {
+      best_leaves_no_room(:age, judged, finding.kept, rival)
+      if finding.kept.first_where(at => not agree(:age, judged[at], judged[rival])) is some(clash) {
         // The two sets clash here, and the kept age is the lower, so its births are all later.
-        prove is_lower(:age, readings[clash], readings[rival])
+        prove is_lower(:age, judged[clash], judged[rival])
         prove every chosen: Birth {
-          if explains(chosen, readings[clash]) { is_earlier(born, chosen) }
+          if explains(chosen, judged[clash]) { is_earlier(born, chosen) }
         } by {
-          lower_is_younger(chosen, readings[clash], born, readings[rival])
+          lower_is_younger(chosen, judged[clash], born, judged[rival])
         }
       }
     }
