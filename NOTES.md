@@ -1,20 +1,23 @@
 # Notes
 
 ## Open questions
-- Programs that give no margin must still compile, and one kind doesn't: one that takes a `Reading` apart with a pattern that lists every field, as in `Reading { at, value, trust } = reading`. It needs a `..` added, since a Reading now has a `margin`. Building a Reading or reading its fields is unaffected. Is that acceptable? Avoiding it would take a second kind of reading for margins, with calls of its own.
+- What should happen if two confirmed readings can't both be true? The ticket doesn't say. Keeping both would break rule 1, and blaming either would break rule 12, so the call fails and names the two. When fields are checked together the whole call fails, as it does for a bad value. Is that what you want?
+- Is it acceptable that you confirm readings by giving their positions to two new calls, and not by a mark on the reading? With a mark, today's calls would need that new failure, and a program that confirms nothing but handles their failures would no longer compile.
 
 ## Rules that must always hold
 1. The observations that are kept can all be true together: one true history keeps the rule exactly, and passes within the margin of each, ends included.
-2. No other set of observations that can all be true has more trust in total.
+2. No other set of observations that can all be true, and has all that I've confirmed, has more trust in total.
 3. A missing observation is never a suspect, and never changes which others are, even in a tie.
-4. If an equally good explanation blames different observations, I'm told. Every tie that I'm told of is real.
+4. If an equally good explanation blames different observations, I'm told. Every tie that I'm told of is real. Only explanations that keep what I've confirmed count.
 5. A suspect's expected range has exactly the recorded values that would have fitted with what's kept, allowing for its own margin as well as theirs. For an age, it runs from the least to the greatest whole age that would have.
 6. Every observation is accounted for, as kept, suspect or missing, and a bad value in one field doesn't count against another field.
-7. One birthday explains all the ages that are kept, to within their margins, and no set of ages that one birthday explains has more trust.
+7. One birthday explains all the ages that are kept, to within their margins, and no set of ages that one birthday explains, and that has all that I've confirmed, has more trust.
 8. If every reading is within its margin of one history that keeps the rule, none is blamed. So if every age is true, none is.
-9. If an equally trusted set of ages points to a different birthday and blames different visits, I'm told.
+9. If an equally trusted set of ages, with all that I've confirmed, points to a different birthday and blames different visits, I'm told.
 10. Margins of 0 give exactly the answers that no margins do.
 11. Nothing panics, even with the largest margins and values.
+12. I never get a confirmed reading back as a suspect, and no tie offers to blame one.
+13. With nothing confirmed, the answers are exactly those of the calls that take no confirmations.
 
 ## Other rules
 - Outside its margin and an advancing field's slack, a measurement is exact. So a fall of more than two readings' margins together breaks a rising field's rule, and values at the same moment that differ by more than that clash. Ages and their margins are each rounded down first.
@@ -31,3 +34,5 @@
 - With margins, ties are listed with the most suspects first, and then from the lowest up. Where equally large ties would overlap, as in a drift, a few that name every disputed reading are listed.
 - Ties may overlap, as when three values are equally trusted. Each is an alternative to what's kept, so applying two that overlap may break the rule.
 - If several values can't be checked, the failure names one in the first observation that has any. That's the first in the list, and not the earliest.
+- Confirming a position that's past the end of the list, or a field that has no rule, is refused, since the reading that was meant would go unconfirmed. Confirming a reading twice is the same as once.
+- If several things are wrong, a value that can't be checked is named first, then a confirmed field that has no rule, and then the first field whose confirmations are refused. Within a field, a position past the end comes before a clash. The clash that's named is of the first confirmation that has one, with the first that it clashes with.
