@@ -33,7 +33,22 @@ pub fn best_stairs(stakes: [Stake]) -> Stairs {
   stairs
 }
 
-// Whether a staircase from `best_stairs` covers this spot.
+// The lowest staircase that covers all these spots.
+pub fn stairs_over(take spots: List<Spot>) -> List<Spot> {
+  claim is_descending(result)
+  claim every spot: Spot { covers(result, spot) == covers(old spots, spot) }
+
+  spots.sort_with((a, b) => a.x > b.x)
+  var steps = List<Spot>()
+  for spot in spots {
+    if steps.last() is some(top) and spot.y <= top.y { continue }
+    steps.push(spot)
+  }
+
+  steps
+}
+
+// Whether a staircase from `best_stairs` or `stairs_over` covers this spot.
 pub fn is_covered(steps: [Spot], spot: Spot) -> Bool {
   proved require is_descending(steps)
   claim result == covers(steps, spot)

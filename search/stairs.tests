@@ -62,3 +62,9 @@ test "a loss that outweighs the gains above it is avoided" {
   stairs = best_stairs(stakes_of([(0, 0, -1), (1, 1, 2), (2, 2, -3), (3, 3, 2)]))
   expect stairs.avoided.map(loss => loss.spot) == [Spot { x: 2, y: 2 }]
 }
+
+test "the stairs over some spots cover just what's below one of them" (drawn: Drawn) {
+  steps = stairs_over(drawn.map(((x, y, _)) => Spot { x, y }))
+  spot = Spot { x: each(0..=5), y: each(0..=5) }
+  expect is_covered(steps, spot) == drawn.any(((x, y, _)) => spot.x <= x and spot.y <= y)
+}
