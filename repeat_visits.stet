@@ -5,6 +5,7 @@ pub module
 
 must not panic
 
+import ./confirmations { rule_out }
 import ./expected { decides_alike, deciding, expected_at }
 import ./explanations { Explanations }
 import ./rules {
@@ -24,6 +25,7 @@ pub type Period = rules.Period
 pub type Slack = rules.Slack
 pub type Expected = expected.Expected
 pub type Tie = ties.Tie
+pub type CantConfirm = confirmations.CantConfirm
 
 // Periods for a rate. A year is the calendar's average, of 365.2425 days.
 pub const day: Period = 24h
@@ -255,17 +257,10 @@ pub fn check_field(rule: Rule, readings: [Reading], margin: Margin = 0) -> Findi
     }
   }
 
-  if readings.find_where(reading => not rule.accepts(reading.value)) is some(position) {
-    fail NotANumber { position }
-  }
+  refuse_labels(rule, readings)
 
   // Readings are only copied if there's a margin to give them.
-  widened = if margin > 0 {
-    readings.map(reading => Reading { ..reading, margin: reading.margin else margin })
-  } else {
-    List<Reading>()
-  }
-
+  widened = if margin > 0 { give_margin(readings, margin) } else { List<Reading>() }
   given: [Reading] = if margin > 0 { widened } else { readings }
   prove given == judged
 
@@ -298,6 +293,55 @@ pub fn check_field(rule: Rule, readings: [Reading], margin: Margin = 0) -> Findi
   }
 
   Finding { kept, suspects, missing, ties: found_ties }
+}
+
+// The same as `check_field`, but the readings at the confirmed positions are kept, however much
+// trust is against them. It's a call of its own so that `check_field` has no new way to fail.
+pub fn check_field_with_confirmed(
+  rule: Rule,
+  readings: [Reading],
+  confirmed: [Size],
+  margin: Margin = 0,
+) -> Finding fails NotANumber | CantConfirm {
+  refuse_labels(rule, readings)
+  if confirmed.first_where(at => at >= readings.size) is some(position) {
+    fail CantConfirm.no_reading(position)
+  }
+
+  present = confirmed.filter(at => readings[at].value is not none)
+  if present.is_empty() { return check_field(rule, readings, margin) }
+
+  given = if margin > 0 { give_margin(readings, margin) } else { copy readings }
+  left = rule_out(rule, given, present)
+  blame_ruled_out(rule, given, check_field(rule, left) catch _ { never })
+}
+
+// The readings that were ruled out have passed for missing ones. This makes them suspects.
+fn blame_ruled_out(rule: Rule, readings: [Reading], take finding: Finding) -> Finding {
+  bounding = deciding(rule, readings, finding.kept)
+  var suspects = take finding.suspects, missing = List<Size>()
+  for position in finding.missing {
+    value = readings[position].value else {
+      missing.push(position)
+      continue
+    }
+
+    expected = expected_at(rule, readings, bounding, readings[position])
+    suspects.push(Suspect { position, value, expected, is_tied: false })
+  }
+
+  suspects.sort_with((a, b) => a.position < b.position)
+  Finding { kept: finding.kept, suspects, missing, ties: finding.ties }
+}
+
+fn refuse_labels(rule: Rule, readings: [Reading]) fails NotANumber {
+  if readings.find_where(reading => not rule.accepts(reading.value)) is some(position) {
+    fail NotANumber { position }
+  }
+}
+
+fn give_margin(readings: [Reading], margin: Margin) -> List<Reading> {
+  readings.map(reading => Reading { ..reading, margin: reading.margin else margin })
 }
 
 // The readings as they're judged, in a field that has this margin.

@@ -880,3 +880,75 @@ test "a range that the margins take past the largest Number ends there" {
   readings[0].trust = 2
   expect check_field(:constant, readings, margin: 1).ranges() == ["at least 9223372036852.775807"]
 }
+
+test "a confirmed reading is kept, however much trust is against it" {
+  var readings = daily([20, 25, 21, 22, 26])
+  if each(false, true) {
+    readings[1].trust = 0.000001
+    for at in [2, 3] { readings[at].trust = Number.units(Int.max_value()) }
+  }
+
+  finding = check_field_with_confirmed(:rising, readings, [1])
+  expect finding.kept == [0, 1, 4] and finding.blamed() == [2, 3] and finding.ties == []
+  expect finding.ranges() == ["25 to 26", "25 to 26"]
+}
+
+test "confirming either side of a tie settles it" {
+  (sure, other, range): (Size, Size, Text) = each((0, 1, "at least 15.3"), (1, 0, "at most 15.1"))
+  finding = check_field_with_confirmed(:rising, daily([15.3, 15.1]), [sure])
+  expect finding.kept == [sure] and finding.blamed() == [other] and finding.ranges() == [range]
+  expect finding.tied() == [false] and finding.ties == []
+}
+
+test "only the explanations that keep a confirmed reading are ties" {
+  finding = check_field_with_confirmed(:rising, daily([10, 30, 12, 13, 32, 31]), [1])
+  expect finding.kept == [0, 1, 5] and finding.blamed() == [2, 3, 4]
+  expect finding.ranges() == ["30 to 31", "30 to 31", "30 to 31"]
+  expect finding.tied() == [false, false, true]
+  expect finding.ties == [Tie { kept: [5], suspects: [4] }]
+}
+
+test "a label can be confirmed, and a missing reading that's confirmed is still missing" {
+  var readings = daily([0, 0, 0, 0])
+  for at, species in ["oak", "oak", "ash"] { readings[at].value = :label(species) }
+  readings[3].value = none
+  finding = check_field_with_confirmed(:constant, readings, [2, 3])
+  expect finding.kept == [2] and finding.missing == [3] and finding.blamed() == [0, 1]
+  expect finding.suspects.all(suspect => suspect.expected == :exactly(:label("ash")))
+}
+
+test "a confirmed reading still has its margin" {
+  finding = check_field_with_confirmed(:rising, daily([20.3, 20.1, 20, 20]), [0], margin: 0.1)
+  expect finding.kept == [0, 1] and finding.blamed() == [2, 3] and finding.ties == []
+  expect finding.ranges() == ["at least 20.1", "at least 20.1"]
+}
+
+test "suspects between two confirmed readings have to fit with both" {
+  finding = check_field_with_confirmed(one_a_day, daily([10, 14, 15, 16, 12]), [0, 4])
+  expect finding.kept == [0, 4] and finding.ties == []
+  expect finding.ranges() == ["10 to 11", "10 to 12", "11 to 12"]
+}
+
+test "a confirmed age decides the others" {
+  finding = check_field_with_confirmed(age_in_years, yearly([30, 31, 40]), [2])
+  expect finding.blamed() == [0, 1] and finding.ranges() == ["38", "39"] and finding.ties == []
+}
+
+test "confirmed readings that clash are refused, unless their margins reconcile them" {
+  readings = daily([15, 15.3, 15.2, 15.1])
+  expect check_field_with_confirmed(:rising, readings, [0, 1, 3]) fails CantConfirm.clash(1, 3)
+  expect check_field_with_confirmed(:rising, readings, [0, 1, 3], margin: 0.1).blamed() == []
+  expect check_field_with_confirmed(
+    :rising,
+    readings,
+    [1, 2, 3],
+    margin: 0.099999,
+  ) fails CantConfirm.clash(1, 3)
+}
+
+test "a label is refused before a position past the end, and that before a clash" {
+  var readings = daily([2, 1, 3])
+  expect check_field_with_confirmed(:rising, readings, [0, 1, 3]) fails CantConfirm.no_reading(3)
+  readings[2].value = :label("tall")
+  expect check_field_with_confirmed(:rising, readings, [0, 1, 3]) fails NotANumber { position: 2 }
+}
