@@ -110,11 +110,14 @@ fn day_of(at: Moment) -> Day {
   (date.year + 400 * (days / 146_097), date.month, date.day)
 }
 
-// Every set of positions that can all be true and has the most trust.
-pub fn best_sets(rule: Rule, readings: [Reading]) -> List<List<Size>> {
+// Of the sets of positions that can all be true and keep what's confirmed, those with the most
+// trust.
+pub fn best_sets(rule: Rule, readings: [Reading], confirmed: [Size] = []) -> List<List<Size>> {
   var subsets: List<List<Size>> = [[]]
   for at, reading in readings {
-    if reading.value is not none { subsets.append(subsets.map(subset => subset + [at])) }
+    if reading.value is none { continue }
+    larger = subsets.map(subset => subset + [at])
+    if confirmed.has(at) { subsets = larger } else { subsets.append(larger) }
   }
 
   possible = subsets.filter(subset => can_hold(rule, subset.map(at => readings[at])))

@@ -139,8 +139,11 @@ test "an exact pace can call for a value that no Number has" {
 
 test "a range has exactly the values that would fit" (plain: PlainRule, visits: Visits) {
   (rule, readings) = at_each_scale(plain, visits)
-  finding = check_field(rule, readings)
-  if plain is :age {
+  expect_exact_ranges(rule, check_field(rule, readings), readings)
+}
+
+fn expect_exact_ranges(rule: Rule, finding: Finding, readings: [Reading]) {
+  if rule == age_in_years {
     expect_whole_ranges(finding, readings)
     return
   }
@@ -951,4 +954,85 @@ test "a label is refused before a position past the end, and that before a clash
   expect check_field_with_confirmed(:rising, readings, [0, 1, 3]) fails CantConfirm.no_reading(3)
   readings[2].value = :label("tall")
   expect check_field_with_confirmed(:rising, readings, [0, 1, 3]) fails NotANumber { position: 2 }
+}
+
+// A test that calls this runs with one, two and three readings confirmed, which may repeat.
+fn some_positions(picks: [u8; 3], size: Size) -> List<Size> {
+  if size == 0 { return [] }
+  picks[..each(1..=3)].map(pick => Int(pick) % size)
+}
+
+fn expect_like_model(rule: Rule, readings: [Reading], confirmed: [Size]) {
+  best = best_sets(rule, readings, confirmed)
+  finding = check_field_with_confirmed(rule, readings, confirmed) catch CantConfirm(problem) {
+    :clash(first, second) = problem else panic("they're all in the list")
+    expect best.is_empty() and confirmed.has(first) and confirmed.has(second)
+    expect best_sets(rule, readings, [first, second]).is_empty()
+    return
+  }
+
+  positions = List.filled_by(readings.size, at => Size(at))
+  expect best.has(finding.kept)
+  expect finding.missing == positions.filter(at => readings[at].value is none)
+  expect finding.blamed() == positions.filter(at => not (finding.kept + finding.missing).has(at))
+  expect_disputes_named(finding, best, readings.size)
+  expect_exact_ranges(rule, finding, readings)
+  if rule == age_in_years and not finding.kept.is_empty() {
+    births = best.filter_map(set => latest_birth(set.map(at => readings[at])))
+    expect latest_birth(finding.kept.map(at => readings[at])) == births.max()
+  }
+}
+
+test "with readings confirmed, a finding is that of the subsets that keep them" (
+  plain: PlainRule,
+  visits: Visits,
+  picks: [u8; 3],
+) {
+  (rule, readings) = at_each_scale(plain, visits)
+  expect_like_model(rule, readings, some_positions(picks, visits.size))
+}
+
+test "with ages confirmed, a finding is that of the births that explain them" (
+  visits: AgeVisits,
+  picks: [u8; 3],
+) {
+  expect_like_model(age_in_years, ages_in_each_era(visits), some_positions(picks, visits.size))
+}
+
+test "confirming nothing, or only missing readings, changes nothing" (
+  plain: PlainRule,
+  visits: Visits,
+) {
+  (rule, readings) = at_each_scale(plain, visits)
+  gaps = List.filled_by(visits.size, at => Size(at)).filter(at => readings[at].value is none)
+  margin: Margin = each(0, 0.5)
+  expect check_field_with_confirmed(rule, readings, each([], gaps), margin)
+    == check_field(rule, readings, margin)
+}
+
+test "with readings confirmed, gaps, order and repeats don't change the finding" (
+  plain: PlainRule,
+  visits: Visits,
+  seed: u64,
+) {
+  (rule, readings) = at_each_scale(plain, visits)
+  positions = List.filled_by(visits.size, at => Size(at))
+  var order = positions.filter(at => readings[at].value is not none), rng = random.new(seed)
+  rng.shuffle(edit order)
+  shuffled = order.map(at => readings[at])
+
+  // These can be true together, and one of them would have been blamed if any was.
+  first = check_field(rule, shuffled).blamed().first_items(1)
+  confirmed = first + check_field_with_confirmed(rule, shuffled, first).kept.first_items(1)
+  after = check_field_with_confirmed(rule, shuffled, confirmed)
+  gaps = positions.filter(at => readings[at].value is none)
+  moved = confirmed.map(at => order[at])
+  before = check_field_with_confirmed(rule, readings, gaps + moved.reversed() + moved)
+  moved_back =
+    after.suspects.map(suspect => Suspect { ..suspect, position: order[suspect.position] })
+  expect moved_back.sorted_by(suspect => suspect.position) == before.suspects
+  expect before.ties == after.ties.map(tie => Tie {
+    kept: tie.kept.map(at => order[at]).sorted(),
+    suspects: tie.suspects.map(at => order[at]).sorted(),
+  })
 }
