@@ -73,6 +73,16 @@ NotANumber is Shown {
   }
 }
 
+// One field of the observation at this position is known to be right, to within its margin.
+pub data Confirmation { position: Size, field: Text }
+
+// This field's confirmations are refused. A field that has no rule has no readings to confirm.
+pub data BadConfirmation { field: Text, reason: CantConfirm }
+
+BadConfirmation is Shown {
+  fn text(self) -> Text { "for the field {@field}, {@reason}" }
+}
+
 // Checks each field of one subject's observations, which may be in any order. The findings are in
 // the same order as the fields.
 pub fn check(fields: Map<Text, Rule>, observations: [Observation]) -> Map<Text, Finding>
@@ -152,13 +162,7 @@ pub fn check_with_margins(
     }
   }
 
-  for position, observation in observations {
-    for name, value in observation.values {
-      if refusal(fields.get(name)?.rule, value) is some(reason) {
-        fail BadValue { position, field: name, reason }
-      }
-    }
-  }
+  refuse_bad_values(fields, observations)
 
   var findings = Map<Text, Finding>()
   for name, field in fields {
@@ -167,6 +171,47 @@ pub fn check_with_margins(
   }
 
   findings
+}
+
+// The same as `check_with_margins`, but the confirmed readings are kept, however much trust is
+// against them.
+pub fn check_with_confirmed(
+  fields: Map<Text, Field>,
+  observations: [Observation],
+  confirmed: [Confirmation],
+) -> Map<Text, Finding> fails BadValue | BadConfirmation {
+  refuse_bad_values(fields, observations)
+  if confirmed.first_where(each => not fields.has(each.field)) is some(stray) {
+    fail BadConfirmation { field: stray.field, reason: :no_reading(stray.position) }
+  }
+
+  var findings = Map<Text, Finding>()
+  for name, field in fields {
+    (readings, positions) = (readings_of(observations, name), confirmed_in(confirmed, name))
+    findings[name] = check_field_with_confirmed(
+      field.rule, readings, positions, field.margin,
+    ) catch problem {
+      CantConfirm(reason) = problem else never
+      fail BadConfirmation { field: name, reason }
+    }
+  }
+
+  findings
+}
+
+// The positions at which this field is confirmed.
+fn confirmed_in(confirmed: [Confirmation], field: Str) -> List<Size> {
+  confirmed.filter(each => each.field == field).map(each => each.position)
+}
+
+fn refuse_bad_values(fields: Map<Text, Field>, observations: [Observation]) fails BadValue {
+  for position, observation in observations {
+    for name, value in observation.values {
+      if refusal(fields.get(name)?.rule, value) is some(reason) {
+        fail BadValue { position, field: name, reason }
+      }
+    }
+  }
 }
 
 fn refusal(rule: Rule?, value: Value) -> Reason? {

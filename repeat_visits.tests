@@ -1036,3 +1036,86 @@ test "with readings confirmed, gaps, order and repeats don't change the finding"
     suspects: tie.suspects.map(at => order[at]).sorted(),
   })
 }
+
+fn rising_fields(margin: Margin = 0) -> Map<Text, Field> {
+  Map.of(["diameter", "height"], name => (Text(name), Field { rule: :rising, margin }))
+}
+
+fn shrinking_tree() -> List<Observation> {
+  visits: List<(Int, Number, Number)> = [(0, 20.3, 15.3), (1, 20.1, 15.1)]
+  visits.map(((days, diameter, height)) => Observation {
+    at: june(2020) + day * days,
+    values: Map.of_pairs([("diameter", :number(diameter)), ("height", :number(height))]),
+  })
+}
+
+test "confirming one field of a visit leaves its other fields as they were" {
+  confirmed = [Confirmation { position: 0, field: "diameter" }]
+  findings = check_with_confirmed(rising_fields(), shrinking_tree(), confirmed)
+  (diameter, height) = (findings["diameter"], findings["height"])
+  expect diameter.blamed() == [1] and diameter.tied() == [false]
+  expect diameter.ranges() == ["at least 20.3"]
+  expect height.blamed() == [0] and height.tied() == [true] and height.ranges() == ["at most 15.1"]
+}
+
+test "fields that are checked together keep their margins, whether confirmed or not" {
+  confirmed = [0, 1].map(position => Confirmation { position, field: "height" })
+  findings = check_with_confirmed(rising_fields(0.1), shrinking_tree(), confirmed)
+  expect findings["diameter"].kept == [0, 1] and findings["height"].kept == [0, 1]
+}
+
+test "confirming nothing, or a field that a visit left out, changes no field's finding" {
+  var visits = shrinking_tree()
+  visits.push(Observation { at: june(2021), values: Map.of_pairs([("height", :number(1))]) })
+  confirmed: List<Confirmation> = each([], [Confirmation { position: 2, field: "diameter" }])
+  fields = rising_fields(each(0, 0.1))
+  expect check_with_confirmed(fields, visits, confirmed) == check_with_margins(fields, visits)
+}
+
+test "a confirmation that's misspelled, past the end or in a clash is refused, with its field" {
+  (position, field, reason, message): (Size, Text, CantConfirm, Text) = each(
+    (1, "hieght", :no_reading(1), "for the field hieght, there's no reading 1 to confirm"),
+    (2, "height", :no_reading(2), "for the field height, there's no reading 2 to confirm"),
+    (
+      1,
+      "height",
+      :clash(0, 1),
+      "for the field height, confirmed readings 0 and 1 can't both be true",
+    ),
+  )
+
+  confirmed = [Confirmation { position: 0, field: "height" }, Confirmation { position, field }]
+  expect check_with_confirmed(rising_fields(), shrinking_tree(), confirmed) fails BadConfirmation {
+    ..,
+  }
+
+  _ = check_with_confirmed(
+    rising_fields(),
+    shrinking_tree(),
+    confirmed,
+  ) catch BadConfirmation(problem) {
+    expect problem == BadConfirmation { field, reason } and "{problem}" == message
+  }
+}
+
+test "a bad value is named first, then a misspelled confirmation, then the first field's" {
+  var visits = shrinking_tree()
+  var confirmed = ["height", "diameter"].map(field => Confirmation { position: 9, field })
+  expect check_with_confirmed(rising_fields(), visits, confirmed) fails BadConfirmation {
+    field: "diameter",
+    ..,
+  }
+
+  confirmed.push(Confirmation { position: 0, field: "girth" })
+  expect check_with_confirmed(rising_fields(), visits, confirmed) fails BadConfirmation {
+    field: "girth",
+    ..,
+  }
+
+  visits[1].values["height"] = :label("tall")
+  expect check_with_confirmed(rising_fields(), visits, confirmed) fails BadValue {
+    position: 1,
+    field: "height",
+    reason: :not_a_number,
+  }
+}
