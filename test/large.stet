@@ -2,7 +2,10 @@
 // notice a search that has become quadratic, which would take far longer than the limit here.
 
 import random
-import repeat_visits { Limits, Margin, Number, Pace, Reading, Rule, age_in_years, check_field, day }
+import repeat_visits {
+  Limits, Margin, Number, Pace, Reading, Rule, age_in_years, check_field,
+  check_field_with_confirmed, day,
+}
 import time
 
 const time_limit = 60s
@@ -85,10 +88,34 @@ fn check_with_margin(name: Str, rule: Rule, truth: fn(Moment) -> Int, edit rng: 
   if taken > time_limit { panic("too slow") }
 }
 
-fn check_blames(name: Str, rule: Rule, readings: [Reading], spoiled: [Size], margin: Margin = 0) {
+// Confirming costs little, however many readings are confirmed. Each is, apart from a few slips
+// that have more trust than all the rest.
+fn check_confirmed(name: Str, rule: Rule, step: Int, margin: Margin) {
+  size = 1_000_000
+  spoiled: List<Size> = [99, size / 2, size - 1]
+  var readings = hourly(size, step, at => spoiled.has(at))
+  for at in spoiled { readings[at].trust = Number(2 * size) }
+  confirmed = List.filled_by(size, at => Size(at)).filter(at => not spoiled.has(at))
+  kind = if margin > 0 { "with a margin" } else { "exact" }
+  check_blames("{name}, {kind}, confirmed", rule, readings, spoiled, margin, confirmed)
+}
+
+fn check_blames(
+  name: Str,
+  rule: Rule,
+  readings: [Reading],
+  spoiled: [Size],
+  margin: Margin = 0,
+  confirmed: [Size] = [],
+) {
   size = readings.size
   start = Clock.monotonic()
-  finding = check_field(rule, readings, margin)
+  finding = if confirmed.is_empty() {
+    check_field(rule, readings, margin)
+  } else {
+    check_field_with_confirmed(rule, readings, confirmed, margin)
+  }
+
   taken = Clock.monotonic() - start
   Console.print("{name}: {size} readings, {finding.suspects.size} suspects, {taken}")
 
@@ -117,6 +144,10 @@ fn main() {
 
   for (name, rule, step) in cases {
     check_with_margin(name, rule, at => step * (at.seconds() / 3600), edit rng)
+  }
+
+  for (name, rule, step) in cases {
+    for margin in [Margin(0), 0.1] { check_confirmed(name, rule, step, margin) }
   }
 
   check_with_margin("age", age_in_years, at => time.date(at).year - 1970, edit rng)
