@@ -312,32 +312,7 @@ pub fn check_field(rule: Rule, readings: [Reading], margin: Margin = 0) -> Findi
   explained = Explanations.new(rule, given)
   kept = explained.best()
   found_ties = find_ties(explained, kept)
-  is_kept = marks(kept, readings.size)
-  is_tied = tied_marks(found_ties, readings.size)
-
-  // This waits for the first suspect, since most fields have none.
-  var bounding = List<Size>()
-  var suspects = List<Suspect>(), missing = List<Size>()
-  for position, reading in given {
-    invariant bounding.is_empty() or decides_alike(rule, given, bounding, kept)
-
-    value = reading.value else {
-      missing.push(position)
-      continue
-    }
-
-    if is_kept[position] { continue }
-    if bounding.is_empty() { bounding = deciding(rule, given, kept) }
-    proof best_leaves_no_room(rule, given, kept, position)
-    suspects.push(Suspect {
-      position,
-      value,
-      expected: expected_at(rule, given, bounding, reading),
-      is_tied: is_tied[position],
-    })
-  }
-
-  Finding { kept, suspects, missing, ties: found_ties }
+  report(rule, given, kept, found_ties)
 }
 
 // The same as `check_field`, but the readings at the confirmed positions are kept, however much
@@ -358,25 +333,44 @@ pub fn check_field_with_confirmed(
 
   given = if margin > 0 { give_margin(readings, margin) } else { copy readings }
   left = rule_out(rule, given, present)
-  blame_ruled_out(rule, given, check_field(rule, left) catch _ { never })
+  explained = Explanations.new(rule, left)
+  kept = explained.best()
+  found_ties = find_ties(explained, kept)
+  report(rule, given, kept, found_ties)
 }
 
-// The readings that were ruled out have passed for missing ones. This makes them suspects.
-fn blame_ruled_out(rule: Rule, readings: [Reading], take finding: Finding) -> Finding {
-  bounding = deciding(rule, readings, finding.kept)
-  var suspects = take finding.suspects, missing = List<Size>()
-  for position in finding.missing {
-    value = readings[position].value else {
+// Lists each reading that isn't kept as a suspect or as missing.
+fn report(
+  rule: Rule,
+  readings: [Reading],
+  take kept: List<Size>,
+  take found_ties: List<Tie>,
+) -> Finding {
+  is_kept = marks(kept, readings.size)
+  is_tied = tied_marks(found_ties, readings.size)
+
+  // This waits for the first suspect, since most fields have none.
+  var bounding = List<Size>()
+  var suspects = List<Suspect>(), missing = List<Size>()
+  for position, reading in readings {
+    invariant bounding.is_empty() or decides_alike(rule, readings, bounding, kept)
+
+    value = reading.value else {
       missing.push(position)
       continue
     }
 
-    expected = expected_at(rule, readings, bounding, readings[position])
-    suspects.push(Suspect { position, value, expected, is_tied: false })
+    if is_kept[position] { continue }
+    if bounding.is_empty() { bounding = deciding(rule, readings, kept) }
+    suspects.push(Suspect {
+      position,
+      value,
+      expected: expected_at(rule, readings, bounding, reading),
+      is_tied: is_tied[position],
+    })
   }
 
-  suspects.sort_with((a, b) => a.position < b.position)
-  Finding { kept: finding.kept, suspects, missing, ties: finding.ties }
+  Finding { kept, suspects, missing, ties: found_ties }
 }
 
 fn refuse_labels(rule: Rule, readings: [Reading]) fails NotANumber {
