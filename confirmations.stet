@@ -1,8 +1,13 @@
 // Rules out the readings that clash with a confirmed one. Those that are left all agree with every
 // confirmed reading, so their best explanations keep the confirmed ones without being told to.
 
+part proofs/confirmations
+
 import ./placement { extents_of }
-import ./rules { Reading, Rule, agree, fits }
+import ./rules {
+  Reading, Rule, agree, agreement_is_mutual, best_leaves_no_room, clash, fits, is_best,
+  is_best_keeping, is_consistent, keeps_confirmed, total_trust,
+}
 import ./search/stairs { Spot, is_below, is_covered, stairs_over }
 
 // Why some confirmations are refused. Both cases hold positions.
@@ -24,6 +29,12 @@ pub fn rule_out(rule: Rule, readings: [Reading], confirmed: [Size]) -> List<Read
     fails CantConfirm {
   proved require every reading in readings { rule.accepts(reading.value) }
   proved require every at in confirmed { at < readings.size and readings[at].value is not none }
+  claim terminates
+  claim if fails CantConfirm(reason) {
+    reason is :clash(_, _) and is_true_of(rule, readings, confirmed, reason)
+  }
+
+  claim if succeeds { is_left(rule, readings, confirmed, result) }
 
   // Two readings clash if one's extent is below the other's. A staircase for each side saves
   // comparing every reading with every confirmed one.
@@ -49,6 +60,35 @@ pub fn rule_out(rule: Rule, readings: [Reading], confirmed: [Size]) -> List<Read
   } else {
     readings[at]
   })
+}
+
+pub spec fn is_true_of(
+  rule: Rule,
+  readings: [Reading],
+  confirmed: [Size],
+  reason: CantConfirm,
+) -> Bool {
+  match reason {
+    :no_reading(at) => confirmed.has(at) and at >= readings.size
+    :clash(first, second) =>
+      confirmed.has(first) and confirmed.has(second) and clash(rule, readings, first, second)
+  }
+}
+
+// The confirmed readings are all left, and so are just the others that agree with them.
+pub spec fn is_left(rule: Rule, readings: [Reading], confirmed: [Size], left: [Reading]) -> Bool {
+  left.size == readings.size
+    and (every at in confirmed {
+      at < readings.size and fits(rule, readings, confirmed, readings[at])
+    })
+    and every at, reading in readings {
+      left[at]
+        == if fits(rule, readings, confirmed, reading) {
+          reading
+        } else {
+          Reading { ..reading, value: none }
+        }
+    }
 }
 
 // Turns the plane around, so that what was above is below.

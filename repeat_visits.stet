@@ -5,13 +5,14 @@ pub module
 
 must not panic
 
-import ./confirmations { rule_out }
+import ./confirmations { best_of_what_is_left, is_true_of, rule_out }
 import ./expected { decides_alike, deciding, expected_at }
 import ./explanations { Explanations }
 import ./rules {
-  best_leaves_no_room, can_be_kept, fits, is_ascending, is_best, is_in_range, keeps_lower,
+  best_has_no_room, can_be_kept, has_no_room, clash, fits, is_ascending, is_best, is_best_keeping,
+  is_consistent, is_in_range, is_lower_in_clashes, keeps_lower,
 }
-import ./ties { covers, find_ties, is_real, marks, tied_marks }
+import ./ties { covers, find_ties, is_difference, is_real, marks, tied_marks }
 
 pub type Number = rules.Number
 pub type Trust = rules.Trust
@@ -180,6 +181,55 @@ pub fn check_with_confirmed(
   observations: [Observation],
   confirmed: [Confirmation],
 ) -> Map<Text, Finding> fails BadValue | BadConfirmation {
+  claim terminates
+
+  // It refuses the same values, and any confirmations that a field would refuse by itself.
+  claim if fails BadValue(bad) {
+    bad.position < observations.size
+      and observations[bad.position].values.get(bad.field) is some(value)
+      and refusal(fields.get(bad.field)?.rule, value) == bad.reason
+  }
+
+  claim if fails BadValue(bad) {
+    every at, observation in observations {
+      every name, value in observation.values {
+        at >= bad.position or refusal(fields.get(name)?.rule, value) is none
+      }
+    }
+  }
+
+  claim if fails BadConfirmation(bad) {
+    positions = confirmed_in(confirmed, bad.field)
+    match fields.get(bad.field) {
+      some(field) => is_true_of(
+        field.rule,
+        with_margin(readings_of(observations, bad.field), field.margin),
+        positions,
+        bad.reason,
+      )
+      none => bad.reason is :no_reading(at) and positions.has(at)
+    }
+  }
+
+  claim if succeeds {
+    (every each in confirmed { fields.has(each.field) }) and every observation in observations {
+      every name, value in observation.values { refusal(fields.get(name)?.rule, value) is none }
+    }
+  }
+
+  // Every field has a finding, which depends on that field's values and confirmations alone.
+  claim if succeeds { result.keys() == fields.keys() }
+  claim if succeeds {
+    every name, field in fields {
+      check_field_with_confirmed(
+        field.rule,
+        readings_of(observations, name),
+        confirmed_in(confirmed, name),
+        field.margin,
+      ) returns finding and result.get(name) == finding
+    }
+  }
+
   refuse_bad_values(fields, observations)
   if confirmed.first_where(each => not fields.has(each.field)) is some(stray) {
     fail BadConfirmation { field: stray.field, reason: :no_reading(stray.position) }
@@ -201,6 +251,10 @@ pub fn check_with_confirmed(
 
 // The positions at which this field is confirmed.
 fn confirmed_in(confirmed: [Confirmation], field: Str) -> List<Size> {
+  claim every at: Size {
+    result.has(at) == any each in confirmed { each.position == at and each.field == field }
+  }
+
   confirmed.filter(each => each.field == field).map(each => each.position)
 }
 
@@ -312,6 +366,7 @@ pub fn check_field(rule: Rule, readings: [Reading], margin: Margin = 0) -> Findi
   explained = Explanations.new(rule, given)
   kept = explained.best()
   found_ties = find_ties(explained, kept)
+  proof best_has_no_room(rule, given, [], kept)
   report(rule, given, kept, found_ties)
 }
 
@@ -323,6 +378,61 @@ pub fn check_field_with_confirmed(
   confirmed: [Size],
   margin: Margin = 0,
 ) -> Finding fails NotANumber | CantConfirm {
+  spec judged = with_margin(readings, margin)
+
+  claim terminates
+  claim fails
+    == (readings.any(reading => not rule.accepts(reading.value)) or any first in confirmed {
+      first >= readings.size or any second in confirmed { clash(rule, judged, first, second) }
+    })
+
+  // The failure names the first label, or gives a true reason for refusing the confirmations.
+  claim if fails NotANumber(bad) {
+    rule is not :constant
+      and readings.find_where(reading => reading.value is some(:label(_))) == bad.position
+  }
+
+  claim if fails CantConfirm(reason) { is_true_of(rule, judged, confirmed, reason) }
+
+  // Confirming nothing, or only missing readings, changes nothing.
+  claim if succeeds
+      and (every at in confirmed { at < readings.size and readings[at].value is none }) {
+    result == check_field(rule, readings, margin)
+  }
+
+  // The rest are the claims of `check_field`, among the explanations that keep what's confirmed.
+  claim if succeeds { is_best_keeping(rule, judged, confirmed, result.kept) }
+  claim if succeeds { is_accounted_for(readings, result) }
+  claim if succeeds {
+    every suspect in result.suspects { is_explained(rule, judged, result.kept, suspect) }
+  }
+
+  claim if succeeds {
+    every tie in result.ties {
+      tie.kept.size > 0 and tie.suspects.size > 0 and any rival: List<Size> {
+        is_best_keeping(rule, judged, confirmed, rival) and is_difference(tie, result.kept, rival)
+      }
+    }
+  }
+
+  claim if succeeds {
+    every other: List<Size> {
+      if is_best_keeping(rule, judged, confirmed, other) {
+        covers(result.ties, result.kept, other)
+          and is_lower_in_clashes(rule, judged, result.kept, other)
+      }
+    }
+  }
+
+  claim if succeeds {
+    every suspect in result.suspects {
+      suspect.is_tied == result.ties.any(tie => tie.suspects.has(suspect.position))
+        and suspect.is_tied == any best: List<Size> {
+          is_best_keeping(rule, judged, confirmed, best) and best.has(suspect.position)
+        }
+    }
+  }
+
   refuse_labels(rule, readings)
   if confirmed.first_where(at => at >= readings.size) is some(position) {
     fail CantConfirm.no_reading(position)
@@ -332,10 +442,19 @@ pub fn check_field_with_confirmed(
   if present.is_empty() { return check_field(rule, readings, margin) }
 
   given = if margin > 0 { give_margin(readings, margin) } else { copy readings }
+  prove given == judged
+
   left = rule_out(rule, given, present)
   explained = Explanations.new(rule, left)
   kept = explained.best()
   found_ties = find_ties(explained, kept)
+  prove every set: List<Size> {
+    is_best(rule, left, set) == is_best_keeping(rule, judged, confirmed, set)
+  } by {
+    best_of_what_is_left(rule, given, present, left, set)
+  }
+
+  proof best_has_no_room(rule, given, confirmed, kept)
   report(rule, given, kept, found_ties)
 }
 
@@ -346,6 +465,19 @@ fn report(
   take kept: List<Size>,
   take found_ties: List<Tie>,
 ) -> Finding {
+  proved require every reading in readings { rule.accepts(reading.value) }
+  proved require is_consistent(rule, readings, kept) and has_no_room(rule, readings, kept)
+  proved require every tie in found_ties {
+    every at in tie.suspects { at < readings.size }
+  }
+
+  claim result.kept == old kept and result.ties == old found_ties
+  claim is_accounted_for(readings, result)
+  claim every suspect in result.suspects {
+    is_explained(rule, readings, result.kept, suspect)
+      and suspect.is_tied == result.ties.any(tie => tie.suspects.has(suspect.position))
+  }
+
   is_kept = marks(kept, readings.size)
   is_tied = tied_marks(found_ties, readings.size)
 
@@ -387,6 +519,18 @@ fn give_margin(readings: [Reading], margin: Margin) -> List<Reading> {
 pub spec fn with_margin(readings: [Reading], margin: Margin) -> [Reading] {
   if margin == 0 { return readings }
   readings.map(reading => Reading { ..reading, margin: reading.margin else margin })
+}
+
+// The missing readings are those with no value, and the suspects are all the rest that aren't kept.
+// Each is listed once, and in order.
+spec fn is_accounted_for(readings: [Reading], finding: Finding) -> Bool {
+  is_ascending(finding.missing)
+    and is_ascending(finding.suspects.map(suspect => suspect.position))
+    and every at: Size {
+      finding.missing.has(at) == (at < readings.size and readings[at].value is none)
+        and finding.suspects.any(suspect => suspect.position == at)
+          == (at < readings.size and readings[at].value is not none and not finding.kept.has(at))
+    }
 }
 
 spec fn is_explained(rule: Rule, readings: [Reading], kept: [Size], suspect: Suspect) -> Bool {

@@ -156,6 +156,38 @@ pub spec fn can_be_kept(rule: Rule, readings: [Reading], at: Size) -> Bool {
   any best: List<Size> { is_best(rule, readings, best) and best.has(at) }
 }
 
+// Whether these positions include each confirmed reading that has a value.
+pub spec fn keeps_confirmed(readings: [Reading], confirmed: [Size], positions: [Size]) -> Bool {
+  every at in confirmed {
+    at < readings.size and (readings[at].value is none or positions.has(at))
+  }
+}
+
+// The same as `is_best`, among the sets that keep what's confirmed.
+pub spec fn is_best_keeping(
+  rule: Rule,
+  readings: [Reading],
+  confirmed: [Size],
+  positions: [Size],
+) -> Bool {
+  is_consistent(rule, readings, positions)
+    and keeps_confirmed(readings, confirmed, positions)
+    and every other: List<Size> {
+      if is_consistent(rule, readings, other) and keeps_confirmed(readings, confirmed, other) {
+        total_trust(readings, other) <= total_trust(readings, positions)
+      }
+    }
+}
+
+// Whether the readings at both positions have values, and can't both be true.
+pub spec fn clash(rule: Rule, readings: [Reading], first: Size, second: Size) -> Bool {
+  first < readings.size
+    and second < readings.size
+    and readings[first].value is not none
+    and readings[second].value is not none
+    and not agree(rule, readings[first], readings[second])
+}
+
 // Wherever a best set clashes with these readings, these have the lower value.
 pub spec fn keeps_lower(rule: Rule, readings: [Reading], kept: [Size]) -> Bool {
   every other: List<Size> {
@@ -250,4 +282,29 @@ pub proof fn best_leaves_no_room(rule: Rule, readings: [Reading], best: [Size], 
 
   spec larger = (best + [at]).sorted()
   prove if fits(rule, readings, best, readings[at]) { is_consistent(rule, readings, larger) }
+}
+
+// Each reading that has a value, and isn't kept, clashes with one that is.
+pub spec fn has_no_room(rule: Rule, readings: [Reading], kept: [Size]) -> Bool {
+  every at, reading in readings {
+    reading.value is none or kept.has(at) or not fits(rule, readings, kept, reading)
+  }
+}
+
+// Nor is anything left out needlessly when some readings are confirmed.
+pub proof fn best_has_no_room(rule: Rule, readings: [Reading], confirmed: [Size], best: [Size]) {
+  require is_best_keeping(rule, readings, confirmed, best) and readings.size <= Size.max_items()
+  claim has_no_room(rule, readings, best)
+
+  prove every at, reading in readings {
+    reading.value is none or best.has(at) or not fits(rule, readings, best, reading)
+  } by {
+    if reading.value is not none and not best.has(at) {
+      pigeonhole_in_range(best + [at], position => position, 0, readings.size)
+
+      spec larger = (best + [at]).sorted()
+      prove keeps_confirmed(readings, confirmed, larger)
+      prove if fits(rule, readings, best, reading) { is_consistent(rule, readings, larger) }
+    }
+  }
 }

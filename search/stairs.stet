@@ -40,7 +40,10 @@ pub fn stairs_over(take spots: List<Spot>) -> List<Spot> {
 
   spots.sort_with((a, b) => a.x > b.x)
   var steps = List<Spot>()
-  for spot in spots {
+  for done, spot in spots {
+    invariant is_descending(steps) and covers_all(steps, spots[..done])
+    invariant every step in steps { spots[..done].has(step) }
+
     if steps.last() is some(top) and spot.y <= top.y { continue }
     steps.push(spot)
   }
