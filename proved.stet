@@ -1,18 +1,19 @@
 // Laws that compare calls of the package, or say what a call must never do.
 
-part histories, proofs/histories, proofs/proved
+part confirmed, histories, proofs/histories, proofs/proved
 
 import time
 import ./births { ages_agree, days_in_year, latest_birth }
 import ./calendar { day_of }
 import ./repeat_visits {
-  Finding, Margin, Number, Reading, Rule, Suspect, Value, age_in_years, check_field, with_margin,
+  CantConfirm, Finding, Margin, Number, Reading, Rule, Suspect, Value, age_in_years, check_field,
+  check_field_with_confirmed, with_margin,
 }
 import ./ties { covers }
 import ./rules {
   agree, agreement_is_mutual, allows, best_leaves_no_room, can_be_kept, fits, is_ascending, is_best,
-  is_consistent, is_in_range, is_lower, is_lower_in_clashes, keeps_lower, margin_of, total_trust,
-  whole,
+  is_consistent, is_in_range, is_lower, is_lower_in_clashes, keeps_confirmed, keeps_lower,
+  margin_of, total_trust, whole,
 }
 
 // If all the values can be true, nothing is blamed, however many gaps there are between them.

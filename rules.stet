@@ -278,10 +278,7 @@ pub proof fn best_leaves_no_room(rule: Rule, readings: [Reading], best: [Size], 
   require at < readings.size and readings[at].value is not none and not best.has(at)
   claim not fits(rule, readings, best, readings[at])
 
-  pigeonhole_in_range(best + [at], position => position, 0, readings.size)
-
-  spec larger = (best + [at]).sorted()
-  prove if fits(rule, readings, best, readings[at]) { is_consistent(rule, readings, larger) }
+  best_has_no_room(rule, readings, [], best)
 }
 
 // Each reading that has a value, and isn't kept, clashes with one that is.
