@@ -18,7 +18,15 @@ pub proof fn a_true_history_is_never_blamed(
   require has_a_history(rule, with_margin(readings, margin), present)
   claim if check_field(rule, readings, margin) returns finding { finding.suspects.is_empty() }
 
-  history_is_consistent(rule, with_margin(readings, margin), present)
+  spec judged = with_margin(readings, margin)
+  history_is_consistent(rule, judged, present)
+  if check_field(rule, readings, margin) returns finding
+      and finding.suspects.first() is some(suspect) {
+    // A suspect clashes with something that's kept, but this one can't.
+    prove every at in finding.kept { present.has(at) }
+    prove present.has(suspect.position)
+    prove fits(rule, judged, finding.kept, judged[suspect.position])
+  }
 }
 
 // One such history passes within the margin of every reading that's kept.

@@ -184,20 +184,7 @@ pub fn check_with_confirmed(
   claim terminates
 
   // It refuses the same values, and any confirmations that a field would refuse by itself.
-  claim if fails BadValue(bad) {
-    bad.position < observations.size
-      and observations[bad.position].values.get(bad.field) is some(value)
-      and refusal(fields.get(bad.field)?.rule, value) == bad.reason
-  }
-
-  claim if fails BadValue(bad) {
-    every at, observation in observations {
-      every name, value in observation.values {
-        at >= bad.position or refusal(fields.get(name)?.rule, value) is none
-      }
-    }
-  }
-
+  claim if fails BadValue(bad) { is_first_bad(fields, observations, bad) }
   claim if fails BadConfirmation(bad) {
     positions = confirmed_in(confirmed, bad.field)
     match fields.get(bad.field) {
@@ -259,6 +246,12 @@ fn confirmed_in(confirmed: [Confirmation], field: Str) -> List<Size> {
 }
 
 fn refuse_bad_values(fields: Map<Text, Field>, observations: [Observation]) fails BadValue {
+  claim fails == any observation in observations {
+    any name, value in observation.values { refusal(fields.get(name)?.rule, value) is not none }
+  }
+
+  claim if fails BadValue(bad) { is_first_bad(fields, observations, bad) }
+
   for position, observation in observations {
     for name, value in observation.values {
       if refusal(fields.get(name)?.rule, value) is some(reason) {
@@ -266,6 +259,18 @@ fn refuse_bad_values(fields: Map<Text, Field>, observations: [Observation]) fail
       }
     }
   }
+}
+
+// The failure gives a true reason, for a value in the first observation that has a bad one.
+spec fn is_first_bad(fields: Map<Text, Field>, observations: [Observation], bad: BadValue) -> Bool {
+  bad.position < observations.size
+    and observations[bad.position].values.get(bad.field) is some(value)
+    and refusal(fields.get(bad.field)?.rule, value) == bad.reason
+    and every at, observation in observations {
+      every name, other in observation.values {
+        at >= bad.position or refusal(fields.get(name)?.rule, other) is none
+      }
+    }
 }
 
 fn refusal(rule: Rule?, value: Value) -> Reason? {
