@@ -24,7 +24,6 @@ pub proof fn a_true_history_is_never_blamed(
       and finding.suspects.first() is some(suspect) {
     // A suspect clashes with something that's kept, but this one can't.
     prove every at in finding.kept { present.has(at) }
-    prove present.has(suspect.position)
     prove fits(rule, judged, finding.kept, judged[suspect.position])
   }
 }

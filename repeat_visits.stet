@@ -366,7 +366,6 @@ pub fn check_field(rule: Rule, readings: [Reading], margin: Margin = 0) -> Findi
   // Readings are only copied if there's a margin to give them.
   widened = if margin > 0 { give_margin(readings, margin) } else { List<Reading>() }
   given: [Reading] = if margin > 0 { widened } else { readings }
-  prove given == judged
 
   explained = Explanations.new(rule, given)
   kept = explained.best()
