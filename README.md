@@ -105,16 +105,50 @@ A suspect's range has the recorded values that would have fitted, allowing for i
 - If values were rounded, add half of the step that they were rounded to.
 - Use a margin for how precise a reading is, and trust for how likely it is to be a blunder. A rough reading may deserve a wider margin and less trust.
 
+## Confirming a reading
+If you look into a suspect and it proves right, confirm it by its position and its field. Say that a photograph bears out the height of 15.3 in the first example.
+
+```stet
+import surveys/repeat_visits { Confirmation, Field }
+
+fields: Map<Text, Field> = Map.of_pairs([
+  ("species", Field { rule: :constant }),
+  ("height", Field { rule: :rising }),
+])
+
+confirmed = [Confirmation { position: 2, field: "height" }]
+findings = repeat_visits.check_with_confirmed(fields, visits, confirmed)
+```
+```text
+species 1 is ash, expected oak
+height 1 is 41.5, expected 14.2 to 15.3
+height 3 is 15.1, expected at least 15.3
+```
+
+When you check one field alone, give just the positions.
+
+```stet
+readings = repeat_visits.readings_of(visits, "height")
+finding = repeat_visits.check_field_with_confirmed(:rising, readings, [2], margin: 0.05)
+```
+
+- A confirmed reading is kept, however much trust is against it. Of the explanations that keep all that you've confirmed, the most trusted is chosen, and only those count as ties. So confirming either side of a tie settles it.
+- It still has its margin, and the other fields of its visit aren't affected. Confirming a missing reading changes nothing.
+- **If two confirmed readings can't both be true, the call fails,** and names them: "for the field height, confirmed readings 2 and 3 can't both be true". Take back one of them, or widen a margin.
+- A position is an index in the list that you pass. If that list changes from run to run, keep the mark with your own record of the visit, and work out the positions each time.
+
 ## Calls
 - `check(fields, observations)` returns a Finding for each field. Leave a field out of an observation if it wasn't observed. The call fails with `BadValue` if a field has no rule, or has a label where its rule needs a number.
 - `check_with_margins(fields, observations)` does the same, and takes a `Field { rule, margin }` for each name.
 - `check_field(rule, readings, margin: 0)` checks a single field, and fails with `NotANumber` for such a label. Use it if a visit's fields aren't all trusted alike, or if readings have their own margins. `readings_of(observations, field)` gives you readings to adjust. It can't tell a misspelled field from one that was never observed, and returns every reading as missing.
+- `check_field_with_confirmed(rule, readings, confirmed, margin: 0)` is `check_field` with the positions that you've confirmed. It can also fail with `CantConfirm`, which is `:clash(first, second)`, or `:no_reading(position)` for one that's past the end of the list.
+- `check_with_confirmed(fields, observations, confirmed)` is `check_with_margins` with a list of `Confirmation { position, field }`. It can also fail with `BadConfirmation { field, reason }`, whose reason is a `CantConfirm`. That's `:no_reading` for a field that has no rule, too.
 
 Observations can be in any order, and a Finding refers to them by their positions in your list.
 
 | In a Finding | What it has |
 |-|-|
-| `kept` | The most trusted set that can all be true. |
+| `kept` | The most trusted set that can all be true, and has any readings that you've confirmed. |
 | `suspects` | The others that have values. Each has its `position`, its `value`, the `expected` range that would have fitted with what's kept, and `is_tied`. |
 | `missing` | Those with no value for this field. |
 | `ties` | Equally good explanations. Each says that you could blame its `kept` and keep its `suspects` instead. |
@@ -128,8 +162,10 @@ A field with margins uses another search, which is slower. 100,000 subjects with
 - Each suspect that's tied, or nearly, costs a search or two of its own. Ten years of daily readings take up to 2 s if hundreds or thousands of them tie, and 10,000 readings in 5,000 ties take 16 s.
 - If a rising or limited field hardly changes next to its noise, each search grows with the square of the readings. For 100,000 it takes 3 s, even if they're clean.
 
+Confirming adds little, however many readings you confirm: a field of a million, nearly all confirmed, takes under 0.5 s. The suspects that it makes cost as much as any others. So a confirmed reading that clashes with half the rest takes 0.1 s among 10,000, and 12 s among 100,000.
+
 ## What's proved
-These hold for every input, with margins or without. rules.stet defines what each rule allows, and the claims are in repeat_visits.stet, proved.stet and histories.stet.
+rules.stet defines what each rule allows, and the claims are in repeat_visits.stet, proved.stet, histories.stet and confirmed.stet. These hold for every input to `check`, `check_with_margins` and `check_field`, with margins or without.
 - If every reading is within its margin of one history that keeps the rule, none is blamed. One such history passes within the margin of every kept reading, and no set for which that's so has more trust. A history is one birth, one label, or an exact true value at each reading's moment.
 - The kept observations all have values, and every two of them satisfy the rule, to within their margins. No other such set has more trust. In particular, what's kept of a constant field never changes, and what's kept of a rising one never falls, by more than the two readings' margins.
 - An observation is listed as missing exactly when it has no value, and every other one that isn't kept is a suspect. Each is listed once, and in order. A suspect always clashes with a value that's kept, and if every two values agree, nothing is blamed.
@@ -142,13 +178,24 @@ These hold for every input, with margins or without. rules.stet defines what eac
 - The three calls fail only for the reasons above, and always do for those. `NotANumber` names the first label. `BadValue` names a bad value in the first observation that has one, with the right reason.
 - No call can panic or overflow, even with the largest margins, short of running out of memory. Each always ends.
 
+These hold for every input to the two calls that take confirmations.
+- A confirmed reading that has a value is kept. It's never a suspect, and no tie offers to blame it.
+- One history passes within the margin of every kept reading. No set for which that's so, and that has all that's confirmed, has more trust. If every reading is within its margin of one history, none is blamed.
+- Every tie is an equally good explanation that keeps what's confirmed. Wherever any such explanation differs from the chosen one, a tie names that observation, and wherever they clash, the kept value is the lower. `is_tied` is true of just the suspects that such an explanation keeps.
+- Each observation is listed once, as kept, suspect or missing, and a suspect's range has the values that would fit with what's kept, as above.
+- If nothing is confirmed, or only missing readings are, `check_field_with_confirmed` gives the very same Finding as `check_field`.
+- `check_with_confirmed` gives each field the result of `check_field_with_confirmed` on that field's own values, margin and confirmations.
+- Confirmations are refused exactly when one is past the end of the list, one names a field that has no rule, or two clash, and the reason that's given is true. Readings that one history explains can always be confirmed together. Bad values are refused as they are above.
+- Neither call can panic or overflow, short of running out of memory, and each always ends.
+
 ## What's only tested
 - That those definitions mean what the table of rules says. Results are compared with a separate, plain version that tries every subset of up to 8 observations. It's run with margins and without, and given labels, times from a microsecond to thousands of years apart, and numbers from a millionth to trillions. For ages it tries all 366 birthdays, and is also given visits around leap days and New Year.
 - How the disputed observations are grouped into ties: that unrelated ties are reported apart, that none is inside another, that they stay small when an advancing field, or any with a margin, drifts or when a count restarts, and that gaps and order don't change them.
 - That margins of 0 give the very same Finding as none, down to how its ties are grouped, and that a field's margin gives the same one as putting that margin on each reading.
+- With readings confirmed: that gaps and order don't change the Finding, and nor does confirming a reading twice, or a missing one along with others. That the lower ages in a tie are those of the later birth. Which refusal is named when several apply. Findings are compared with the plain version here too, with up to three readings confirmed.
 - That `Expected.includes`, which the claims about ranges use, takes in a range's ends and nothing past them.
 - The exact lengths of `day` and `year`, and the dates of moments outside the years 0 to 9999.
 - The text of values, ranges and failures.
-- Speed. test/large.stet checks 10,000 readings with many suspects and a million with a few, and with margins, ten years of daily readings and 100,000 subjects. It has a limit that's only meant to catch a search that has become quadratic. The times themselves were measured by hand.
+- Speed. test/large.stet checks 10,000 readings with many suspects and a million with a few, and with margins, ten years of daily readings and 100,000 subjects. It also checks a million with nearly all of them confirmed. It has a limit that's only meant to catch a search that has become quadratic. The times themselves were measured by hand.
 
 A trust of 0 or less, a negative slack or margin, a period that isn't positive, and limits in the wrong order are checked where your program makes them, and panic there. For a trust that comes from outside, use `Trust.of(number)`, which returns none instead, as `Margin.of(number)` does for a margin.
