@@ -165,31 +165,42 @@ A field with margins uses another search, which is slower. 100,000 subjects with
 Confirming adds little, however many readings you confirm: a field of a million, nearly all confirmed, takes under 0.5 s. The suspects that it makes cost as much as any others. So a confirmed reading that clashes with half the rest takes 0.1 s among 10,000, and 12 s among 100,000.
 
 ## What's proved
-rules.stet defines what each rule allows, and the claims are in repeat_visits.stet, proved.stet, histories.stet and confirmed.stet. These hold for every input to `check`, `check_with_margins` and `check_field`, with margins or without.
-- If every reading is within its margin of one history that keeps the rule, none is blamed. One such history passes within the margin of every kept reading, and no set for which that's so has more trust. A history is one birth, one label, or an exact true value at each reading's moment.
-- The kept observations all have values, and every two of them satisfy the rule, to within their margins. No other such set has more trust. In particular, what's kept of a constant field never changes, and what's kept of a rising one never falls, by more than the two readings' margins.
-- An observation is listed as missing exactly when it has no value, and every other one that isn't kept is a suspect. Each is listed once, and in order. A suspect always clashes with a value that's kept, and if every two values agree, nothing is blamed.
-- Adding or removing missing observations, or changing the order, doesn't change who's kept or blamed, even in a tie. Nor does it change a suspect's `is_tied`, or the values in its range. That `ties` groups them in the same way is only tested.
-- A suspect's range includes exactly the values that would fit with all that's kept, and never its own. For an age, it includes exactly the values from the least to the greatest whole age that would fit. Without margins, those are at most a year apart.
-- Every tie is an equally good explanation that blames different observations. Wherever any equally good explanation differs from the chosen one, a tie names that observation. `is_tied` is true of just the suspects that such an explanation keeps.
-- Wherever an equally good explanation clashes with what's kept, the kept value is the lower, as NOTES.md defines it.
-- One birth explains all the ages that are kept, to within their margins, and no set of ages that one birth explains has more trust. If every age is true, none is blamed. If another birth explains ages that are as trusted, the ties name each visit that the two disagree about, and if it keeps a suspect, it's earlier than any birth that explains what's kept. Dates are those of `time.date` in the years 0 to 9999. Finding a date outside those is only tested.
-- `check` and `check_with_margins` give each field the result of `check_field` on that field's own values, with its margin if it has one.
-- The three calls fail only for the reasons above, and always do for those. `NotANumber` names the first label. `BadValue` names a bad value in the first observation that has one, with the right reason.
-- No call can panic or overflow, even with the largest margins, short of running out of memory. Each always ends.
+These hold for every input to all five calls that check readings, unless a rule says otherwise. rules.stet defines what each rule allows, and the claims are in repeat_visits.stet, proved.stet, histories.stet and confirmed.stet.
 
-These hold for every input to the two calls that take confirmations.
+A *history* is what could really have happened under the rule: one birth, one label, or a true value at each reading's moment. It *explains* a reading if it's within that reading's margin. An age and its margin are both rounded down first, so a margin below 1 does nothing for an age. An *explanation* is a set of readings that one history explains, and it has to include any that you've confirmed.
+
+**What's kept**
+- One history explains all that's kept, and no other explanation has more trust.
+- If one history explains every reading, none is blamed. So if every age is true, none is.
+- Every two kept readings satisfy the rule, to within their margins. So a constant field never changes, and a rising one never falls, by more than the two margins together.
+- Each observation is listed once, as kept, suspect or missing, and each list is in order of position. It's missing exactly when it has no value.
+- With nothing confirmed, reordering the observations, or adding or removing missing ones, doesn't change who's kept, blamed or tied, or the values in a range.
+
+**Suspects**
+- A suspect always clashes with a reading that's kept.
+- Its range has exactly the values that would fit with all that's kept, and never its own.
+- An age's range is the exception: it runs from the least to the greatest whole age that would fit. With no margins and nothing confirmed, those are proved to be at most a year apart.
+
+**Ties**
+- Every tie is an equally trusted explanation that blames different observations.
+- If an equally trusted explanation disagrees with the chosen one about an observation, a tie names that observation.
+- `is_tied` is true of just the suspects that an equally trusted explanation keeps.
+- Where the two sides of a tie clash, the lower value is kept. For ages, or a rule with a rate, that means lower for its date, so it may be the larger number. Numbers count as lower than labels, which go in byte order.
+- With nothing confirmed, a tie between ages keeps the later birth.
+
+**Confirmations**
 - A confirmed reading that has a value is kept. It's never a suspect, and no tie offers to blame it.
-- One history passes within the margin of every kept reading. No set for which that's so, and that has all that's confirmed, has more trust. If every reading is within its margin of one history, none is blamed.
-- Every tie is an equally good explanation that keeps what's confirmed. Wherever any such explanation differs from the chosen one, a tie names that observation, and wherever they clash, the kept value is the lower. `is_tied` is true of just the suspects that such an explanation keeps.
-- Each observation is listed once, as kept, suspect or missing, and a suspect's range has the values that would fit with what's kept, as above.
-- If nothing is confirmed, or only missing readings are, `check_field_with_confirmed` gives the very same Finding as `check_field`.
-- `check_with_confirmed` gives each field the result of `check_field_with_confirmed` on that field's own values, margin and confirmations.
-- Confirmations are refused exactly when one is past the end of the list, one names a field that has no rule, or two clash, and the reason that's given is true. Readings that one history explains can always be confirmed together. Bad values are refused as they are above.
-- Neither call can panic or overflow, short of running out of memory, and each always ends.
+- If you confirm nothing, or only missing readings, you get the very same Finding as from the call that takes no confirmations.
+- Confirmations are refused exactly when one is past the end of the list, one names a field that has no rule, or two clash. The reason that's given is true. Readings that one history explains can always be confirmed together.
+
+**Calls**
+- Checking fields together gives each the same Finding as checking it alone, with its own values, margin and confirmations.
+- A call fails only for the reasons under Calls above, and always fails if one applies. `NotANumber` names the first label in the list. `BadValue` names a bad value in the first observation that has one, with the right reason.
+- The date that an age is judged on is that of `time.date`, in the years 0 to 9999.
+- No call can panic or overflow, even with the largest margins, short of running out of memory. Each always ends, but how soon isn't proved.
 
 ## What's only tested
-- That those definitions mean what the table of rules says. Results are compared with a separate, plain version that tries every subset of up to 8 observations. It's run with margins and without, and given labels, times from a microsecond to thousands of years apart, and numbers from a millionth to trillions. For ages it tries all 366 birthdays, and is also given visits around leap days and New Year.
+- That the definitions in rules.stet mean what the table of rules says. Results are compared with a separate, plain version that tries every subset of up to 8 observations. It's run with margins and without, and given labels, times from a microsecond to thousands of years apart, and numbers from a millionth to trillions. For ages it tries all 366 birthdays, and is also given visits around leap days and New Year.
 - How the disputed observations are grouped into ties: that unrelated ties are reported apart, that none is inside another, that they stay small when an advancing field, or any with a margin, drifts or when a count restarts, and that gaps and order don't change them.
 - That margins of 0 give the very same Finding as none, down to how its ties are grouped, and that a field's margin gives the same one as putting that margin on each reading.
 - With readings confirmed: that gaps and order don't change the Finding, and nor does confirming a reading twice, or a missing one along with others. That the lower ages in a tie are those of the later birth. Which refusal is named when several apply. Findings are compared with the plain version here too, with up to three readings confirmed.
