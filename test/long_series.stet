@@ -1,0 +1,127 @@
+// Checks fields of 30,000 hourly readings, which is the size that the package is built for. Each
+// answer has to come within the time limit, however many suspects it has.
+
+import repeat_visits {
+  Finding, Limits, Margin, Number, Pace, Reading, Rule, Tie, Trust, age_in_years, check_field, day,
+}
+import tasks
+
+const size = 30_000
+const time_limit = 10s
+
+// The values are given in thousandths.
+fn hourly(value: fn(Int) -> Int) -> List<Reading> {
+  List.filled_by(size, at => Reading {
+    at: Moment.epoch() + 1h * at,
+    value: :number(Number.units(1000 * value(at))),
+  })
+}
+
+fn unevenly_trusted(take readings: List<Reading>) -> List<Reading> {
+  for at, edit reading in readings {
+    reading.trust = Trust(Number.units(500_000 + at * at * 7919 % 499_979))
+  }
+
+  readings
+}
+
+fn positions(start: Size, end: Size) -> List<Size> { List.filled_by(end - start, at => start + at) }
+
+// The limit is on the processor's time, so a busy machine doesn't fail the check.
+fn check_in_time(name: Str, rule: Rule, readings: [Reading], margin: Margin) -> Finding {
+  start = Clock.monotonic()
+  limits = tasks.Limits { cpu: :total(time_limit) }
+  finding = tasks.isolated(
+    limits: limits,
+    () => check_field(rule, readings, margin),
+  ) catch tasks.StopReport(_) {
+    panic("{name}: no answer within {time_limit}")
+  }
+
+  taken = Clock.monotonic() - start
+  Console.print("{name}: {finding.suspects.size} suspects, {finding.ties.size} ties, {taken}")
+  finding
+}
+
+fn insist(is_so: Bool, otherwise: Str) {
+  if not is_so { panic("{otherwise}") }
+}
+
+fn insist_on_range(finding: Finding, range: Str) {
+  insist(finding.suspects.all(suspect => "{suspect.expected}" == range), "the wrong range")
+}
+
+fn insist_all_tied(finding: Finding) {
+  insist(finding.suspects.all(suspect => suspect.is_tied), "a suspect isn't tied")
+}
+
+fn check_one_drop() {
+  readings = hourly(at => if at < 15_000 { 100_000 } else { 90_000 })
+  cases: List<(Text, Rule, Margin, Text?)> = [
+    ("rising", :rising, 0.3, "at most 90.6"),
+    ("limited", :limited(Limits { least: 0, most: 1, per: day }), 0.3, none),
+    ("age", age_in_years, 1, none),
+    ("constant", :constant, 0.3, "89.4 to 90.6"),
+  ]
+
+  (high, low) = (positions(0, 15_000), positions(15_000, size))
+  for (name, rule, margin, range) in cases {
+    finding = check_in_time("one drop, {name}", rule, readings, margin)
+    insist(finding.kept == low, "the wrong readings are kept")
+    insist(finding.ties == [Tie { kept: low, suspects: high }], "the wrong ties")
+    insist_all_tied(finding)
+    if range is some(text) { insist_on_range(finding, text) }
+  }
+}
+
+fn check_cycles() {
+  trunk = hourly(at => 300_000 + at / 40 + 20 * (at % 24 - 12).abs())
+  long = hourly(at => 50_000 + 100 * (at % 365 - 182).abs())
+  cases: List<(Text, List<Reading>, Margin, Size, Number)> = [
+    ("a swelling trunk", unevenly_trusted(trunk), 0.03, 10_007, 7564.966278),
+    ("a long cycle", unevenly_trusted(long), 0.3, 1330, 1053.318867),
+  ]
+
+  for (name, readings, margin, count, trust) in cases {
+    finding = check_in_time(name, :rising, readings, margin)
+    insist(finding.kept.size == count, "the wrong number are kept")
+    insist(finding.kept.sum(at => readings[at].trust.units) == trust.units, "the wrong trust")
+    insist(finding.ties.is_empty(), "there's no tie")
+  }
+}
+
+fn check_replaced_meter() {
+  var readings = hourly(at => 1000 * if at < 12_000 { at } else { at - 12_000 })
+  finding = check_in_time("a replaced meter", :rising, readings, 0.03)
+  old_meter = positions(1, 12_000)
+  insist(finding.suspects.map(suspect => suspect.position) == old_meter, "the wrong suspects")
+  insist_all_tied(finding)
+  insist_on_range(finding, "-0.06 to 0.06")
+  insist(
+    finding.ties == [Tie { kept: positions(12_000, 23_999), suspects: old_meter }],
+    "the wrong ties",
+  )
+
+  readings[2].margin = 2
+  one_rough = check_in_time("a replaced meter, with one margin", :rising, readings, 0)
+  blamed = one_rough.suspects.map(suspect => suspect.position)
+  insist(blamed == old_meter.filter(at => at != 2), "the wrong suspects")
+  insist(one_rough.suspects.all(each => each.is_tied == (each.position == 1)), "the wrong are tied")
+  insist_on_range(one_rough, "0")
+  insist(one_rough.ties == [Tie { kept: [12_000], suspects: [1] }], "the wrong ties")
+}
+
+fn check_fast_clock() {
+  rule = Rule.advancing(Pace { amount: 24, per: day, slack: 0.5 })
+  finding = check_in_time("a fast clock", rule, hourly(at => 1001 * at), 0.3)
+  insist(finding.kept == positions(0, 1101), "the wrong readings are kept")
+  insist_all_tied(finding)
+  insist(finding.ties.size <= 27, "too many ties")
+}
+
+fn main() {
+  check_one_drop()
+  check_cycles()
+  check_replaced_meter()
+  check_fast_clock()
+}
