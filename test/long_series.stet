@@ -1,6 +1,7 @@
 // Checks fields of 30,000 hourly readings, which is the size that the package is built for. Each
 // answer has to come within the time limit, however many suspects it has.
 
+import random
 import repeat_visits {
   Finding, Limits, Margin, Number, Pace, Reading, Rule, Tie, Trust, age_in_years, check_field, day,
 }
@@ -64,11 +65,11 @@ fn check_one_drop() {
     ("constant", :constant, 0.3, "89.4 to 90.6"),
   ]
 
-  (high, low) = (positions(0, 15_000), positions(15_000, size))
+  ties = [Tie { kept: positions(15_000, size), suspects: positions(0, 15_000) }]
   for (name, rule, margin, range) in cases {
     finding = check_in_time("one drop, {name}", rule, readings, margin)
-    insist(finding.kept == low, "the wrong readings are kept")
-    insist(finding.ties == [Tie { kept: low, suspects: high }], "the wrong ties")
+    insist(finding.kept == ties[0].kept, "the wrong readings are kept")
+    insist(finding.ties == ties, "the wrong ties")
     insist_all_tied(finding)
     if range is some(text) { insist_on_range(finding, text) }
   }
@@ -119,9 +120,70 @@ fn check_fast_clock() {
   insist(finding.ties.size <= 27, "too many ties")
 }
 
+type Shape = drop | drift | restarts | wave | noise
+
+// How far each reading strays from a history that keeps its rule, in thousandths. They stay within
+// 50 of each other, so with a margin of 1 only a few dozen ties can exclude each other.
+fn strays(shape: Shape, edit rng: random.Rng) -> List<Int> {
+  height = 5000 + rng.below(40_000)
+  period = if rng.below(2) == 0 { 10 + rng.below(400) } else { size / (2 + rng.below(4)) }
+  noise = 1 + rng.below(2) * rng.below(4000)
+  List.filled_by(
+    size,
+    at => rng.below(noise) + match shape {
+      :drop => if at < size / 2 { height } else { 0 }
+      :drift => height * (size - at) / size
+      :restarts => height * (at % period) / period
+      :wave => height * (at % period - period / 2).abs() / period
+      :noise => rng.below(height)
+    },
+  )
+}
+
+// The step is how much the true value goes up by in an hour.
+fn check_drawn(name: Str, rule: Rule, step: Int, shape: Shape, edit rng: random.Rng) {
+  errors = strays(shape, edit rng)
+  var readings = hourly(at => 1000 * step * at + errors[at])
+  if rng.below(3) == 0 { readings = unevenly_trusted(readings) }
+  for _ in 0..rng.below(3) {
+    readings[rng.below(size)].margin = Margin(Number(rng.below(5)))
+  }
+
+  finding = check_in_time("{name}, {shape}", rule, readings, 1)
+  for tie in finding.ties {
+    lost = tie.kept.sum(at => readings[at].trust.units)
+    insist(lost == tie.suspects.sum(at => readings[at].trust.units), "a tie is uneven")
+  }
+}
+
+// The first few dozen readings clash with each other, and each is trusted as much as all the rest,
+// which hardly change. So each takes a search of its own, in the kind of field that's slowest.
+fn check_rivals(name: Str, rule: Rule, step: Int) {
+  count = 60
+  var readings =
+    hourly(at => 1000 * step * at + if at < count { 9000 * (99 - at) } else { at / 50 })
+  for edit reading in readings[..count] { reading.trust = Trust(Number(size - count)) }
+  finding = check_in_time("{name}, rivals", rule, readings, 3)
+  insist(finding.ties.size == count, "the wrong ties")
+}
+
 fn main() {
   check_one_drop()
   check_cycles()
   check_replaced_meter()
   check_fast_clock()
+
+  rules: List<(Text, Rule, Int)> = [
+    ("constant", :constant, 0),
+    ("rising", :rising, 0),
+    ("advancing", :advancing(Pace { amount: 24, per: day, slack: 0.5 }), 1),
+    ("limited", :limited(Limits { least: 0, most: 1, per: day }), 0),
+    ("age", age_in_years, 0),
+  ]
+
+  var rng = random.new(1)
+  for (name, rule, step) in rules {
+    for shape in Shape.all { check_drawn(name, rule, step, shape, edit rng) }
+    check_rivals(name, rule, step)
+  }
 }
