@@ -120,6 +120,19 @@ fn check_fast_clock() {
   insist(finding.ties.size <= 27, "too many ties")
 }
 
+fn check_swapped_pairs() {
+  readings = hourly(at => 1000 * if at < 20_000 { 100_000 + (at ^ 1) } else { at - 20_000 })
+  for (margin, range) in [(Margin(0), "at most 0"), (0.1, "at most 0.2")] {
+    finding = check_in_time("swapped pairs", :rising, readings, margin)
+    insist(finding.kept == positions(20_000, size), "the wrong readings are kept")
+    insist_all_tied(finding)
+    insist_on_range(finding, range)
+    insist(finding.ties.size == 2, "the wrong number of ties")
+    named = Set.of(finding.ties.flat_map(tie => tie.kept + tie.suspects))
+    insist(named.size == size, "a reading is in no tie")
+  }
+}
+
 type Shape = drop | drift | restarts | wave | noise
 
 // How far each reading strays from a history that keeps its rule, in thousandths. They stay within
@@ -168,6 +181,7 @@ fn check_rivals(name: Str, rule: Rule, step: Int) {
 }
 
 fn main() {
+  check_swapped_pairs()
   check_one_drop()
   check_cycles()
   check_replaced_meter()
