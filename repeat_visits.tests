@@ -3,7 +3,7 @@ import time
 import zone
 import ./model { best_sets, can_hold, latest_birth }
 import ./samples {
-  AgeVisits, Amount, Halves, PlainRule, Scale, Visit, Visits, ages_in_each_era, at_each_scale,
+  AgeVisits, Amount, Few, Halves, PlainRule, Scale, Visit, Visits, ages_in_each_era, at_each_scale,
   with_and_without_margins,
 }
 
@@ -657,6 +657,31 @@ test "however often a count restarts, its ties have at most two positions for ea
   counts = List.filled_by(size, at => if step == 0 { at / cycle } else { step * (at % cycle) })
   ties = check_field(rule, daily(counts.map(count => Number(count)))).ties
   expect ties.sum(tie => tie.kept.size + tie.suspects.size) <= 2 * counts.size
+}
+
+type Choices = List<Few> where 1 <= it.size <= 12
+
+// A high stretch ties with a low one, and has so many readings to choose from at each step. A tie
+// can keep one from every step, so the widest choice says how many it takes to name them all.
+test "a stretch with choices inside it has only as many ties as its widest choice" (
+  choices: Choices,
+) {
+  var counts = List<Int>()
+  for step, width in choices {
+    counts.append(List.filled_by(width, at => 100 * (step + 1) - at))
+  }
+
+  counts.append(List.filled_by(choices.size, at => at))
+  (rule, numbers): (Rule, List<Int>) = each(
+    (:rising, counts),
+    (:limited(Limits { least: 0, most: 200, per: day }), counts),
+    (:limited(Limits { most: 0, per: day }), counts.reversed()),
+  )
+
+  margin: Margin = each(0, 0.1)
+  finding = check_field(rule, daily(numbers.map(number => Number(number))), margin)
+  expect finding.kept.size == choices.size and finding.tied().all(is_so => is_so)
+  expect finding.ties.size == choices.max()
 }
 
 test "a trust, a slack or a period that's out of range can't be made" {
