@@ -1,9 +1,11 @@
 // Finds the explanations that are as good as the chosen one, but blame different readings.
 
-part proofs/ties
+part splitting, proofs/ties
 
 import ./explanations { Explanations }
+import ./placement { Extent, extents_of, shape_of }
 import ./rules { Reading, Rule, agree, best_leaves_no_room, is_best }
+import ./search/stairs { Spot, is_covered, stairs_over }
 
 // Blaming these kept readings, and keeping these suspects instead, explains the field just as well.
 // Both are positions, in ascending order.
@@ -23,14 +25,14 @@ pub fn find_ties(explanations: Explanations, kept: [Size]) -> List<Tie> {
 
   size = explanations.readings.size
   is_kept = marks(kept, size)
-  var ties = List<Tie>(), is_tied = List.filled(size, false)
+  var swaps = List<Tie>(), is_tied = List.filled(size, false)
 
   // Any order would name every reading. This one keeps a tie from being reported again as part of a
   // larger one, which would make the ties of a drift or a restart grow with the square of its size.
   order = explanations.covering_order()
   for done, position in order {
     invariant every at in 0..size {
-      if is_tied[at] { ties.any(tie => tie.suspects.has(at)) }
+      if is_tied[at] { swaps.any(swap => swap.suspects.has(at)) }
     }
 
     invariant every other: List<Size> {
@@ -41,11 +43,13 @@ pub fn find_ties(explanations: Explanations, kept: [Size]) -> List<Tie> {
 
     if is_kept[position] or is_tied[position] { continue }
     rival = explanations.best_with(position) else continue
-    tie = difference(kept, is_kept, rival)
-    proof rival_is_real(rule, readings, kept, rival, tie, position)
-    mark(edit is_tied, tie.suspects)
-    ties.push(tie)
+    swap = difference(kept, is_kept, rival)
+    mark(edit is_tied, swap.suspects)
+    swaps.push(swap)
   }
+
+  if swaps.is_empty() { return [] }
+  ties = largest_first(split_all(explanations.rule, explanations.readings, swaps), order, size)
 
   prove every other: List<Size> {
     if is_best(rule, readings, other) { covers(ties, kept, other) }
@@ -56,6 +60,23 @@ pub fn find_ties(explanations: Explanations, kept: [Size]) -> List<Tie> {
   }
 
   ties
+}
+
+// Puts the ties with the most suspects first, and then those whose suspects come first in the
+// order. One is left out if those before it have all its suspects.
+fn largest_first(take ties: List<Tie>, order: [Size], size: Size) -> List<Tie> {
+  var ranks = List.filled(size, 0)
+  for rank, at in order { ranks[at] = rank }
+  ties.sort_by(tie => (0 - tie.suspects.size, tie.suspects.map(at => ranks[at]).min() else 0))
+
+  var listed = List<Tie>(), is_named = List.filled(size, false)
+  for tie in take ties {
+    if tie.suspects.all(at => is_named[at]) { continue }
+    mark(edit is_named, tie.suspects)
+    listed.push(tie)
+  }
+
+  listed
 }
 
 fn difference(kept: [Size], is_kept: [Bool], rival: [Size]) -> Tie {
