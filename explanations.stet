@@ -7,8 +7,8 @@ import ./crossings { Crossings }
 import ./placement { is_exact, is_placement, place, shape_of }
 import ./rivals { Rivals }
 import ./rules {
-  Reading, Rule, agree, is_best, is_consistent, is_lower, is_lower_in_clashes, keeps_lower,
-  total_trust,
+  Reading, Rule, agree, is_best, is_best_with_any, is_consistent, is_lower, is_lower_in_clashes,
+  keeps_lower, total_trust,
 }
 import ./search/chains { Chains }
 import ./search/points { Point, has_shape, is_heaviest, is_lowest, weight }
@@ -49,17 +49,22 @@ pub fn Explanations.new(rule: Rule, readings: [Reading]) -> Explanations {
   Explanations { rule, readings, points, search }
 }
 
-// The positions of the readings that have values. A caller who tries `best_with` in this order, and
-// skips the readings that it has already seen kept, reaches every disputed one in few explanations.
-pub fn Explanations.covering_order(self) -> List<Size> {
+// The positions of the readings that a best explanation may keep, from the lowest up.
+pub fn Explanations.contenders(self) -> List<Size> {
   claim every at in result { at < @readings.size }
-  claim every at, reading in @readings { reading.value is none or result.has(at) }
-
-  match @search {
-    :chains(chains) => chains.furthest_first().map(pick => @points[pick].position)
-    :windows(_) => @points.map(point => point.position)
-    :margins(rivals) => rivals.largest_first()
+  claim every other: List<Size> {
+    if is_best(@rule, @readings, other) {
+      every at in other { result.has(at) }
+    }
   }
+
+  picks = match @search {
+    :chains(chains) => chains.contenders()
+    :windows(windows) => windows.contenders()
+    :margins(rivals) => return rivals.crossings.lowest_first()
+  }
+
+  picks.map(pick => @points[pick].position)
 }
 
 pub fn Explanations.best(self) -> List<Size> {
@@ -81,31 +86,22 @@ pub fn Explanations.best(self) -> List<Size> {
   kept
 }
 
-// Returns a best explanation that keeps this reading, if there is one.
-pub fn Explanations.best_with(self, position: Size) -> List<Size>? {
-  claim match result {
-    some(kept) => is_best(@rule, @readings, kept) and kept.has(position)
-    none => every other: List<Size> {
-      if is_best(@rule, @readings, other) { not other.has(position) }
+// Returns a best explanation that keeps some of the wanted readings, if there is one. A caller who
+// goes on asking for those that are left gets them all in a few explanations.
+pub fn Explanations.best_with_any(self, is_wanted: [Bool]) -> List<Size>? {
+  proved require is_wanted.size == @readings.size
+  claim is_best_with_any(@rule, @readings, is_wanted, result)
+
+  picks = try match @search {
+    :chains(chains) => chains.heaviest_with_any(is_wanted)
+    :windows(windows) => windows.heaviest_with_any(is_wanted)
+    :margins(rivals) => {
+      for at in rivals.largest_first() {
+        if is_wanted[at] and rivals.best_with(at) is some(kept) { return kept }
+      }
+
+      return none
     }
-  }
-
-  if @search is :margins(rivals) { return rivals.best_with(position) }
-  pick = try @points.find_where(point => point.position == position)
-  found = match @search {
-    :chains(chains) => chains.heaviest_with(pick)
-    :windows(windows) => windows.heaviest_with(pick)
-    :margins(_) => never
-  }
-
-  picks = found else {
-    prove every other: List<Size> {
-      if is_best(@rule, @readings, other) { not other.has(position) }
-    } by {
-      best_is_heaviest(@rule, @readings, @points, other)
-    }
-
-    return none
   }
 
   @positions_of(picks)

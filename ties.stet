@@ -25,31 +25,17 @@ pub fn find_ties(explanations: Explanations, kept: [Size]) -> List<Tie> {
 
   size = explanations.readings.size
   is_kept = marks(kept, size)
-  var swaps = List<Tie>(), is_tied = List.filled(size, false)
+  contenders = explanations.contenders()
+  var is_wanted = marks(contenders.filter(at => not is_kept[at]), size), swaps = List<Tie>()
+  while explanations.best_with_any(is_wanted) is some(rival) {
+    decreases is_wanted.count(is_so => is_so)
 
-  // Any order would name every reading. This one keeps a tie from being reported again as part of a
-  // larger one, which would make the ties of a drift or a restart grow with the square of its size.
-  order = explanations.covering_order()
-  for done, position in order {
-    invariant every at in 0..size {
-      if is_tied[at] { swaps.any(swap => swap.suspects.has(at)) }
-    }
-
-    invariant every other: List<Size> {
-      if is_best(rule, readings, other) {
-        every at in order[..done] { not other.has(at) or is_kept[at] or is_tied[at] }
-      }
-    }
-
-    if is_kept[position] or is_tied[position] { continue }
-    rival = explanations.best_with(position) else continue
-    swap = difference(kept, is_kept, rival)
-    mark(edit is_tied, swap.suspects)
-    swaps.push(swap)
+    for at in rival { is_wanted[at] = false }
+    swaps.push(difference(kept, is_kept, rival))
   }
 
   if swaps.is_empty() { return [] }
-  ties = largest_first(split_all(explanations.rule, explanations.readings, swaps), order, size)
+  ties = largest_first(split_all(explanations.rule, explanations.readings, swaps), contenders, size)
 
   prove every other: List<Size> {
     if is_best(rule, readings, other) { covers(ties, kept, other) }

@@ -3,8 +3,8 @@
 part proofs/chains
 
 import ./points {
-  Point, has_no_earlier_clash, has_shape, is_heaviest, is_heaviest_with, is_limit, is_lowest,
-  weight,
+  Point, are_contenders, has_no_earlier_clash, has_shape, is_heaviest, is_heaviest_with_any,
+  is_limit, is_lowest, is_marked, weight,
 }
 
 // The heaviest chain that ends at some point: its weight, and the point before that one.
@@ -33,8 +33,8 @@ pub fn Chains.new(take points: List<Point>) -> Chains {
 
   mirrored = points.reversed().map(point => Point { ..point, y: -point.y })
 
-  // Both directions break ties toward the same side. So two heaviest chains differ only where they
-  // have to, and ties that have nothing to do with each other are reported apart.
+  // Both directions break ties toward the same side, so that two heaviest chains differ only where
+  // they have to.
   links = find_links(points, :lowest_index)
   mirrored_links = find_links(mirrored, :highest_index)
   last = links.find_max_by(link => link.total)
@@ -65,68 +65,42 @@ pub fn Chains.heaviest(self) -> List<Size> {
   picks
 }
 
-// Returns the lowest of the heaviest chains that have this point, if any does.
-pub fn Chains.heaviest_with(self, pick: Size) -> List<Size>? {
-  require pick < @points.size
-  claim is_heaviest_with(:chain, @points, pick, result)
+// The points that are in some heaviest chain, in order.
+pub fn Chains.contenders(self) -> List<Size> {
+  claim are_contenders(:chain, @points, result)
 
-  last = @last else never
-  image = @points.size - 1 - pick
-  total = @links[pick].total + @mirrored_links[image].total - @points[pick].trust
-  if total < @links[last].total {
-    spec best = chain_to(@points, @links, last)
-    prove every other: List<Size> {
-      if is_heaviest(:chain, @points, other) { not other.has(pick) }
-    } by {
-      if other.find(pick) is some(at) { through_is_limit(self, other, at) }
-      prove weight(@points, best) <= weight(@points, other)
-    }
+  List.filled_by(@points.size, pick => Size(pick)).filter(pick => @is_contender(pick))
+}
 
-    return none
+fn Chains.is_contender(self, pick: Size) -> Bool {
+  proved require pick < @points.size
+
+  onward = @mirrored_links[@points.size - 1 - pick].total - @points[pick].trust
+  @links[pick].total + onward >= @links[@last else never].total
+}
+
+// Returns a heaviest chain that has a wanted point, if there is one. It's the lowest that's nowhere
+// below one. So a caller peels them off from the top, and covers them with as few chains as it can.
+pub fn Chains.heaviest_with_any(self, is_wanted: [Bool]) -> List<Size>? {
+  claim is_heaviest_with_any(:chain, @points, is_wanted, result)
+
+  // This follows the lowest way onward from each wanted point, and notes where it came from. The
+  // way that ends highest starts at the last wanted point of the chain.
+  size = @points.size
+  var sources = List<Size?>.filled(size, none), last_wanted: Size? = none
+  for at, point in @points {
+    if is_marked(is_wanted, point) and @is_contender(at) { sources[at] = at }
+    source = sources[at] else continue
+    last_wanted = source
+    if @mirrored_links[size - 1 - at].previous is some(image) { sources[size - 1 - image] = source }
   }
 
-  before = chain_to(@points, @links, pick)
-  images = chain_to(@mirrored, @mirrored_links, image)
-  after = mirror(images, @points.size)
+  pick = try last_wanted
+  before = chain_to(@points, @links, pick, sources)
+  images = chain_to(@mirrored, @mirrored_links, size - 1 - pick)
+  after = mirror(images, size)
   proof mirror_is_chain(@mirrored, @points, images, after)
   before + after[1..]
-}
-
-// Every point's index. Those whose own chains have the most points outside the heaviest come first.
-pub fn Chains.furthest_first(self) -> List<Size> {
-  claim every pick in result { pick < @points.size }
-  claim every pick in 0..@points.size { result.has(pick) }
-
-  size = @points.size
-  var is_outside = List.filled(size, true)
-  for pick in @heaviest() { is_outside[pick] = false }
-  before = count_along(@links, is_outside)
-  after = count_along(@mirrored_links, is_outside.reversed()).reversed()
-  var distances = List.filled_by(size, pick => Distance { pick, count: before[pick] + after[pick] })
-  distances.sort_with((a, b) => a.count > b.count)
-  distances.map(distance => distance.pick)
-}
-
-data Distance { pick: Size, count: Int }
-
-// For each link, how many points are marked in the chain that ends there.
-fn count_along(links: [Link], is_marked: [Bool]) -> List<Size> {
-  proved require is_marked.size == links.size
-  proved require every at, link in links {
-    if link.previous is some(previous) { previous < at }
-  }
-
-  claim result.size == links.size
-
-  var counts = List<Size>()
-  for at, link in links {
-    invariant counts.size == at and every count in counts { count <= at }
-
-    earlier = if link.previous is some(previous) { counts[previous] } else { 0 }
-    counts.push(if is_marked[at] { earlier + 1 } else { earlier })
-  }
-
-  counts
 }
 
 fn mirror(picks: [Size], size: Size) -> List<Size> {
@@ -203,24 +177,49 @@ fn start_of_lighter(links: [Link], lighter_from: [Size], total: i128) -> Size {
   start
 }
 
-fn chain_to(points: [Point], links: [Link], last: Size) -> List<Size> {
+// A heaviest chain that ends at this point. It follows the links, except where it can go by way of
+// a later point that has a source, and lose no weight.
+fn chain_to(points: [Point], links: [Link], last: Size, sources: [Size?] = []) -> List<Size> {
   proved require are_links(points, links) and last < points.size
   claim has_shape(:chain, points, result) and result.last() == last
   claim weight(points, result) == links[last].total
-  claim every i in 1..result.size { links[result[i]].previous == result[i - 1] }
+  claim if sources.is_empty() {
+    every i in 1..result.size { links[result[i]].previous == result[i - 1] }
+  }
+
   claim terminates
 
   var picks: List<Size> = [last], at = last
-  while links[at].previous is some(previous) {
+  while links[at].previous is some(linked) {
     invariant at < points.size and picks.last() == at and picks[0] == last
     invariant has_shape(:chain, points, picks.reversed())
     invariant weight(points, picks) + links[at].total - points[at].trust == links[last].total
-    invariant every i in 1..picks.size { links[picks[i - 1]].previous == picks[i] }
+    invariant if sources.is_empty() {
+      every i in 1..picks.size { links[picks[i - 1]].previous == picks[i] }
+    }
+
     decreases at
 
-    picks.push(previous)
-    at = previous
+    at = step_back(points, links, sources, at, linked)
+    picks.push(at)
   }
 
   picks.reversed()
+}
+
+// The last point with a source that can stand in for the linked one, or else that one.
+fn step_back(points: [Point], links: [Link], sources: [Size?], at: Size, linked: Size) -> Size {
+  proved require linked < at < points.size == links.size and points[linked].y <= points[at].y
+  claim result < at and points[result].y <= points[at].y
+  claim links[result].total == links[linked].total and (result == linked or not sources.is_empty())
+
+  for other in reverse linked..at {
+    if sources.get(other) is some(some(_))
+        and links[other].total == links[linked].total
+        and points[other].y <= points[at].y {
+      return other
+    }
+  }
+
+  linked
 }

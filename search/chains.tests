@@ -26,18 +26,28 @@ test "totals can be larger than an Int" {
   expect chains_of([(5, most), (6, most), (1, most), (2, most), (3, 1)]).heaviest() == [2, 3, 4]
 }
 
+fn Chains.heaviest_with(self, picks: [Size]) -> List<Size>? {
+  @heaviest_with_any(List.filled_by(@points.size, at => picks.has(at)))
+}
+
 test "a point that's in no heaviest chain has none" {
-  expect chains_of([(1, 1), (9, 1), (2, 1), (3, 1)]).heaviest_with(1) is none
+  chains = chains_of([(1, 1), (9, 1), (2, 1), (3, 1)])
+  expect chains.contenders() == [0, 2, 3] and chains.heaviest_with([1]) is none
 }
 
-test "the points whose chains stray furthest from the heaviest come first" {
+test "the chain that strays furthest from the heaviest comes first" {
   chains = chains_of([(3, 1), (1, 1), (4, 1), (2, 1), (5, 1), (3, 1)])
-  expect chains.heaviest() == [0, 2, 4] and chains.heaviest_with(5) == [1, 3, 5]
-  expect chains.furthest_first()[..3] == [5, 3, 1]
+  expect chains.heaviest() == [0, 2, 4] and chains.heaviest_with([5]) == [1, 3, 5]
+  expect chains.heaviest_with([1, 3, 5]) == [1, 3, 5]
 }
 
-test "the heaviest chain with a point leaves the ties on each side of it alone" {
+test "a heaviest chain takes in the wanted points, and leaves the other ties alone" {
   chains = chains_of([(2, 1), (1, 1), (4, 1), (3, 1), (6, 1), (5, 1)])
   expect chains.heaviest() == [0, 2, 4]
-  expect chains.heaviest_with(3) == [0, 3, 4]
+  expect chains.heaviest_with([3]) == [0, 3, 4] and chains.heaviest_with([1, 5]) == [1, 2, 5]
+}
+
+test "of wanted points that clash, the chain has the highest" {
+  chains = chains_of([(3, 1), (2, 1), (1, 1), (6, 1), (5, 1), (4, 1)])
+  expect chains.heaviest_with([1, 2, 4]) == [2, 4] and chains.heaviest_with([1, 4, 5]) == [1, 5]
 }

@@ -59,17 +59,33 @@ pub spec fn has_no_earlier_clash(shape: Shape, points: [Point], other: [Size], p
   }
 }
 
-// The answer is a heaviest set that has this point, or it's none and there's no such set.
-pub spec fn is_heaviest_with(
+// Whether the caller wants this point. The marks go by position.
+pub fn is_marked(is_wanted: [Bool], point: Point) -> Bool { is_wanted.get(point.position) == true }
+
+pub spec fn has_marked(points: [Point], is_wanted: [Bool], picks: [Size]) -> Bool {
+  any pick in picks { pick < points.size and is_marked(is_wanted, points[pick]) }
+}
+
+// The answer is a heaviest set that has a wanted point, or it's none and there's no such set.
+pub spec fn is_heaviest_with_any(
   shape: Shape,
   points: [Point],
-  pick: Size,
+  is_wanted: [Bool],
   answer: List<Size>?,
 ) -> Bool {
   match answer {
-    some(picks) => is_heaviest(shape, points, picks) and picks.has(pick)
+    some(picks) => is_heaviest(shape, points, picks) and has_marked(points, is_wanted, picks)
     none => every other: List<Size> {
-      if is_heaviest(shape, points, other) { not other.has(pick) }
+      if is_heaviest(shape, points, other) { not has_marked(points, is_wanted, other) }
+    }
+  }
+}
+
+// No heaviest set has a point that isn't one of these.
+pub spec fn are_contenders(shape: Shape, points: [Point], picks: [Size]) -> Bool {
+  (every pick in picks { pick < points.size }) and every other: List<Size> {
+    if is_heaviest(shape, points, other) {
+      every pick in other { picks.has(pick) }
     }
   }
 }

@@ -1,6 +1,9 @@
 // Finds the heaviest window: a set of points whose x are all within some width of each other.
 
-import ./points { Coordinate, Point, has_shape, is_heaviest, is_heaviest_with, is_lowest, weight }
+import ./points {
+  Coordinate, Point, has_shape, are_contenders, is_heaviest, is_heaviest_with_any, is_lowest,
+  is_marked, weight,
+}
 
 // The points from start up to end, which is left out.
 data Span { start: Size, end: Size }
@@ -20,7 +23,9 @@ pub type Windows {
       @spans.any(span => is_within(other, span))
     }
   }
-  claim every span in @spans { @spans[0].start <= span.start }
+  claim every j in 0..@spans.size {
+    every i in 0..j { @spans[i].start <= @spans[j].start }
+  }
   claim is_in_order(@points)
 
 pub fn Windows.new(take points: List<Point>, width: Coordinate) -> Windows {
@@ -63,14 +68,33 @@ pub fn Windows.heaviest(self) -> List<Size> {
   list(@spans.first() else return [])
 }
 
-// Returns a heaviest window that has this point, if there is one. It's the highest, so that a
-// caller who works upward covers all the heaviest windows' points with as few of them as it can.
-pub fn Windows.heaviest_with(self, pick: Size) -> List<Size>? {
-  claim is_heaviest_with(:window(@width), @points, pick, result)
+// The points that are in some heaviest window, in order.
+pub fn Windows.contenders(self) -> List<Size> {
+  claim are_contenders(:window(@width), @points, result)
 
-  span = try @spans.last_where(each => each.start <= pick < each.end)
-  prove indexes(span)[pick - span.start] == pick
-  list(span)
+  var picks = List<Size>(), reached: Size = 0
+  for span in @spans {
+    if span.end <= reached { continue }
+    picks.append(list(Span { start: max(span.start, reached), end: span.end }))
+    reached = span.end
+  }
+
+  picks
+}
+
+// Returns a heaviest window that has a wanted point, if there is one. It's the highest that has the
+// lowest such point, so that a caller covers them all with as few windows as it can.
+pub fn Windows.heaviest_with_any(self, is_wanted: [Bool]) -> List<Size>? {
+  claim is_heaviest_with_any(:window(@width), @points, is_wanted, result)
+
+  for pick, point in @points {
+    if not is_marked(is_wanted, point) { continue }
+    span = @spans.last_where(each => each.start <= pick < each.end) else continue
+    prove indexes(span)[pick - span.start] == pick
+    return list(span)
+  }
+
+  none
 }
 
 data Window { span: Span, total: i128 }

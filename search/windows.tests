@@ -30,8 +30,12 @@ test "of windows that weigh the same, the lowest is chosen" {
   expect windows_of([(0, 1), (1, 1), (2, 1)], 1).heaviest() == [0, 1]
 }
 
-test "a point is given the highest of the heaviest windows that have it" {
+fn Windows.heaviest_with(self, picks: [Size]) -> List<Size>? {
+  @heaviest_with_any(List.filled_by(@points.size, at => picks.has(at)))
+}
+
+test "the lowest wanted point is given the highest of the heaviest windows that have it" {
   windows = windows_of([(0, 1), (1, 1), (2, 1), (9, 1)], 1)
-  expect windows.heaviest_with(0) == [0, 1] and windows.heaviest_with(1) == [1, 2]
-  expect windows.heaviest_with(3) is none
+  expect windows.heaviest_with([0, 2]) == [0, 1] and windows.heaviest_with([1]) == [1, 2]
+  expect windows.contenders() == [0, 1, 2] and windows.heaviest_with([3]) is none
 }
