@@ -9,91 +9,60 @@ part proofs/crossings
 
 import ./placement { Extent, are_extents, extents_of }
 import ./rules {
-  Reading, Rule, is_ascending, is_best, is_consistent, is_lower_in_clashes, keeps_lower,
-  total_trust,
+  Reading, Rule, is_ascending, is_best, is_best_with_any, is_consistent, is_lower_in_clashes,
+  keeps_lower, total_trust,
 }
 import ./search/stairs {
   Spot, Stairs, Stake, best_stairs, covers, is_before, is_below, is_best_for, is_covered,
   is_descending, is_in_order, is_no_better, total_worth, worth_to,
 }
 
+// One end of a reading's extent.
+data End { spot: Spot, position: Size, is_low: Bool }
+
+// What a reading stakes. It's its trust, but with room below the last digit for a bonus.
+type Weight = i128 where 0 < it <= 1 << 121
+
+// This is more than there can be readings, so no number of bonuses is worth the least trust.
+const trust_scale: i128 = 1 << 57
+
 pub type Crossings {
   pub readonly rule: Rule,
   pub readonly readings: [Reading],
   pub readonly best: List<Size>,
   extents: List<Extent?>,
-  stakes: List<Stake>,
+  ends: List<End>,
   stairs: Stairs,
 }
   claim is_best(@rule, @readings, @best) and keeps_lower(@rule, @readings, @best)
-  claim are_extents(@rule, @readings, @extents) and are_stakes(@readings, @extents, @stakes)
-  claim is_best_for(@stakes, @stairs)
-  claim total_worth(@stakes, @stairs.steps) == total_trust(@readings, @best)
+  claim are_extents(@rule, @readings, @extents) and are_ends(@extents, @ends)
 
 pub fn Crossings.new(rule: Rule, readings: [Reading]) -> Crossings {
   proved require every reading in readings { rule.accepts(reading.value) }
   claim result.rule == rule and result.readings == readings
 
   extents = extents_of(rule, readings)
-  stakes = stakes_of(readings, extents)
-  stairs = best_stairs(stakes)
+  ends = ends_of(extents)
+  stairs = best_stairs(stakes_of(ends, weights_of(readings, [])))
   best = crossed_by(stairs.steps, extents)
-  proof lowest_stairs_cross_the_best(rule, readings, extents, stakes, stairs, best)
-  Crossings { rule, readings, best, extents, stakes, stairs }
+  Crossings { rule, readings, best, extents, ends, stairs }
 }
 
-// Returns the lowest of the best explanations that keep this reading, if any does.
-pub fn Crossings.lowest_with(self, position: Size) -> List<Size>? {
-  proved require position < @readings.size
-  claim terminates
-  claim match result {
-    some(kept) => is_best(@rule, @readings, kept) and kept.has(position)
-    none => every other: List<Size> {
-      if is_best(@rule, @readings, other) { not other.has(position) }
-    }
-  }
-
-  extent = try @extents[position]
-
-  // Most suspects are below every best staircase, or plainly above, which saves another search.
-  if is_covered(@stairs.steps, extent.past)
-      or @stairs.avoided.any(loss => is_below(loss.spot, extent.low)) {
-    prove every other: List<Size> {
-      if is_best(@rule, @readings, other) { not other.has(position) }
-    } by {
-      some_stairs_cross(@rule, @readings, @extents, @stakes, other)
-    }
-
-    return none
-  }
-
-  // The least bit of extra trust settles a tie in the reading's favor, and can do no more.
-  var stakes = @stakes
-  insert(edit stakes, Stake { spot: extent.low, worth: 1 })
-  insert(edit stakes, Stake { spot: extent.past, worth: -1 })
-  stairs = best_stairs(stakes)
-  kept = crossed_by(stairs.steps, @extents)
-  proof crossed_can_be_true(@rule, @readings, @extents, @stakes, stairs.steps, kept)
-  if kept.has(position) and @trust_of(kept) == @trust_of(@best) { return kept }
-  prove every other: List<Size> {
-    if is_best(@rule, @readings, other) { not other.has(position) }
-  } by {
-    some_stairs_cross(@rule, @readings, @extents, @stakes, other)
-  }
-
-  none
-}
-
-// The positions of the readings that have values, from the lowest extent up.
-pub fn Crossings.lowest_first(self) -> List<Size> {
+// The positions of the suspects that a best explanation may keep, from the lowest extent up. Most
+// are below every best staircase, or plainly above, which saves another search.
+pub fn Crossings.contenders(self) -> List<Size> {
   claim every at in result { at < @readings.size }
-  claim every at, reading in @readings { reading.value is none or result.has(at) }
+  claim every other: List<Size> {
+    if is_best(@rule, @readings, other) {
+      every at in other { @best.has(at) or result.has(at) }
+    }
+  }
 
   var placed = List<(i128, i128, i128, i128, Size)>()
   for position, found in @extents {
-    invariant every at in 0..position { @extents[at] is none or placed.any(each => each.4 == at) }
-
     Extent { low, past } = found else continue
+    if is_covered(@stairs.steps, low) { continue }
+    if @stairs.avoided.any(loss => is_below(loss.spot, low)) { continue }
     placed.push((low.x, low.y, past.x, past.y, position))
   }
 
@@ -101,41 +70,48 @@ pub fn Crossings.lowest_first(self) -> List<Size> {
   placed.map(each => each.4)
 }
 
-fn Crossings.trust_of(self, positions: [Size]) -> i128 {
-  proved require every at in positions { at < @readings.size }
-  claim result == total_trust(@readings, positions)
+// Returns the lowest of the best explanations that keep the most wanted readings, if any keeps one.
+// So one search settles every suspect that isn't tied, and as many as it can of those that are.
+pub fn Crossings.best_with_any(self, is_wanted: [Bool]) -> List<Size>? {
+  proved require is_wanted.size == @readings.size
+  claim terminates
+  claim is_best_with_any(@rule, @readings, is_wanted, result)
 
-  positions.sum(at => i128(@readings[at].trust.units))
+  if not is_wanted.has(true) { return none }
+  stairs = best_stairs(stakes_of(@ends, weights_of(@readings, is_wanted)))
+  kept = crossed_by(stairs.steps, @extents)
+  if kept.any(at => is_wanted[at]) { kept } else { none }
 }
 
-fn stakes_of(readings: [Reading], extents: [Extent?]) -> List<Stake> {
-  proved require extents.size == readings.size
-  proved require every found in extents {
-    if found is some(extent) { is_below(extent.low, extent.past) }
-  }
+// A wanted reading has a bonus, which settles a tie in its favor, and can do no more.
+fn weights_of(readings: [Reading], is_wanted: [Bool]) -> List<Weight> {
+  List.filled_by(readings.size, at => {
+    bonus = if is_wanted.get(at) == true { 1 } else { 0 }
+    i128(readings[at].trust.units) * trust_scale + bonus
+  })
+}
 
-  claim are_stakes(readings, extents, result)
+// They're in the order that stakes go in, so that it takes no sort to stake other weights.
+fn ends_of(extents: [Extent?]) -> List<End> {
+  claim are_ends(extents, result)
 
-  var stakes = List<Stake>()
+  var ends = List<End>()
   for position, found in extents {
     extent = found else continue
-    trust = readings[position].trust.units
-    stakes.push(Stake { spot: extent.low, worth: trust })
-    stakes.push(Stake { spot: extent.past, worth: -trust })
+    ends.push(End { spot: extent.low, position, is_low: true })
+    ends.push(End { spot: extent.past, position, is_low: false })
   }
 
-  stakes.sort_with((a, b) => is_before(a, b))
-  stakes
+  ends.sort_with((a, b) => is_before(a.stake(1), b.stake(1)))
+  ends
 }
 
-fn insert(edit stakes: List<Stake>, stake: Stake) {
-  proved require is_in_order(stakes)
-  claim is_in_order(stakes)
-  claim every steps: List<Spot> {
-    total_worth(stakes, steps) == total_worth(old stakes, steps) + worth_to(steps, stake)
-  }
+fn stakes_of(ends: [End], weights: [Weight]) -> List<Stake> {
+  ends.map(end => end.stake(weights[end.position]))
+}
 
-  stakes.insert(stakes.partition_point(other => is_before(other, stake)), stake)
+fn End.stake(self, weight: Weight) -> Stake {
+  Stake { spot: @spot, worth: if @is_low { weight } else { -weight } }
 }
 
 fn crossed_by(steps: [Spot], extents: [Extent?]) -> List<Size> {

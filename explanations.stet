@@ -5,7 +5,6 @@ part proofs/explanations
 
 import ./crossings { Crossings }
 import ./placement { is_exact, is_placement, place, shape_of }
-import ./rivals { Rivals }
 import ./rules {
   Reading, Rule, agree, is_best, is_best_with_any, is_consistent, is_lower, is_lower_in_clashes,
   keeps_lower, total_trust,
@@ -15,7 +14,7 @@ import ./search/points { Point, has_shape, is_heaviest, is_lowest, weight }
 import ./search/windows { Windows }
 
 // Chains and windows are faster, but only work on exact readings, which are points.
-type Search = chains(Chains) | windows(Windows) | margins(Rivals)
+type Search = chains(Chains) | windows(Windows) | margins(Crossings)
 
 pub type Explanations {
   pub readonly rule: Rule,
@@ -28,7 +27,7 @@ pub type Explanations {
   claim match @search {
     :chains(chains) => chains.points == @points and shape_of(@rule) is :chain
     :windows(windows) => windows.points == @points and shape_of(@rule) == :window(windows.width)
-    :margins(rivals) => rivals.crossings.rule == @rule and rivals.crossings.readings == @readings
+    :margins(crossings) => crossings.rule == @rule and crossings.readings == @readings
   }
 
 pub fn Explanations.new(rule: Rule, readings: [Reading]) -> Explanations {
@@ -36,8 +35,8 @@ pub fn Explanations.new(rule: Rule, readings: [Reading]) -> Explanations {
   claim result.rule == rule and result.readings == readings
 
   if not readings.all(reading => is_exact(rule, reading)) {
-    rivals = Rivals.new(Crossings.new(rule, readings))
-    return Explanations { rule, readings, points: [], search: :margins(rivals) }
+    crossings = Crossings.new(rule, readings)
+    return Explanations { rule, readings, points: [], search: :margins(crossings) }
   }
 
   points = place(rule, readings)
@@ -49,19 +48,20 @@ pub fn Explanations.new(rule: Rule, readings: [Reading]) -> Explanations {
   Explanations { rule, readings, points, search }
 }
 
-// The positions of the readings that a best explanation may keep, from the lowest up.
+// The positions of the readings that a best explanation may keep, from the lowest up. Those that
+// the chosen one keeps may be left out.
 pub fn Explanations.contenders(self) -> List<Size> {
   claim every at in result { at < @readings.size }
   claim every other: List<Size> {
     if is_best(@rule, @readings, other) {
-      every at in other { result.has(at) }
+      every at in other { @best().has(at) or result.has(at) }
     }
   }
 
   picks = match @search {
     :chains(chains) => chains.contenders()
     :windows(windows) => windows.contenders()
-    :margins(rivals) => return rivals.crossings.lowest_first()
+    :margins(crossings) => return crossings.contenders()
   }
 
   picks.map(pick => @points[pick].position)
@@ -73,7 +73,7 @@ pub fn Explanations.best(self) -> List<Size> {
   picks = match @search {
     :chains(chains) => chains.heaviest()
     :windows(windows) => windows.heaviest()
-    :margins(rivals) => return rivals.crossings.best
+    :margins(crossings) => return crossings.best
   }
 
   kept = @positions_of(picks)
@@ -95,13 +95,7 @@ pub fn Explanations.best_with_any(self, is_wanted: [Bool]) -> List<Size>? {
   picks = try match @search {
     :chains(chains) => chains.heaviest_with_any(is_wanted)
     :windows(windows) => windows.heaviest_with_any(is_wanted)
-    :margins(rivals) => {
-      for at in rivals.largest_first() {
-        if is_wanted[at] and rivals.best_with(at) is some(kept) { return kept }
-      }
-
-      return none
-    }
+    :margins(crossings) => return crossings.best_with_any(is_wanted)
   }
 
   @positions_of(picks)

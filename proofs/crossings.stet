@@ -30,6 +30,10 @@ spec fn are_stakes(readings: [Reading], extents: [Extent?], stakes: [Stake]) -> 
   }
 }
 
+spec fn are_ends(extents: [Extent?], ends: [End]) -> Bool {
+  every end in ends { end.position < extents.size }
+}
+
 // The lowest staircase that reaches these readings.
 spec fn lows(extents: [Extent?], positions: [Size]) -> [Spot] {
   positions.map(at => if extents.get(at) is some(some(extent)) {

@@ -10,7 +10,7 @@ part proofs/stairs
 pub data Spot { x: i128, y: i128 }
 
 // The worth of a loss is negative.
-pub data Stake { spot: Spot, worth: Int } where worth > Int.min_value()
+pub data Stake { spot: Spot, worth: i128 } where worth > i128.min_value()
 
 // steps is the lowest staircase that's worth the most. Every other that's worth as much covers all
 // that this one does, and none of the losses in avoided.
@@ -67,7 +67,7 @@ pub fn is_before(a: Stake, b: Stake) -> Bool {
 }
 
 // So much of a gain is canceled by a loss below it. If there's no loss, that much is left over.
-data Pair { gain: Spot, loss: Spot?, amount: Int } where amount > 0
+data Pair { gain: Spot, loss: Spot?, amount: i128 } where amount > 0
 
 // unpaired has what's left of each loss, from the highest y down.
 data Pairing { pairs: List<Pair>, unpaired: List<Stake> }
@@ -118,7 +118,7 @@ fn pair_off(stakes: [Stake]) -> Pairing {
 }
 
 // Pairs as much of a gain as it can with the highest loss that's no higher.
-fn take_highest(edit losses: List<Stake>, gain: Spot, worth: Int) -> Pair {
+fn take_highest(edit losses: List<Stake>, gain: Spot, worth: i128) -> Pair {
   proved require worth > 0 and are_losses(losses)
   claim are_losses(losses) and result.gain == gain and result.amount <= worth
   claim if result.loss is some(loss) {
