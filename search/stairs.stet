@@ -5,7 +5,7 @@
 // those. No staircase is worth more than the gains that are left over. One that covers them, and
 // splits no pair, is worth just that.
 
-part proofs/stairs
+part losses, proofs/stairs
 
 pub data Spot { x: i128, y: i128 }
 
@@ -81,68 +81,41 @@ fn pair_off(stakes: [Stake]) -> Pairing {
       == paired_worth(result.pairs, steps) + total_worth(result.unpaired, steps)
   }
 
-  var pairs = List<Pair>(), unpaired = List<Stake>()
+  var pairs = List<Pair>(), unpaired = Losses { blocks: [] }
   for at, stake in stakes {
-    invariant is_greedy(pairs, unpaired) and are_behind(pairs, unpaired, stakes[at..])
+    invariant is_greedy(pairs, unpaired.all()) and are_behind(pairs, unpaired.all(), stakes[at..])
 
     // Pairing only regroups the stakes, so no staircase's worth changes.
     invariant every steps: List<Spot> {
-      total_worth(stakes[..at], steps) == paired_worth(pairs, steps) + total_worth(unpaired, steps)
+      total_worth(stakes[..at], steps)
+        == paired_worth(pairs, steps) + total_worth(unpaired.all(), steps)
     }
 
     if stake.worth < 0 {
-      unpaired.insert(unpaired.partition_point(loss => loss.spot.y >= stake.spot.y), stake)
+      unpaired.add(stake)
       continue
     }
 
     var left = stake.worth
     while left > 0 {
       invariant left >= 0
-        and is_greedy(pairs, unpaired)
-        and are_behind(pairs, unpaired, stakes[at..])
+        and is_greedy(pairs, unpaired.all())
+        and are_behind(pairs, unpaired.all(), stakes[at..])
       invariant every steps: List<Spot> {
         total_worth(stakes[..at], steps)
             + (if covers(steps, stake.spot) { stake.worth - left } else { 0 })
-          == paired_worth(pairs, steps) + total_worth(unpaired, steps)
+          == paired_worth(pairs, steps) + total_worth(unpaired.all(), steps)
       }
 
       decreases left
 
-      pair = take_highest(edit unpaired, stake.spot, left)
+      pair = unpaired.take_highest(stake.spot, left)
       pairs.push(pair)
       left -= pair.amount
     }
   }
 
-  Pairing { pairs, unpaired }
-}
-
-// Pairs as much of a gain as it can with the highest loss that's no higher.
-fn take_highest(edit losses: List<Stake>, gain: Spot, worth: i128) -> Pair {
-  proved require worth > 0 and are_losses(losses)
-  claim are_losses(losses) and result.gain == gain and result.amount <= worth
-  claim if result.loss is some(loss) {
-    loss.y <= gain.y and any before in old losses { before.spot == loss }
-  }
-
-  claim every loss in losses {
-    not passes_over(result, loss.spot) and any before in old losses { before.spot == loss.spot }
-  }
-
-  claim every steps: List<Spot> {
-    total_worth(losses, steps)
-      == total_worth(old losses, steps) + if is_lost(result, steps) { result.amount } else { 0 }
-  }
-
-  highest = losses.get(losses.partition_point(loss => loss.spot.y > gain.y))?.spot
-    else return Pair { gain, loss: none, amount: worth }
-
-  // Of those that are as high, the last is the cheapest to remove.
-  at = losses.partition_point(loss => loss.spot.y >= highest.y) - 1
-  pair = Pair { gain, loss: losses[at].spot, amount: min(worth, -losses[at].worth) }
-  losses[at].worth += pair.amount
-  if losses[at].worth == 0 { _ = losses.remove(at) }
-  pair
+  Pairing { pairs, unpaired: unpaired.list() }
 }
 
 // Covers each gain that's left over, and each whose loss is then covered. One pass back is enough,

@@ -1,3 +1,5 @@
+import random
+
 fn stakes_of(drawn: [(Int, Int, Int)]) -> List<Stake> {
   var stakes = drawn.map(((x, y, worth)) => Stake { spot: Spot { x, y }, worth })
   stakes.sort_with((a, b) => is_before(a, b))
@@ -67,4 +69,24 @@ test "the stairs over some spots cover just what's below one of them" (drawn: Dr
   steps = stairs_over(drawn.map(((x, y, _)) => Spot { x, y }))
   spot = Spot { x: each(0..=5), y: each(0..=5) }
   expect is_covered(steps, spot) == drawn.any(((x, y, _)) => spot.x <= x and spot.y <= y)
+}
+
+// There are enough losses to fill many blocks, and enough gains to empty them again.
+test "a gain always takes the highest loss that's no higher, however many there are" (seed: u64) {
+  var rng = random.new(seed), losses = Losses { blocks: [] }, heights = List<i128>()
+  range = 1 + rng.below(400)
+  for step in 0..2000 {
+    spot = Spot { x: 0, y: rng.below(range) }
+    if rng.below(2000) >= step {
+      losses.add(Stake { spot, worth: -1 })
+      heights.push(spot.y)
+      continue
+    }
+
+    highest = heights.filter(height => height <= spot.y).max()
+    expect losses.take_highest(spot, 1).loss?.y == highest
+    if highest is some(height) { _ = heights.swap_remove(heights.find(height) else never) }
+  }
+
+  expect losses.list().map(loss => loss.spot.y) == heights.sorted().reversed()
 }
