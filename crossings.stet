@@ -13,8 +13,8 @@ import ./rules {
   keeps_lower, total_trust,
 }
 import ./search/stairs {
-  Spot, Stairs, Stake, best_stairs, covers, is_before, is_below, is_best_for, is_covered,
-  is_descending, is_in_order, is_no_better, total_worth, worth_to,
+  Spot, Stairs, Stake, best_stairs, covers, covers_all, loses_none, is_before, is_below,
+  is_best_for, is_covered, is_descending, is_in_order, is_no_better, total_worth, worth_to,
 }
 
 // One end of a reading's extent.
@@ -36,6 +36,9 @@ pub type Crossings {
 }
   claim is_best(@rule, @readings, @best) and keeps_lower(@rule, @readings, @best)
   claim are_extents(@rule, @readings, @extents) and are_ends(@extents, @ends)
+  claim is_descending(@stairs.steps) and every other: List<Size> {
+    if is_best(@rule, @readings, other) { bounds(@stairs, @extents, @best, other) }
+  }
 
 pub fn Crossings.new(rule: Rule, readings: [Reading]) -> Crossings {
   proved require every reading in readings { rule.accepts(reading.value) }
@@ -43,8 +46,20 @@ pub fn Crossings.new(rule: Rule, readings: [Reading]) -> Crossings {
 
   extents = extents_of(rule, readings)
   ends = ends_of(extents)
-  stairs = best_stairs(stakes_of(ends, weights_of(readings, [])))
+  weights = weights_of(readings, [])
+  stakes = stakes_of(ends, weights)
+  stairs = best_stairs(stakes)
   best = crossed_by(stairs.steps, extents)
+  proof best_stairs_cross_the_best(rule, readings, extents, [], weights, stakes, stairs, best)
+  prove wanted_in([], best) == 0
+  prove every other: List<Size> {
+    if is_best(rule, readings, other) {
+      is_lower_in_clashes(rule, readings, best, other) and bounds(stairs, extents, best, other)
+    }
+  } by {
+    lowest_stairs_keep_lower(rule, readings, extents, stairs, best, other)
+  }
+
   Crossings { rule, readings, best, extents, ends, stairs }
 }
 
@@ -60,6 +75,15 @@ pub fn Crossings.contenders(self) -> List<Size> {
 
   var placed = List<(i128, i128, i128, i128, Size)>()
   for position, found in @extents {
+    invariant every each in placed { each.4 < @readings.size }
+    invariant every at in 0..position {
+      placed.any(each => each.4 == at)
+        or if @extents[at] is some(extent) {
+          covers(@stairs.steps, extent.low)
+            or @stairs.avoided.any(loss => is_below(loss.spot, extent.low))
+        }
+    }
+
     Extent { low, past } = found else continue
     if is_covered(@stairs.steps, low) { continue }
     if @stairs.avoided.any(loss => is_below(loss.spot, low)) { continue }
@@ -78,13 +102,20 @@ pub fn Crossings.best_with_any(self, is_wanted: [Bool]) -> List<Size>? {
   claim is_best_with_any(@rule, @readings, is_wanted, result)
 
   if not is_wanted.has(true) { return none }
-  stairs = best_stairs(stakes_of(@ends, weights_of(@readings, is_wanted)))
+  weights = weights_of(@readings, is_wanted)
+  stakes = stakes_of(@ends, weights)
+  stairs = best_stairs(stakes)
   kept = crossed_by(stairs.steps, @extents)
+  proof best_stairs_cross_the_best(
+    @rule, @readings, @extents, is_wanted, weights, stakes, stairs, kept,
+  )
   if kept.any(at => is_wanted[at]) { kept } else { none }
 }
 
 // A wanted reading has a bonus, which settles a tie in its favor, and can do no more.
 fn weights_of(readings: [Reading], is_wanted: [Bool]) -> List<Weight> {
+  claim are_weights(readings, is_wanted, result)
+
   List.filled_by(readings.size, at => {
     bonus = if is_wanted.get(at) == true { 1 } else { 0 }
     i128(readings[at].trust.units) * trust_scale + bonus
@@ -93,10 +124,17 @@ fn weights_of(readings: [Reading], is_wanted: [Bool]) -> List<Weight> {
 
 // They're in the order that stakes go in, so that it takes no sort to stake other weights.
 fn ends_of(extents: [Extent?]) -> List<End> {
+  proved require every found in extents {
+    if found is some(extent) { is_below(extent.low, extent.past) }
+  }
+
   claim are_ends(extents, result)
 
   var ends = List<End>()
   for position, found in extents {
+    invariant every end in ends { end.position < extents.size }
+    invariant adds_up_to(extents, ends, position)
+
     extent = found else continue
     ends.push(End { spot: extent.low, position, is_low: true })
     ends.push(End { spot: extent.past, position, is_low: false })
@@ -106,7 +144,14 @@ fn ends_of(extents: [Extent?]) -> List<End> {
   ends
 }
 
-fn stakes_of(ends: [End], weights: [Weight]) -> List<Stake> {
+fn stakes_of(ends: [End], weights: List<Weight>) -> List<Stake> {
+  proved require every end in ends { end.position < weights.size }
+  claim every extents: List<Extent?> {
+    if are_ends(extents, ends) and extents.size == weights.size {
+      are_stakes(weights, extents, result)
+    }
+  }
+
   ends.map(end => end.stake(weights[end.position]))
 }
 

@@ -64,7 +64,16 @@ pub fn Explanations.contenders(self) -> List<Size> {
     :margins(crossings) => return crossings.contenders()
   }
 
-  picks.map(pick => @points[pick].position)
+  positions = picks.map(pick => @points[pick].position)
+  prove every other: List<Size> {
+    if is_best(@rule, @readings, other) {
+      every at in other { positions.has(at) }
+    }
+  } by {
+    best_is_heaviest(@rule, @readings, @points, other)
+  }
+
+  positions
 }
 
 pub fn Explanations.best(self) -> List<Size> {
@@ -92,10 +101,22 @@ pub fn Explanations.best_with_any(self, is_wanted: [Bool]) -> List<Size>? {
   proved require is_wanted.size == @readings.size
   claim is_best_with_any(@rule, @readings, is_wanted, result)
 
-  picks = try match @search {
+  found = match @search {
     :chains(chains) => chains.heaviest_with_any(is_wanted)
     :windows(windows) => windows.heaviest_with_any(is_wanted)
     :margins(crossings) => return crossings.best_with_any(is_wanted)
+  }
+
+  picks = found else {
+    prove every other: List<Size> {
+      if is_best(@rule, @readings, other) {
+        every at in other { is_wanted.get(at) != true }
+      }
+    } by {
+      best_is_heaviest(@rule, @readings, @points, other)
+    }
+
+    return none
   }
 
   @positions_of(picks)

@@ -5,53 +5,111 @@
 
 part of ties
 
-fn split_all(rule: Rule, readings: [Reading], take swaps: List<Tie>) -> List<Tie> {
+fn split_all(rule: Rule, readings: [Reading], kept: [Size], take swaps: List<Tie>) -> List<Tie> {
+  proved require every reading in readings { rule.accepts(reading.value) }
+  proved require is_best(rule, readings, kept) and keeps_lower(rule, readings, kept)
+  proved require are_swaps(rule, readings, kept, swaps)
+  claim are_swaps(rule, readings, kept, result)
+  claim every at: Size {
+    if names(old swaps, at) { names(result, at) }
+  }
+
   // In a window, the highest suspect clashes with all the kept readings that it displaces.
-  if shape_of(rule) is :window(_) { return swaps }
+  if swaps.is_empty() or shape_of(rule) is :window(_) { return swaps }
 
   extents = extents_of(rule, readings)
-  var parts = List<Tie>()
-  for swap in take swaps { parts.append(split(extents, swap)) }
-  parts
+  var ties = List<Tie>()
+  for done, swap in take swaps {
+    invariant are_swaps(rule, readings, kept, ties)
+    invariant every i in 0..done {
+      every at in (old swaps)[i].suspects { names(ties, at) }
+    }
+
+    spec whole = swap
+    prove have_extents(extents, swap.kept) and have_extents(extents, swap.suspects)
+    parts = split(extents, swap)
+    prove every each in parts { is_swap(rule, readings, kept, each) } by {
+      part_is_swap(rule, readings, extents, kept, whole, each)
+    }
+
+    ties.append(parts)
+  }
+
+  ties
 }
 
 // Each part has the readings from one cut up to the next.
-fn split(extents: [Extent?], take swap: Tie) -> List<Tie> {
+fn split(extents: [Extent?], swap: Tie) -> List<Tie> {
   proved require have_extents(extents, swap.kept) and have_extents(extents, swap.suspects)
+  claim every each in result { is_part(extents, swap, each) }
+  claim every at in swap.suspects { names(result, at) }
 
   pasts = swap.kept.map(at => (extents[at] else never).past)
   lows = swap.suspects.map(at => (extents[at] else never).low)
   cuts = find_cuts(pasts, lows)
-  if cuts.is_empty() { return [swap] }
-
   kept = share_out(swap.kept, pasts, cuts)
   suspects = share_out(swap.suspects, lows, cuts)
-  List.filled_by(kept.size, part => Tie { kept: kept[part], suspects: suspects[part] })
+  parts = List.filled_by(kept.size, index => Tie { kept: kept[index], suspects: suspects[index] })
+  prove every index, at in swap.suspects { parts[part_at(cuts, lows[index])].suspects.has(at) }
+  parts
 }
 
 // Each x where a kept reading's extent ends, and no clash that began before it is still going on.
 fn find_cuts(take pasts: List<Spot>, lows: [Spot]) -> List<i128> {
+  claim every past in old pasts {
+    every low in lows {
+      if is_below(past, low) { part_at(result, past) == part_at(result, low) }
+    }
+  }
+
   steps = stairs_over(lows)
   pasts.sort_with((a, b) => a.x < b.x)
   var cuts = List<i128>(), lowest = pasts.first()?.y else return []
-  for past in pasts {
+  for done, past in pasts {
+    invariant every i in 0..done { lowest <= pasts[i].y }
+    invariant every cut in cuts { is_clear(pasts, lows, cut) }
+    invariant cuts.is_sorted() and every cut in cuts {
+      every i in done..pasts.size { cut <= pasts[i].x }
+    }
+
     if not is_covered(steps, Spot { x: past.x, y: lowest }) { cuts.push(past.x) }
     lowest = min(lowest, past.y)
+  }
+
+  prove every past in pasts {
+    every low in lows {
+      if is_below(past, low) { part_at(cuts, past) == part_at(cuts, low) }
+    }
+  } by {
+    in_one_part(cuts, past, low)
   }
 
   cuts
 }
 
-// Lists each position in the part that its spot falls in.
-fn share_out(positions: [Size], spots: [Spot], cuts: [i128]) -> List<List<Size>> {
-  var parts = List.filled(cuts.size + 1, List<Size>())
-  for index, at in positions {
-    parts[cuts.partition_point(cut => cut <= spots[index].x)].push(at)
-  }
+fn part_at(cuts: [i128], spot: Spot) -> Size {
+  claim result <= cuts.size
 
-  parts
+  cuts.partition_point(cut => cut <= spot.x)
 }
 
-spec fn have_extents(extents: [Extent?], positions: [Size]) -> Bool {
-  every at in positions { at < extents.size and extents[at] is not none }
+// Lists each position in the part that its spot falls in.
+fn share_out(positions: [Size], spots: [Spot], cuts: [i128]) -> List<List<Size>> {
+  proved require spots.size == positions.size
+  claim result.size == cuts.size + 1
+  claim every number, share in result {
+    is_share(positions, spots, cuts, number, share, positions.size)
+  }
+
+  var shares = List.filled(cuts.size + 1, List<Size>())
+  for index, at in positions {
+    invariant shares.size == cuts.size + 1
+    invariant every number, share in shares {
+      is_share(positions, spots, cuts, number, share, index)
+    }
+
+    shares[part_at(cuts, spots[index])].push(at)
+  }
+
+  shares
 }

@@ -1,11 +1,14 @@
 // Finds the explanations that are as good as the chosen one, but blame different readings.
 
-part splitting, proofs/ties
+part splitting, proofs/splitting, proofs/ties
 
 import ./explanations { Explanations }
-import ./placement { Extent, extents_of, shape_of }
-import ./rules { Reading, Rule, agree, best_leaves_no_room, is_best }
-import ./search/stairs { Spot, is_covered, stairs_over }
+import ./placement { Extent, are_extents, extents_of, shape_of }
+import ./rules {
+  Reading, Rule, agree, agreement_is_mutual, best_leaves_no_room, is_ascending, is_best,
+  is_consistent, keeps_lower, total_trust,
+}
+import ./search/stairs { Spot, is_below, is_covered, stairs_over }
 
 // Blaming these kept readings, and keeping these suspects instead, explains the field just as well.
 // Both are positions, in ascending order.
@@ -17,7 +20,8 @@ pub fn find_ties(explanations: Explanations, kept: [Size]) -> List<Tie> {
   spec rule = explanations.rule
   spec readings = explanations.readings
 
-  proved require is_best(rule, readings, kept)
+  proved require kept == explanations.best()
+  proved require is_best(rule, readings, kept) and keeps_lower(rule, readings, kept)
   claim every tie in result { is_real(rule, readings, kept, tie) }
   claim every other: List<Size> {
     if is_best(rule, readings, other) { covers(result, kept, other) }
@@ -28,14 +32,25 @@ pub fn find_ties(explanations: Explanations, kept: [Size]) -> List<Tie> {
   contenders = explanations.contenders()
   var is_wanted = marks(contenders.filter(at => not is_kept[at]), size), swaps = List<Tie>()
   while explanations.best_with_any(is_wanted) is some(rival) {
+    invariant is_wanted.size == size and are_swaps(rule, readings, kept, swaps)
+    invariant every at in contenders { is_kept[at] or is_wanted[at] or names(swaps, at) }
     decreases is_wanted.count(is_so => is_so)
 
-    for at in rival { is_wanted[at] = false }
+    unmark(edit is_wanted, rival)
     swaps.push(difference(kept, is_kept, rival))
   }
 
-  if swaps.is_empty() { return [] }
-  ties = largest_first(split_all(explanations.rule, explanations.readings, swaps), contenders, size)
+  prove every other: List<Size> {
+    if is_best(rule, readings, other) {
+      every at in other { kept.has(at) or names(swaps, at) }
+    }
+  }
+
+  parts = split_all(explanations.rule, explanations.readings, kept, swaps)
+  ties = largest_first(parts, contenders, size)
+  prove every tie in ties { is_real(rule, readings, kept, tie) } by {
+    swap_is_real(rule, readings, kept, tie)
+  }
 
   prove every other: List<Size> {
     if is_best(rule, readings, other) { covers(ties, kept, other) }
@@ -51,12 +66,32 @@ pub fn find_ties(explanations: Explanations, kept: [Size]) -> List<Tie> {
 // Puts the ties with the most suspects first, and then those whose suspects come first in the
 // order. One is left out if those before it have all its suspects.
 fn largest_first(take ties: List<Tie>, order: [Size], size: Size) -> List<Tie> {
+  proved require every at in order { at < size }
+  proved require every tie in ties {
+    every at in tie.suspects { at < size }
+  }
+
+  claim every tie in result { tie.suspects.size > 0 and (old ties).has(tie) }
+  claim every at: Size {
+    if names(old ties, at) { names(result, at) }
+  }
+
   var ranks = List.filled(size, 0)
   for rank, at in order { ranks[at] = rank }
   ties.sort_by(tie => (0 - tie.suspects.size, tie.suspects.map(at => ranks[at]).min() else 0))
 
   var listed = List<Tie>(), is_named = List.filled(size, false)
-  for tie in take ties {
+  spec sorted = ties
+  for done, tie in take ties {
+    invariant is_named.size == size and every at: Size {
+      if at < size and is_named[at] { names(listed, at) }
+    }
+
+    invariant every each in listed { each.suspects.size > 0 and sorted.has(each) }
+    invariant every i in 0..done {
+      every at in sorted[i].suspects { is_named[at] }
+    }
+
     if tie.suspects.all(at => is_named[at]) { continue }
     mark(edit is_named, tie.suspects)
     listed.push(tie)
@@ -109,6 +144,31 @@ fn mark(edit is_marked: List<Bool>, positions: [Size]) {
   }
 
   for at in positions { is_marked[at] = true }
+}
+
+fn unmark(edit is_marked: List<Bool>, positions: [Size]) {
+  proved require every at in positions { at < is_marked.size }
+  claim is_marked.size == old is_marked.size
+  claim every at in 0..is_marked.size {
+    is_marked[at] == ((old is_marked)[at] and not positions.has(at))
+  }
+
+  claim if any at in positions { (old is_marked)[at] } {
+    is_marked.count(is_so => is_so) < (old is_marked).count(is_so => is_so)
+  }
+
+  for done, at in positions {
+    invariant is_marked.size == old is_marked.size
+    invariant every i in 0..is_marked.size {
+      is_marked[i] == ((old is_marked)[i] and not positions[..done].has(i))
+    }
+
+    invariant is_marked.count(is_so => is_so)
+        + (if any i in 0..done { (old is_marked)[positions[i]] } { 1 } else { 0 })
+      <= (old is_marked).count(is_so => is_so)
+
+    is_marked[at] = false
+  }
 }
 
 // The tie is what sets some other best explanation apart from the one that's kept.

@@ -7,7 +7,7 @@ fn parts_of(numbers: [Number], swap: Tie, margin: Margin = 0) -> List<Tie> {
     margin,
   })
 
-  split_all(:rising, readings, [swap])
+  split(extents_of(:rising, readings), swap)
 }
 
 test "swaps that are side by side come apart, from the lowest up" {

@@ -44,7 +44,9 @@ proof fn best_is_heaviest(rule: Rule, readings: [Reading], points: [Point], best
   require is_placement(rule, readings, points) and is_best(rule, readings, best)
   require points.size <= Size.max_items() and best.size <= Size.max_items()
   claim is_heaviest(shape_of(rule), points, picks_of(points, best))
-  claim every at in best { picks_of(points, best).has(pick_of(points, at)) }
+  claim every at in best {
+    picks_of(points, best).has(pick_of(points, at)) and points[pick_of(points, at)].position == at
+  }
 
   picks_match(rule, readings, points, best)
   prove every other: List<Size> {

@@ -2,20 +2,33 @@
 
 part of ties
 
-proof fn rival_is_real(
-  rule: Rule,
-  readings: [Reading],
-  kept: [Size],
-  rival: List<Size>,
-  tie: Tie,
-  suspect: Size,
-) {
-  require is_best(rule, readings, kept) and is_best(rule, readings, rival)
-  require readings.size <= Size.max_items() and rival.size <= Size.max_items()
-  require is_difference(tie, kept, rival) and rival.has(suspect) and not kept.has(suspect)
-  claim is_real(rule, readings, kept, tie) and tie.suspects.has(suspect)
+// A swap sets some best explanation apart from the one that's kept, unless it's empty.
+spec fn is_swap(rule: Rule, readings: [Reading], kept: [Size], swap: Tie) -> Bool {
+  any rival: List<Size> {
+    is_best(rule, readings, rival) and is_difference(swap, kept, rival)
+  }
+}
 
-  best_leaves_no_room(rule, readings, kept, suspect)
+spec fn are_swaps(rule: Rule, readings: [Reading], kept: [Size], swaps: [Tie]) -> Bool {
+  every swap in swaps {
+    is_swap(rule, readings, kept, swap) and every at in swap.suspects { at < readings.size }
+  }
+}
+
+spec fn names(ties: [Tie], at: Size) -> Bool {
+  any tie in ties { tie.suspects.has(at) }
+}
+
+proof fn swap_is_real(rule: Rule, readings: [Reading], kept: [Size], swap: Tie) {
+  require is_best(rule, readings, kept) and readings.size <= Size.max_items()
+  require is_swap(rule, readings, kept, swap) and swap.suspects.size > 0
+  claim is_real(rule, readings, kept, swap)
+
+  prove every rival: List<Size> {
+    if is_best(rule, readings, rival) and is_difference(swap, kept, rival) { swap.kept.size > 0 }
+  } by {
+    best_leaves_no_room(rule, readings, kept, swap.suspects[0])
+  }
 }
 
 // If another best explanation blames a kept reading, it keeps a suspect that clashes with that one.

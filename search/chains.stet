@@ -69,7 +69,17 @@ pub fn Chains.heaviest(self) -> List<Size> {
 pub fn Chains.contenders(self) -> List<Size> {
   claim are_contenders(:chain, @points, result)
 
-  List.filled_by(@points.size, pick => Size(pick)).filter(pick => @is_contender(pick))
+  var picks = List<Size>()
+  for pick in 0..@points.size {
+    invariant every at in 0..pick {
+      if @is_contender(at) { picks.has(at) }
+    }
+
+    if @is_contender(pick) { picks.push(pick) }
+  }
+
+  proof only_contenders_are_heaviest(self)
+  picks
 }
 
 fn Chains.is_contender(self, pick: Size) -> Bool {
@@ -89,12 +99,17 @@ pub fn Chains.heaviest_with_any(self, is_wanted: [Bool]) -> List<Size>? {
   size = @points.size
   var sources = List<Size?>.filled(size, none), last_wanted: Size? = none
   for at, point in @points {
+    invariant sources.size == size and every found in sources { @can_start(is_wanted, found) }
+    invariant @can_start(is_wanted, last_wanted)
+    invariant last_wanted is not none or every i in 0..at { not @can_start(is_wanted, i) }
+
     if is_marked(is_wanted, point) and @is_contender(at) { sources[at] = at }
     source = sources[at] else continue
     last_wanted = source
     if @mirrored_links[size - 1 - at].previous is some(image) { sources[size - 1 - image] = source }
   }
 
+  proof only_contenders_are_heaviest(self)
   pick = try last_wanted
   before = chain_to(@points, @links, pick, sources)
   images = chain_to(@mirrored, @mirrored_links, size - 1 - pick)

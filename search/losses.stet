@@ -8,8 +8,21 @@ part of stairs
 const block_size = 64
 
 type Losses { blocks: List<List<Stake>> }
+  claim every block in @blocks { block.size > 0 and are_losses(block) }
+  claim every j in 0..@blocks.size {
+    every i in 0..j { lowest_of(@blocks[i]) >= @blocks[j][0].spot.y }
+  }
 
 fn Losses.add(edit self, loss: Stake) {
+  proved require loss.worth < 0
+  claim every spot: Spot {
+    if @has(spot) { spot == loss.spot or (old self).has(spot) }
+  }
+
+  claim every steps: List<Spot> {
+    @worth(steps) == (old self).worth(steps) + worth_to(steps, loss)
+  }
+
   if @blocks.is_empty() {
     @blocks.push([loss])
     return
@@ -25,6 +38,18 @@ fn Losses.add(edit self, loss: Stake) {
 
 // Pairs as much of a gain as it can with the highest loss that's no higher.
 fn Losses.take_highest(edit self, gain: Spot, worth: i128) -> Pair {
+  proved require worth > 0
+  claim result.gain == gain and result.amount <= worth
+  claim if result.loss is some(loss) { loss.y <= gain.y and (old self).has(loss) }
+  claim every spot: Spot {
+    if @has(spot) { not passes_over(result, spot) and (old self).has(spot) }
+  }
+
+  claim every steps: List<Spot> {
+    @worth(steps)
+      == (old self).worth(steps) + if is_lost(result, steps) { result.amount } else { 0 }
+  }
+
   index = @blocks.partition_point(block => lowest_of(block) > gain.y)
   if index == @blocks.size { return Pair { gain, loss: none, amount: worth } }
   pair = take_from(edit @blocks[index], gain, worth)
@@ -60,7 +85,14 @@ fn take_from(edit losses: List<Stake>, gain: Spot, worth: i128) -> Pair {
   pair
 }
 
-fn Losses.list(self) -> List<Stake> { @blocks.flat_map(block => block) }
+fn Losses.list(self) -> List<Stake> {
+  claim every loss in result { loss.worth < 0 and @has(loss.spot) }
+  claim every steps: List<Spot> { total_worth(result, steps) == @worth(steps) }
+
+  var all = List<Stake>()
+  for block in @blocks { all.extend(block) }
+  all
+}
 
 fn lowest_of(block: [Stake]) -> i128 {
   proved require block.size > 0
@@ -68,4 +100,10 @@ fn lowest_of(block: [Stake]) -> i128 {
   block[block.size - 1].spot.y
 }
 
-spec fn Losses.all(self) -> [Stake] { @blocks.flat_map(block => block) }
+spec fn Losses.has(self, spot: Spot) -> Bool {
+  any block in @blocks {
+    any loss in block { loss.spot == spot }
+  }
+}
+
+spec fn Losses.worth(self, steps: [Spot]) -> Int { @blocks.sum(block => total_worth(block, steps)) }

@@ -83,12 +83,11 @@ fn pair_off(stakes: [Stake]) -> Pairing {
 
   var pairs = List<Pair>(), unpaired = Losses { blocks: [] }
   for at, stake in stakes {
-    invariant is_greedy(pairs, unpaired.all()) and are_behind(pairs, unpaired.all(), stakes[at..])
+    invariant is_greedy_so_far(pairs, unpaired) and are_behind(pairs, unpaired, stakes[at..])
 
     // Pairing only regroups the stakes, so no staircase's worth changes.
     invariant every steps: List<Spot> {
-      total_worth(stakes[..at], steps)
-        == paired_worth(pairs, steps) + total_worth(unpaired.all(), steps)
+      total_worth(stakes[..at], steps) == paired_worth(pairs, steps) + unpaired.worth(steps)
     }
 
     if stake.worth < 0 {
@@ -99,12 +98,12 @@ fn pair_off(stakes: [Stake]) -> Pairing {
     var left = stake.worth
     while left > 0 {
       invariant left >= 0
-        and is_greedy(pairs, unpaired.all())
-        and are_behind(pairs, unpaired.all(), stakes[at..])
+        and is_greedy_so_far(pairs, unpaired)
+        and are_behind(pairs, unpaired, stakes[at..])
       invariant every steps: List<Spot> {
         total_worth(stakes[..at], steps)
             + (if covers(steps, stake.spot) { stake.worth - left } else { 0 })
-          == paired_worth(pairs, steps) + total_worth(unpaired.all(), steps)
+          == paired_worth(pairs, steps) + unpaired.worth(steps)
       }
 
       decreases left

@@ -73,10 +73,20 @@ pub fn Windows.contenders(self) -> List<Size> {
   claim are_contenders(:window(@width), @points, result)
 
   var picks = List<Size>(), reached: Size = 0
-  for span in @spans {
-    if span.end <= reached { continue }
-    picks.append(list(Span { start: max(span.start, reached), end: span.end }))
-    reached = span.end
+  for done, span in @spans {
+    invariant every pick in picks { pick < @points.size }
+    invariant every each in @spans[..done] { has_span(picks, each) }
+    invariant done == @spans.size
+      or has_span(picks, Span { start: @spans[done].start, end: reached })
+
+    for pick in max(span.start, reached)..span.end {
+      invariant every each in @spans[..done] { has_span(picks, each) }
+      invariant has_span(picks, Span { start: span.start, end: max(reached, pick) })
+
+      picks.push(pick)
+    }
+
+    reached = max(reached, span.end)
   }
 
   picks
@@ -133,6 +143,12 @@ fn list(span: Span) -> List<Size> {
 }
 
 spec fn indexes(span: Span) -> [Size] { range_list(span.start, span.end).map(at => Size(at)) }
+
+spec fn has_span(picks: [Size], span: Span) -> Bool {
+  every pick: Size {
+    if span.start <= pick < span.end { picks.has(pick) }
+  }
+}
 
 spec fn is_within(picks: [Size], span: Span) -> Bool {
   every pick in picks { span.start <= pick < span.end }

@@ -73,6 +73,27 @@ proof fn through_is_limit(chains: Chains, picks: [Size], at: Size) {
   link_is_limit(chains.mirrored, chains.mirrored_links, images)
 }
 
+proof fn only_contenders_are_heaviest(chains: Chains) {
+  require chains.points.size <= Size.max_items()
+  claim every other: List<Size> {
+    if is_heaviest(:chain, chains.points, other) {
+      every pick in other { chains.is_contender(pick) }
+    }
+  } by {
+    prove every at, pick in other { chains.is_contender(pick) } by {
+      through_is_limit(chains, other, at)
+      prove weight(chains.points, chain_to(chains.points, chains.links, chains.last else 0))
+        <= weight(chains.points, other)
+    }
+  }
+}
+
+// If there's a pick, it's wanted, and it's in a heaviest chain.
+spec fn Chains.can_start(self, is_wanted: [Bool], found: Size?) -> Bool {
+  pick = found else return true
+  pick < @points.size and is_marked(is_wanted, @points[pick]) and @is_contender(pick)
+}
+
 // No point before the link's previous one offers as much.
 spec fn is_lowest_link(points: [Point], links: [Link], at: Int) -> Bool {
   if not (0 <= at < links.size <= points.size) { return false }

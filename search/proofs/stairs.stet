@@ -9,11 +9,14 @@ spec fn are_losses(losses: [Stake]) -> Bool {
 }
 
 // No loss that's still to come is below a gain that's been paired.
-spec fn are_behind(pairs: [Pair], unpaired: [Stake], rest: [Stake]) -> Bool {
+spec fn are_behind(pairs: [Pair], unpaired: Losses, rest: [Stake]) -> Bool {
   every later in rest {
-    (every loss in unpaired { loss.spot.x <= later.spot.x }) and every pair in pairs {
-      pair.gain.x <= later.spot.x and (later.worth >= 0 or pair.gain.x < later.spot.x)
-    }
+    (every spot: Spot {
+      if unpaired.has(spot) { spot.x <= later.spot.x }
+    })
+      and every pair in pairs {
+        pair.gain.x <= later.spot.x and (later.worth >= 0 or pair.gain.x < later.spot.x)
+      }
   }
 }
 
@@ -24,13 +27,23 @@ spec fn passes_over(pair: Pair, spot: Spot) -> Bool {
 
 // No gain passed over a loss that a later one took, or that's still unpaired.
 spec fn is_greedy(pairs: [Pair], unpaired: [Stake]) -> Bool {
-  are_losses(unpaired)
-    and (every pair in pairs {
-      if pair.loss is some(loss) { is_below(loss, pair.gain) }
-    })
-    and (every pair in pairs {
-      every rest in unpaired { not passes_over(pair, rest.spot) }
-    })
+  took_highest(pairs) and (every rest in unpaired { rest.worth < 0 }) and every pair in pairs {
+    every rest in unpaired { not passes_over(pair, rest.spot) }
+  }
+}
+
+spec fn is_greedy_so_far(pairs: [Pair], unpaired: Losses) -> Bool {
+  took_highest(pairs) and every pair in pairs {
+    every spot: Spot {
+      if unpaired.has(spot) { not passes_over(pair, spot) }
+    }
+  }
+}
+
+spec fn took_highest(pairs: [Pair]) -> Bool {
+  (every pair in pairs {
+    if pair.loss is some(loss) { is_below(loss, pair.gain) }
+  })
     and every j in 0..pairs.size {
       every i in 0..j {
         pairs[i].gain.x <= pairs[j].gain.x
