@@ -1,8 +1,7 @@
 # Notes
 
 ## Open questions
-- What should happen if two confirmed readings can't both be true? The ticket doesn't say. Keeping both would break rule 1, and blaming either would break rule 12, so the call fails and names the two. When fields are checked together the whole call fails, as it does for a bad value. Is that what you want?
-- Is it acceptable that you confirm readings by giving their positions to two new calls, and not by a mark on the reading? With a mark, today's calls would need that new failure, and a program that confirms nothing but handles their failures would no longer compile.
+None.
 
 ## Rules that must always hold
 1. The observations that are kept can all be true together: one true history keeps the rule exactly, and passes within the margin of each, ends included.
@@ -28,11 +27,11 @@
 - Two observations that are identical both count, so a duplicated row doubles its trust.
 - A suspect's range is worked out from what's kept, and not from the other suspects. Two suspects that are each corrected within range may still clash with each other.
 - An age's range leaves out a whole age that's too far from 0 for a Number to hold.
-- A tied suspect's range goes by the explanation that was chosen.
 - In a tie the lower values are kept: lower for their dates if the rule has a rate or is for ages, and numbers before labels, which go in byte order. The order of the observations doesn't affect who's blamed, or which ties are reported.
 - A tie isn't listed if a larger one has all its suspects. So a meter that's replaced, and counts the same values again, is one tie, though part of that swap may be just as good.
 - With margins, ties are listed with the most suspects first, and then from the lowest up. Where equally large ties would overlap, as in a drift, a few that name every disputed reading are listed.
 - Ties may overlap, as when three values are equally trusted. Each is an alternative to what's kept, so applying two that overlap may break the rule.
 - If several values can't be checked, the failure names one in the first observation that has any. That's the first in the list, and not the earliest.
+- Two confirmed readings that clash fail the whole call, even when fields are checked together. Readings are confirmed by position, through calls of their own, so the other calls have no new way to fail.
 - Confirming a position that's past the end of the list, or a field that has no rule, is refused, since the reading that was meant would go unconfirmed. Confirming a reading twice is the same as once.
 - If several things are wrong, a value that can't be checked is named first, then a confirmed field that has no rule, and then the first field whose confirmations are refused. Within a field, a position past the end comes before a clash. The clash that's named is of the first confirmation that has one, with the first that it clashes with.

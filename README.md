@@ -155,6 +155,13 @@ Observations can be in any order, and a Finding refers to them by their position
 
 **Look at `is_tied` before you discard a suspect.** If it's true, the data gives as much reason to blame something else. The ties name every observation that's in dispute, but don't list every combination.
 
+## Answers that can mislead
+These follow from the rules, and nothing in a Finding marks them.
+
+- **A suspect that isn't tied can have a range that depends on a tie.** Constant "oak", "oak", "ash", "ash" and "elm" gives the elm as not tied, and "expected ash", though oak is just as likely. `is_tied` only says whether the suspect could be right, and every range goes by the explanation that was chosen. So don't write in an expected value while the field has any `ties`. Settle them first, by confirming a reading or changing a trust, and check again.
+- **A rising field never blames a last reading that's too high,** or a first that's too low. Rising 14.2, 14.5, 14.9 and 152 are all kept, since nothing limits a rise. To have the newest visit checked, limit the rate, as in `:limited(Limits { least: 0, most: 1, per: year })`, which blames the 152.
+- **A wrong date is reported as a wrong value.** Dates are taken as true. Rising 10, 11, 12, 13 and 14, with the 12 dated 100 days before the first, gives "expected at most 10", though the 12 is right. So check a suspect's date against your records before you change its value, above all if several fields of one visit are suspects. If the date is wrong, correct that and check again.
+
 ## Costs
 The package is built for fields of up to some tens of thousands of readings. Time grows with the number of readings times the number of suspects, however they're trusted. One field with 10,000 readings takes about 10 ms if 1% are bad, and 0.3 s if half are. A million readings take 0.2 s if they're clean or have only a few suspects, but 45 s if 1% are bad. At worst the ties' size grows with the square of the readings too, as when two long stretches tie and one has many small ties of its own. That can take over 1 GB for 40,000 readings.
 

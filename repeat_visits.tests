@@ -1144,3 +1144,31 @@ test "a bad value is named first, then a misspelled confirmation, then the first
     reason: :not_a_number,
   }
 }
+
+// The next three are the answers that README.md warns of, each with what it advises.
+test "a suspect that isn't tied has a range that goes by a tie, until that's settled" {
+  readings = yearly_labels(["oak", "oak", "ash", "ash", "elm"])
+  finding = check_field(:constant, readings)
+  expect finding.tied() == [true, true, false] and finding.ranges() == ["ash", "ash", "ash"]
+
+  settled = check_field_with_confirmed(:constant, readings, [0])
+  expect settled.ties == [] and settled.ranges() == ["oak", "oak", "oak"]
+}
+
+test "a last reading that's far too high, or a first that's too low, takes a limit to catch" {
+  (numbers, slip): (List<Number?>, Size) =
+    each(([14.2, 14.5, 14.9, 152], 3), ([1.42, 14.5, 14.9, 15.2], 0))
+
+  expect check_field(:rising, yearly(numbers)).blamed() == []
+  rule = Rule.limited(Limits { least: 0, most: 1, per: year })
+  expect check_field(rule, yearly(numbers)).blamed() == [slip]
+}
+
+test "a wrong date is reported as a wrong value, until the date is corrected" {
+  var readings = daily([10, 11, 12, 13, 14])
+  expect check_field(:rising, readings).blamed() == []
+
+  readings[2].at = readings[0].at - day * 100
+  finding = check_field(:rising, readings)
+  expect finding.blamed() == [2] and finding.ranges() == ["at most 10"] and finding.ties == []
+}
