@@ -17,6 +17,7 @@ None.
 11. Nothing panics, even with the largest margins and values.
 12. I never get a confirmed reading back as a suspect, and no tie offers to blame one.
 13. With nothing confirmed, the answers are exactly those of the calls that take no confirmations.
+14. A field of 30,000 readings with no more than a few dozen ties is answered within 10 seconds, under any rule, with margins or without, however many suspects it has.
 
 ## Other rules
 - Outside its margin and an advancing field's slack, a measurement is exact. So a fall of more than two readings' margins together breaks a rising field's rule, and values at the same moment that differ by more than that clash. Ages and their margins are each rounded down first.
@@ -29,7 +30,7 @@ None.
 - An age's range leaves out a whole age that's too far from 0 for a Number to hold.
 - In a tie the lower values are kept: lower for their dates if the rule has a rate or is for ages, and numbers before labels, which go in byte order. The order of the observations doesn't affect who's blamed, or which ties are reported.
 - A tie isn't listed if a larger one has all its suspects. So a meter that's replaced, and counts the same values again, is one tie, though part of that swap may be just as good.
-- With margins, ties are listed with the most suspects first, and then from the lowest up. Where equally large ties would overlap, as in a drift, a few that name every disputed reading are listed.
+- Ties are listed with the most suspects first, and then from the lowest up. Each is a whole swap, and unrelated ones are listed apart. Where ties would overlap, as in a drift or a stretch with choices inside it, a few that name every disputed reading are listed. With margins, that may be more than the fewest that would do.
 - Ties may overlap, as when three values are equally trusted. Each is an alternative to what's kept, so applying two that overlap may break the rule.
 - If several values can't be checked, the failure names one in the first observation that has any. That's the first in the list, and not the earliest.
 - Two confirmed readings that clash fail the whole call, even when fields are checked together. Readings are confirmed by position, through calls of their own, so the other calls have no new way to fail.

@@ -163,11 +163,13 @@ These follow from the rules, and nothing in a Finding marks them.
 - **A wrong date is reported as a wrong value.** Dates are taken as true. Rising 10, 11, 12, 13 and 14, with the 12 dated 100 days before the first, gives "expected at most 10", though the 12 is right. So check a suspect's date against your records before you change its value, above all if several fields of one visit are suspects. If the date is wrong, correct that and check again.
 
 ## Costs
-The package is built for fields of up to some tens of thousands of readings. Time grows with the number of readings times the number of suspects, however they're trusted. One field with 10,000 readings takes about 10 ms if 1% are bad, and 0.3 s if half are. A million readings take 0.2 s if they're clean or have only a few suspects, but 45 s if 1% are bad. At worst the ties' size grows with the square of the readings too, as when two long stretches tie and one has many small ties of its own. That can take over 1 GB for 40,000 readings.
+The package is built for fields of up to some tens of thousands of readings. Time grows with the number of readings times the number of suspects, however they're trusted. One field with 10,000 readings takes about 10 ms if 1% are bad, and 0.3 s if half are. A million readings take 0.2 s if they're clean or have only a few suspects, but 45 s if 1% are bad.
 
-A field with margins uses another search, which is slower. 100,000 subjects with ten visits each take about 0.3 s for each field. Ten years of daily readings with a tenth of them bad take 10 to 100 ms, and 30,000 readings take 0.8 s. Two things cost more:
-- Each suspect that's tied, or nearly, costs a search or two of its own. Ten years of daily readings take up to 2 s if hundreds or thousands of them tie, and 10,000 readings in 5,000 ties take 16 s.
-- If a rising or limited field hardly changes next to its noise, each search grows with the square of the readings. For 100,000 it takes 3 s, even if they're clean.
+A field with margins uses another search, which costs about the same. 100,000 subjects with ten visits each take about 0.3 s for each field, and ten years of daily readings with a tenth of them bad take about 10 ms. Under any rule, 30,000 readings take about 2 s at most, however many are suspects, if they have no more than a few dozen ties.
+
+Thousands of ties that have nothing to do with each other add little: 30,000 readings in 15,000 swapped pairs take about 1 s, with a margin or without. But **thousands of ties that exclude each other are costly,** as when a field that should rise falls at every reading. These times are for 30,000 readings.
+- **With a margin, each such tie takes a search of its own,** of 1 to 6 ms. A steady fall with 2,727 ties takes 2 s, and one with 29,999 takes 21 s, or 2 s with no margin. The worst that we measured is 60 s, for the field below.
+- **Each tie lists its whole swap, so at worst their size grows with the square of the readings.** That happens when two long stretches tie, and one has thousands of readings that all clash with each other. No two of those can be in one tie, so no short list names them all. Two stretches of 10,000, with 10,000 such readings, give 10,000 ties and 200 million positions. That takes 2.6 GB, and 6 s with no margin. If its choices are only between two or three readings at a time, a stretch takes only two or three ties.
 
 Confirming adds little, however many readings you confirm: a field of a million, nearly all confirmed, takes under 0.5 s. The suspects that it makes cost as much as any others. So a confirmed reading that clashes with half the rest takes 0.1 s among 10,000, and 12 s among 100,000.
 
@@ -208,12 +210,12 @@ A *history* is what could really have happened under the rule: one birth, one la
 
 ## What's only tested
 - That the definitions in rules.stet mean what the table of rules says. Results are compared with a separate, plain version that tries every subset of up to 8 observations. It's run with margins and without, and given labels, times from a microsecond to thousands of years apart, and numbers from a millionth to trillions. For ages it tries all 366 birthdays, and is also given visits around leap days and New Year.
-- How the disputed observations are grouped into ties: that unrelated ties are reported apart, that none is inside another, that they stay small when an advancing field, or any with a margin, drifts or when a count restarts, and that gaps and order don't change them.
+- How the disputed observations are grouped into ties: that unrelated ties are reported apart, that none is inside another, that they're few when a field drifts, a count restarts or a tied stretch has choices inside it, the order that they're listed in, and that gaps and order don't change them.
 - That margins of 0 give the very same Finding as none, down to how its ties are grouped, and that a field's margin gives the same one as putting that margin on each reading.
 - With readings confirmed: that gaps and order don't change the Finding, and nor does confirming a reading twice, or a missing one along with others. That the lower ages in a tie are those of the later birth. Which refusal is named when several apply. Findings are compared with the plain version here too, with up to three readings confirmed.
 - That `Expected.includes`, which the claims about ranges use, takes in a range's ends and nothing past them.
 - The exact lengths of `day` and `year`, and the dates of moments outside the years 0 to 9999.
 - The text of values, ranges and failures.
-- Speed. test/large.stet checks 10,000 readings with many suspects and a million with a few, and with margins, ten years of daily readings and 100,000 subjects. It also checks a million with nearly all of them confirmed. It has a limit that's only meant to catch a search that has become quadratic. The times themselves were measured by hand.
+- Speed. test/large.stet checks 10,000 readings with many suspects and a million with a few, and with margins, ten years of daily readings and 100,000 subjects. It also checks a million with nearly all of them confirmed. It has a limit that's only meant to catch a search that has become quadratic. test/long_series.sh checks that each of about 40 fields of 30,000 readings takes under 10 s, with margins, under every rule. The times themselves were measured by hand.
 
 A trust of 0 or less, a negative slack or margin, a period that isn't positive, and limits in the wrong order are checked where your program makes them, and panic there. For a trust that comes from outside, use `Trust.of(number)`, which returns none instead, as `Margin.of(number)` does for a margin.
