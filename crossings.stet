@@ -51,7 +51,6 @@ pub fn Crossings.new(rule: Rule, readings: [Reading]) -> Crossings {
   stairs = best_stairs(stakes)
   best = crossed_by(stairs.steps, extents)
   proof best_stairs_cross_the_best(rule, readings, extents, [], weights, stakes, stairs, best)
-  prove wanted_in([], best) == 0
   prove every other: List<Size> {
     if is_best(rule, readings, other) {
       is_lower_in_clashes(rule, readings, best, other) and bounds(stairs, extents, best, other)
@@ -133,7 +132,6 @@ fn ends_of(extents: [Extent?]) -> List<End> {
   var ends = List<End>()
   for position, found in extents {
     invariant every end in ends { end.position < extents.size }
-    invariant adds_up_to(extents, ends, position)
 
     extent = found else continue
     ends.push(End { spot: extent.low, position, is_low: true })

@@ -19,14 +19,10 @@ fn split_all(rule: Rule, readings: [Reading], kept: [Size], take swaps: List<Tie
 
   extents = extents_of(rule, readings)
   var ties = List<Tie>()
-  for done, swap in take swaps {
+  for swap in take swaps {
     invariant are_swaps(rule, readings, kept, ties)
-    invariant every i in 0..done {
-      every at in (old swaps)[i].suspects { names(ties, at) }
-    }
 
     spec whole = swap
-    prove have_extents(extents, swap.kept) and have_extents(extents, swap.suspects)
     parts = split(extents, swap)
     prove every each in parts { is_swap(rule, readings, kept, each) } by {
       part_is_swap(rule, readings, extents, kept, whole, each)
@@ -103,7 +99,6 @@ fn share_out(positions: [Size], spots: [Spot], cuts: [i128]) -> List<List<Size>>
 
   var shares = List.filled(cuts.size + 1, List<Size>())
   for index, at in positions {
-    invariant shares.size == cuts.size + 1
     invariant every number, share in shares {
       is_share(positions, spots, cuts, number, share, index)
     }

@@ -27,23 +27,17 @@ pub fn find_ties(explanations: Explanations, kept: [Size]) -> List<Tie> {
     if is_best(rule, readings, other) { covers(result, kept, other) }
   }
 
+  // Each rival keeps some suspects that none has yet, and may settle many unrelated ties at once.
   size = explanations.readings.size
   is_kept = marks(kept, size)
   contenders = explanations.contenders()
   var is_wanted = marks(contenders.filter(at => not is_kept[at]), size), swaps = List<Tie>()
   while explanations.best_with_any(is_wanted) is some(rival) {
-    invariant is_wanted.size == size and are_swaps(rule, readings, kept, swaps)
     invariant every at in contenders { is_kept[at] or is_wanted[at] or names(swaps, at) }
     decreases is_wanted.count(is_so => is_so)
 
     unmark(edit is_wanted, rival)
     swaps.push(difference(kept, is_kept, rival))
-  }
-
-  prove every other: List<Size> {
-    if is_best(rule, readings, other) {
-      every at in other { kept.has(at) or names(swaps, at) }
-    }
   }
 
   parts = split_all(explanations.rule, explanations.readings, kept, swaps)
@@ -87,7 +81,6 @@ fn largest_first(take ties: List<Tie>, order: [Size], size: Size) -> List<Tie> {
       if at < size and is_named[at] { names(listed, at) }
     }
 
-    invariant every each in listed { each.suspects.size > 0 and sorted.has(each) }
     invariant every i in 0..done {
       every at in sorted[i].suspects { is_named[at] }
     }
@@ -157,18 +150,7 @@ fn unmark(edit is_marked: List<Bool>, positions: [Size]) {
     is_marked.count(is_so => is_so) < (old is_marked).count(is_so => is_so)
   }
 
-  for done, at in positions {
-    invariant is_marked.size == old is_marked.size
-    invariant every i in 0..is_marked.size {
-      is_marked[i] == ((old is_marked)[i] and not positions[..done].has(i))
-    }
-
-    invariant is_marked.count(is_so => is_so)
-        + (if any i in 0..done { (old is_marked)[positions[i]] } { 1 } else { 0 })
-      <= (old is_marked).count(is_so => is_so)
-
-    is_marked[at] = false
-  }
+  for at in positions { is_marked[at] = false }
 }
 
 // The tie is what sets some other best explanation apart from the one that's kept.

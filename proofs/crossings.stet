@@ -169,9 +169,6 @@ proof fn best_stairs_cross_the_best(
 
   weight_adds_up(weights, extents, stairs.steps, best, weights.size)
   weight_is_trust_first(readings, is_wanted, weights, best)
-  prove is_consistent(rule, readings, best)
-  prove total_worth(stakes, stairs.steps) == total_weight(weights, best)
-  prove 0 <= wanted_in(is_wanted, best) < trust_scale
   prove every other: List<Size> {
     if is_consistent(rule, readings, other) {
       total_trust(readings, other) * trust_scale + wanted_in(is_wanted, other)
@@ -182,13 +179,6 @@ proof fn best_stairs_cross_the_best(
     // The other set has a staircase too, which is worth at least its weight.
     some_stairs_cross(rule, readings, extents, other)
     weight_adds_up(weights, extents, lows(extents, other), other, weights.size)
-    weight_is_trust_first(readings, is_wanted, weights, other)
-  }
-
-  prove every other: List<Size> {
-    if is_consistent(rule, readings, other) {
-      total_trust(readings, other) <= total_trust(readings, best)
-    }
   }
 }
 

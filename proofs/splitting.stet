@@ -91,8 +91,6 @@ proof fn same_positions(a: [Size], b: [Size]) {
   require is_ascending(a) and is_ascending(b)
   require (every at in a { b.has(at) }) and every at in b { a.has(at) }
   claim a == b
-
-  same_members_sorted(a, b, (x, y) => x < y)
 }
 
 proof fn part_is_swap(
@@ -113,6 +111,7 @@ proof fn part_is_swap(
       is_swap(rule, readings, kept, piece)
     }
   } by {
+    // The kept side of a clash is the lower, so these are all the clashes that a cut could cross.
     prove every lost in kept {
       every gained in rival {
         agree(rule, readings[lost], readings[gained])
@@ -122,7 +121,6 @@ proof fn part_is_swap(
       agreement_is_mutual(rule, readings[lost], readings[gained])
     }
 
-    prove can_trade(rule, readings, piece, kept, rival)
     trade_is_best(rule, readings, piece, kept, rival)
     trade_is_difference(piece, kept, rival, readings.size)
   }

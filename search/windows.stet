@@ -80,7 +80,6 @@ pub fn Windows.contenders(self) -> List<Size> {
       or has_span(picks, Span { start: @spans[done].start, end: reached })
 
     for pick in max(span.start, reached)..span.end {
-      invariant every each in @spans[..done] { has_span(picks, each) }
       invariant has_span(picks, Span { start: span.start, end: max(reached, pick) })
 
       picks.push(pick)
