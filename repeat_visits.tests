@@ -1172,3 +1172,89 @@ test "a wrong date is reported as a wrong value, until the date is corrected" {
   finding = check_field(:rising, readings)
   expect finding.blamed() == [2] and finding.ranges() == ["at most 10"] and finding.ties == []
 }
+
+test "an empty label is a value, and not a gap" {
+  finding = check_field(:constant, daily_labels(["oak", "", ""]))
+  expect finding.kept == [1, 2] and finding.missing == [] and finding.ties == []
+  expect finding.suspects == [
+    Suspect { position: 0, value: :label("oak"), expected: :exactly(:label("")), is_tied: false },
+  ]
+}
+
+fn daily_labels(labels: [Str]) -> List<Reading> {
+  List.filled_by(labels.size, at => Reading {
+    at: june(1950) + 24h * at,
+    value: :label(labels[at]),
+  })
+}
+
+test "two values at one moment are a tie, even if both have risen" {
+  var readings = daily([10, 11, 12])
+  readings[2].at = readings[1].at
+  finding = check_field(:rising, readings)
+  expect finding.kept == [0, 1] and finding.ties == [Tie { kept: [1], suspects: [2] }]
+  expect finding.suspects
+    == [Suspect { position: 2, value: :number(12), expected: :exactly(:number(11)), is_tied: true }]
+}
+
+test "a millionth of trust decides whether there's a tie" {
+  var readings = daily([20, 10, 10, 10])
+  for edit reading in readings[1..] { reading.trust = 0.333333 }
+  short = check_field(:rising, readings)
+  expect short.kept == [0] and short.blamed() == [1, 2, 3] and short.ties == []
+  expect short.suspects.all(suspect => suspect.expected == :at_least(20))
+
+  readings[3].trust = 0.333334
+  even = check_field(:rising, readings)
+  expect even.kept == [1, 2, 3] and even.ties == [Tie { kept: [1, 2, 3], suspects: [0] }]
+  expect even.suspects
+    == [Suspect { position: 0, value: :number(20), expected: :at_most(10), is_tied: true }]
+}
+
+test "a pace of 1 a year needs some slack to keep readings on one date of each year" {
+  readings = yearly([30, 31, 32, 33])
+  pace = Pace { amount: 1, per: year }
+  finding = check_field(:advancing(pace), readings)
+  expect finding.kept == [0] and finding.tied() == [true, true, true]
+  expect finding.ranges().all(range => range == "a value that a Number can't hold")
+  expect finding.ties == [1, 2, 3].map(at => Tie { kept: [0], suspects: [at] })
+  expect check_field(:advancing(Pace { ..pace, slack: 0.002 }), readings).kept == [0, 1, 2, 3]
+}
+
+test "ties are listed with the most suspects first, and then from the lowest up" {
+  finding = check_field(:rising, daily([2, 1, 5, 6, 3, 4, 8, 7]), margin: each(0, 0.1))
+  expect finding.kept == [1, 4, 5, 7]
+  expect finding.ties == [
+    Tie { kept: [4, 5], suspects: [2, 3] },
+    Tie { kept: [1], suspects: [0] },
+    Tie { kept: [7], suspects: [6] },
+  ]
+}
+
+test "a confirmed reading has its own margin, and the others have the field's" {
+  var readings = daily([20, 25, 21.9, 21.8, 26])
+  readings[1].margin = 3
+  finding = check_field_with_confirmed(:rising, readings, [1], margin: 0.1)
+  expect finding.kept == [0, 1, 2, 4] and finding.ties == []
+  expect finding.suspects == [
+    Suspect { position: 3, value: :number(21.8), expected: :between(21.9, 26.2), is_tied: false },
+  ]
+}
+
+test "with no observations, each field has an empty finding, and nothing can be confirmed" {
+  fields = Map.of(tree_fields().entry_list(), entry => (entry.key, Field { rule: entry.value }))
+  findings = each(
+    check(tree_fields(), []),
+    check_with_margins(fields, []),
+    check_with_confirmed(fields, [], []),
+  )
+
+  empty = Finding { kept: [], suspects: [], missing: [], ties: [] }
+  expect findings.keys() == ["species", "height"] and findings.values() == [empty, empty]
+
+  confirmed = [Confirmation { position: 0, field: "height" }]
+  expect check_with_confirmed(fields, [], confirmed) fails BadConfirmation { .. }
+  _ = check_with_confirmed(fields, [], confirmed) catch BadConfirmation(problem) {
+    expect "{problem}" == "for the field height, there's no reading 0 to confirm"
+  }
+}
