@@ -89,24 +89,8 @@ BadConfirmation is Shown {
 pub fn check(fields: Map<Text, Rule>, observations: [Observation]) -> Map<Text, Finding>
     fails BadValue {
   claim terminates
-  claim fails == any observation in observations {
-    any name, value in observation.values { refusal(fields.get(name), value) is not none }
-  }
-
-  // The failure gives a true reason, for a value in the first observation that has a bad one.
-  claim if fails BadValue(bad) {
-    bad.position < observations.size
-      and observations[bad.position].values.get(bad.field) is some(value)
-      and refusal(fields.get(bad.field), value) == bad.reason
-  }
-
-  claim if fails BadValue(bad) {
-    every at, observation in observations {
-      every name, value in observation.values {
-        at >= bad.position or refusal(fields.get(name), value) is none
-      }
-    }
-  }
+  claim fails == has_bad_value(observations, name => fields.get(name))
+  claim if fails BadValue(bad) { is_first_bad(observations, name => fields.get(name), bad) }
 
   // Every field has a finding, which depends on that field's values alone.
   claim if succeeds { result.keys() == fields.keys() }
@@ -116,13 +100,7 @@ pub fn check(fields: Map<Text, Rule>, observations: [Observation]) -> Map<Text, 
     }
   }
 
-  for position, observation in observations {
-    for field, value in observation.values {
-      if refusal(fields.get(field), value) is some(reason) {
-        fail BadValue { position, field, reason }
-      }
-    }
-  }
+  refuse_bad_values(observations, name => fields.get(name))
 
   var findings = Map<Text, Finding>()
   for name, rule in fields {
@@ -138,22 +116,9 @@ pub fn check_with_margins(
   observations: [Observation],
 ) -> Map<Text, Finding> fails BadValue {
   claim terminates
-  claim fails == any observation in observations {
-    any name, value in observation.values { refusal(fields.get(name)?.rule, value) is not none }
-  }
-
+  claim fails == has_bad_value(observations, name => fields.get(name)?.rule)
   claim if fails BadValue(bad) {
-    bad.position < observations.size
-      and observations[bad.position].values.get(bad.field) is some(value)
-      and refusal(fields.get(bad.field)?.rule, value) == bad.reason
-  }
-
-  claim if fails BadValue(bad) {
-    every at, observation in observations {
-      every name, value in observation.values {
-        at >= bad.position or refusal(fields.get(name)?.rule, value) is none
-      }
-    }
+    is_first_bad(observations, name => fields.get(name)?.rule, bad)
   }
 
   claim if succeeds { result.keys() == fields.keys() }
@@ -163,7 +128,7 @@ pub fn check_with_margins(
     }
   }
 
-  refuse_bad_values(fields, observations)
+  refuse_bad_values(observations, name => fields.get(name)?.rule)
 
   var findings = Map<Text, Finding>()
   for name, field in fields {
@@ -184,7 +149,10 @@ pub fn check_with_confirmed(
   claim terminates
 
   // It refuses the same values, and any confirmations that a field would refuse by itself.
-  claim if fails BadValue(bad) { is_first_bad(fields, observations, bad) }
+  claim if fails BadValue(bad) {
+    is_first_bad(observations, name => fields.get(name)?.rule, bad)
+  }
+
   claim if fails BadConfirmation(bad) {
     positions = confirmed_in(confirmed, bad.field)
     match fields.get(bad.field) {
@@ -199,9 +167,8 @@ pub fn check_with_confirmed(
   }
 
   claim if succeeds {
-    (every each in confirmed { fields.has(each.field) }) and every observation in observations {
-      every name, value in observation.values { refusal(fields.get(name)?.rule, value) is none }
-    }
+    not has_bad_value(observations, name => fields.get(name)?.rule)
+      and every each in confirmed { fields.has(each.field) }
   }
 
   // Every field has a finding, which depends on that field's values and confirmations alone.
@@ -217,7 +184,7 @@ pub fn check_with_confirmed(
     }
   }
 
-  refuse_bad_values(fields, observations)
+  refuse_bad_values(observations, name => fields.get(name)?.rule)
   if confirmed.first_where(each => not fields.has(each.field)) is some(stray) {
     fail BadConfirmation { field: stray.field, reason: :no_reading(stray.position) }
   }
@@ -245,30 +212,37 @@ fn confirmed_in(confirmed: [Confirmation], field: Str) -> List<Size> {
   confirmed.filter(each => each.field == field).map(each => each.position)
 }
 
-fn refuse_bad_values(fields: Map<Text, Field>, observations: [Observation]) fails BadValue {
-  claim fails == any observation in observations {
-    any name, value in observation.values { refusal(fields.get(name)?.rule, value) is not none }
-  }
-
-  claim if fails BadValue(bad) { is_first_bad(fields, observations, bad) }
+fn refuse_bad_values(observations: [Observation], rule_of: pure fn(Str) -> Rule?) fails BadValue {
+  claim fails == has_bad_value(observations, rule_of)
+  claim if fails BadValue(bad) { is_first_bad(observations, rule_of, bad) }
 
   for position, observation in observations {
-    for name, value in observation.values {
-      if refusal(fields.get(name)?.rule, value) is some(reason) {
-        fail BadValue { position, field: name, reason }
+    for field, value in observation.values {
+      if refusal(rule_of(field), value) is some(reason) {
+        fail BadValue { position, field, reason }
       }
     }
   }
 }
 
+spec fn has_bad_value(observations: [Observation], rule_of: pure fn(Str) -> Rule?) -> Bool {
+  any observation in observations {
+    any name, value in observation.values { refusal(rule_of(name), value) is not none }
+  }
+}
+
 // The failure gives a true reason, for a value in the first observation that has a bad one.
-spec fn is_first_bad(fields: Map<Text, Field>, observations: [Observation], bad: BadValue) -> Bool {
+spec fn is_first_bad(
+  observations: [Observation],
+  rule_of: pure fn(Str) -> Rule?,
+  bad: BadValue,
+) -> Bool {
   bad.position < observations.size
     and observations[bad.position].values.get(bad.field) is some(value)
-    and refusal(fields.get(bad.field)?.rule, value) == bad.reason
+    and refusal(rule_of(bad.field), value) == bad.reason
     and every at, observation in observations {
       every name, other in observation.values {
-        at >= bad.position or refusal(fields.get(name)?.rule, other) is none
+        at >= bad.position or refusal(rule_of(name), other) is none
       }
     }
 }
