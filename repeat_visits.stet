@@ -1,18 +1,21 @@
 // Checks repeated observations of one subject against rules about how each field can change, and
-// finds the least trusted observations to set aside.
+// finds the least trusted observations to set aside. promises.stet defines the terms in these
+// calls' claims.
 
 pub module
 
 must not panic
 
+part promises
+
 import ./confirmations { best_of_what_is_left, is_true_of, rule_out }
 import ./expected { decides_alike, deciding, expected_at }
 import ./explanations { Explanations }
 import ./rules {
-  best_has_no_room, can_be_kept, has_no_room, clash, fits, is_ascending, is_best, is_best_keeping,
-  is_consistent, is_in_range, is_lower_in_clashes, keeps_lower,
+  best_has_no_room, clash, fits, has_no_room, is_ascending, is_best, is_best_keeping, is_consistent,
+  is_in_range, is_lower_in_clashes,
 }
-import ./ties { covers, find_ties, is_difference, is_real, marks, tied_marks }
+import ./ties { covers, find_ties, is_difference, marks, tied_marks }
 
 pub type Number = rules.Number
 pub type Trust = rules.Trust
@@ -225,28 +228,6 @@ fn refuse_bad_values(observations: [Observation], rule_of: pure fn(Str) -> Rule?
   }
 }
 
-spec fn has_bad_value(observations: [Observation], rule_of: pure fn(Str) -> Rule?) -> Bool {
-  any observation in observations {
-    any name, value in observation.values { refusal(rule_of(name), value) is not none }
-  }
-}
-
-// The failure gives a true reason, for a value in the first observation that has a bad one.
-spec fn is_first_bad(
-  observations: [Observation],
-  rule_of: pure fn(Str) -> Rule?,
-  bad: BadValue,
-) -> Bool {
-  bad.position < observations.size
-    and observations[bad.position].values.get(bad.field) is some(value)
-    and refusal(rule_of(bad.field), value) == bad.reason
-    and every at, observation in observations {
-      every name, other in observation.values {
-        at >= bad.position or refusal(rule_of(name), other) is none
-      }
-    }
-}
-
 fn refusal(rule: Rule?, value: Value) -> Reason? {
   claim match result {
     some(:no_rule) => rule is none
@@ -279,73 +260,13 @@ pub fn readings_of(observations: [Observation], field: Str) -> List<Reading> {
 // order. The margin is the field's, and applies to each reading that has none of its own.
 pub fn check_field(rule: Rule, readings: [Reading], margin: Margin = 0) -> Finding
     fails NotANumber {
-  spec judged = with_margin(readings, margin)
-
   claim terminates
   claim fails == readings.any(reading => not rule.accepts(reading.value))
-
-  // The failure names the first label, and a constant field never fails.
-  claim if fails NotANumber(bad) {
-    rule is not :constant
-      and readings.find_where(reading => reading.value is some(:label(_))) == bad.position
-  }
-
-  // What's kept can all be true, and nothing else that can has more trust.
-  claim if succeeds { is_best(rule, judged, result.kept) }
-
-  // In a tie, the lower values are kept.
-  claim if succeeds { keeps_lower(rule, judged, result.kept) }
-
-  // The missing readings are those with no value, and the suspects are all the rest.
-  claim if succeeds {
-    every at: Size {
-      result.missing.has(at) == (at < readings.size and readings[at].value is none)
-        and result.suspects.any(suspect => suspect.position == at)
-          == (at < readings.size and readings[at].value is not none and not result.kept.has(at))
-    }
-  }
-
-  // Each is listed once, and in order.
-  claim if succeeds {
-    is_ascending(result.missing) and is_ascending(result.suspects.map(suspect => suspect.position))
-  }
-
-  // A suspect's range has just the values that would have fitted, and its own isn't one of them. An
-  // age's range runs from the least to the greatest whole age that would have.
-  claim if succeeds {
-    every suspect in result.suspects { is_explained(rule, judged, result.kept, suspect) }
-  }
-
-  // Each tie is an equally good explanation, and wherever any such explanation differs from what's
-  // kept, a tie says so.
-  claim if succeeds {
-    every tie in result.ties { is_real(rule, judged, result.kept, tie) }
-  }
-
-  claim if succeeds {
-    every other: List<Size> {
-      if is_best(rule, judged, other) { covers(result.ties, result.kept, other) }
-    }
-  }
-
-  claim if succeeds {
-    every suspect in result.suspects {
-      suspect.is_tied == result.ties.any(tie => tie.suspects.has(suspect.position))
-        and suspect.is_tied == can_be_kept(rule, judged, suspect.position)
-    }
-  }
+  claim if fails NotANumber(bad) { is_first_label(rule, readings, bad) }
+  claim if succeeds { is_right(rule, with_margin(readings, margin), [], result) }
 
   refuse_labels(rule, readings)
-
-  // Readings are only copied if there's a margin to give them.
-  widened = if margin > 0 { give_margin(readings, margin) } else { List<Reading>() }
-  given: [Reading] = if margin > 0 { widened } else { readings }
-
-  explained = Explanations.new(rule, given)
-  kept = explained.best()
-  found_ties = find_ties(explained, kept)
-  proof best_has_no_room(rule, given, [], kept)
-  report(rule, given, kept, found_ties)
+  judge(rule, readings, [], margin) catch _ { never }
 }
 
 // The same as `check_field`, but the readings at the confirmed positions are kept, however much
@@ -364,13 +285,9 @@ pub fn check_field_with_confirmed(
       first >= readings.size or any second in confirmed { clash(rule, judged, first, second) }
     })
 
-  // The failure names the first label, or gives a true reason for refusing the confirmations.
-  claim if fails NotANumber(bad) {
-    rule is not :constant
-      and readings.find_where(reading => reading.value is some(:label(_))) == bad.position
-  }
-
+  claim if fails NotANumber(bad) { is_first_label(rule, readings, bad) }
   claim if fails CantConfirm(reason) { is_true_of(rule, judged, confirmed, reason) }
+  claim if succeeds { is_right(rule, judged, confirmed, result) }
 
   // Confirming nothing, or only missing readings, changes nothing.
   claim if succeeds
@@ -378,58 +295,43 @@ pub fn check_field_with_confirmed(
     result == check_field(rule, readings, margin)
   }
 
-  // The rest are the claims of `check_field`, among the explanations that keep what's confirmed.
-  claim if succeeds { is_best_keeping(rule, judged, confirmed, result.kept) }
-  claim if succeeds { is_accounted_for(readings, result) }
-  claim if succeeds {
-    every suspect in result.suspects { is_explained(rule, judged, result.kept, suspect) }
-  }
-
-  claim if succeeds {
-    every tie in result.ties {
-      tie.kept.size > 0 and tie.suspects.size > 0 and any rival: List<Size> {
-        is_best_keeping(rule, judged, confirmed, rival) and is_difference(tie, result.kept, rival)
-      }
-    }
-  }
-
-  claim if succeeds {
-    every other: List<Size> {
-      if is_best_keeping(rule, judged, confirmed, other) {
-        covers(result.ties, result.kept, other)
-          and is_lower_in_clashes(rule, judged, result.kept, other)
-      }
-    }
-  }
-
-  claim if succeeds {
-    every suspect in result.suspects {
-      suspect.is_tied == result.ties.any(tie => tie.suspects.has(suspect.position))
-        and suspect.is_tied == any best: List<Size> {
-          is_best_keeping(rule, judged, confirmed, best) and best.has(suspect.position)
-        }
-    }
-  }
-
   refuse_labels(rule, readings)
   if confirmed.first_where(at => at >= readings.size) is some(position) {
     fail CantConfirm.no_reading(position)
   }
 
-  present = confirmed.filter(at => readings[at].value is not none)
-  if present.is_empty() { return check_field(rule, readings, margin) }
+  judge(rule, readings, confirmed.filter(at => readings[at].value is not none), margin)
+}
 
-  given = if margin > 0 { give_margin(readings, margin) } else { copy readings }
+// Takes the steps that both calls for one field share, once their input is known to be fit.
+fn judge(rule: Rule, readings: [Reading], confirmed: [Size], margin: Margin) -> Finding
+    fails CantConfirm {
+  spec judged = with_margin(readings, margin)
+
+  proved require every reading in readings { rule.accepts(reading.value) }
+  proved require every at in confirmed { at < readings.size and readings[at].value is not none }
+  claim terminates
+  claim fails == any first in confirmed {
+    any second in confirmed { clash(rule, judged, first, second) }
+  }
+
+  claim if fails CantConfirm(reason) { is_true_of(rule, judged, confirmed, reason) }
+  claim if succeeds { is_right(rule, judged, confirmed, result) }
+
+  // Readings are only copied if there's a margin to give them, or a confirmation to rule some out.
+  widened = if margin > 0 { give_margin(readings, margin) } else { List<Reading>() }
+  given: [Reading] = if margin > 0 { widened } else { readings }
+  narrowed = if confirmed.is_empty() { List<Reading>() } else { rule_out(rule, given, confirmed) }
+  left: [Reading] = if confirmed.is_empty() { given } else { narrowed }
   prove given == judged
 
-  left = rule_out(rule, given, present)
   explained = Explanations.new(rule, left)
   kept = explained.best()
   found_ties = find_ties(explained, kept)
   prove every set: List<Size> {
     is_best(rule, left, set) == is_best_keeping(rule, judged, confirmed, set)
   } by {
-    best_of_what_is_left(rule, given, present, left, set)
+    best_of_what_is_left(rule, given, confirmed, left, set)
   }
 
   proof best_has_no_room(rule, given, confirmed, kept)
@@ -491,32 +393,4 @@ fn refuse_labels(rule: Rule, readings: [Reading]) fails NotANumber {
 
 fn give_margin(readings: [Reading], margin: Margin) -> List<Reading> {
   readings.map(reading => Reading { ..reading, margin: reading.margin else margin })
-}
-
-// The readings as they're judged, in a field that has this margin.
-pub spec fn with_margin(readings: [Reading], margin: Margin) -> [Reading] {
-  if margin == 0 { return readings }
-  readings.map(reading => Reading { ..reading, margin: reading.margin else margin })
-}
-
-// The missing readings are those with no value, and the suspects are all the rest that aren't kept.
-// Each is listed once, and in order.
-spec fn is_accounted_for(readings: [Reading], finding: Finding) -> Bool {
-  is_ascending(finding.missing)
-    and is_ascending(finding.suspects.map(suspect => suspect.position))
-    and every at: Size {
-      finding.missing.has(at) == (at < readings.size and readings[at].value is none)
-        and finding.suspects.any(suspect => suspect.position == at)
-          == (at < readings.size and readings[at].value is not none and not finding.kept.has(at))
-    }
-}
-
-spec fn is_explained(rule: Rule, readings: [Reading], kept: [Size], suspect: Suspect) -> Bool {
-  reading = readings.get(suspect.position) else return false
-  reading.value == suspect.value
-    and not fits(rule, readings, kept, reading)
-    and not suspect.expected.includes(suspect.value)
-    and every value: Value {
-      suspect.expected.includes(value) == is_in_range(rule, readings, kept, reading, value)
-    }
 }
