@@ -88,15 +88,16 @@ pub proof fn no_birth_explains_more(
   if check_field(age_in_years, readings, margin) returns finding
       and total_trust(judged, other) == total_trust(judged, finding.kept) {
     prove is_best(:age, judged, other)
-    if other.first_where(at => not finding.kept.has(at)) is some(rival) {
-      best_leaves_no_room(:age, judged, finding.kept, rival)
-      if finding.kept.first_where(at => not agree(:age, judged[at], judged[rival])) is some(clash) {
+    if other.first_where(at => not finding.kept.has(at)) is some(gained) {
+      best_leaves_no_room(:age, judged, finding.kept, gained)
+      if finding.kept.first_where(at => not agree(:age, judged[at], judged[gained]))
+          is some(clash) {
         // The two sets clash here, and the kept age is the lower, so its births are all later.
-        prove is_lower(:age, judged[clash], judged[rival])
+        prove is_lower(:age, judged[clash], judged[gained])
         prove every chosen: Birth {
           if explains(chosen, judged[clash]) { is_earlier(born, chosen) }
         } by {
-          lower_is_younger(chosen, judged[clash], born, judged[rival])
+          lower_is_younger(chosen, judged[clash], born, judged[gained])
         }
       }
     }

@@ -11,11 +11,12 @@ part promises
 import ./confirmations { best_of_what_is_left, is_true_of, rule_out }
 import ./expected { decides_alike, deciding, expected_at }
 import ./explanations { Explanations }
+import ./marks { marks }
 import ./rules {
   best_has_no_room, clash, fits, has_no_room, is_ascending, is_best, is_best_keeping, is_consistent,
   is_in_range, is_lower_in_clashes,
 }
-import ./ties { covers, find_ties, is_difference, marks, tied_marks }
+import ./ties { covers, find_ties, is_difference, tied_marks }
 
 pub type Number = rules.Number
 pub type Trust = rules.Trust

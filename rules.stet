@@ -219,11 +219,11 @@ pub spec fn is_lower_in_clashes(
   other: [Size],
 ) -> Bool {
   every at in kept {
-    every rival in other {
+    every other_at in other {
       at < readings.size
-        and rival < readings.size
-        and (agree(rule, readings[at], readings[rival])
-          or is_lower(rule, readings[at], readings[rival]))
+        and other_at < readings.size
+        and (agree(rule, readings[at], readings[other_at])
+          or is_lower(rule, readings[at], readings[other_at]))
     }
   }
 }

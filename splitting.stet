@@ -1,11 +1,11 @@
-// Splits a swap into parts that have nothing to do with each other, so that each is a tie.
+// Splits a swap into parts that have nothing to do with each other, so that each can be a tie.
 //
 // Where a swap's readings clash, the kept one's extent is below the suspect's. So every clash spans
 // some stretch of x, and the swap comes apart wherever none does.
 
 part of ties
 
-fn split_all(rule: Rule, readings: [Reading], kept: [Size], take swaps: List<Tie>) -> List<Tie> {
+fn split_all(rule: Rule, readings: [Reading], kept: [Size], take swaps: List<Swap>) -> List<Swap> {
   proved require every reading in readings { rule.accepts(reading.value) }
   proved require is_best(rule, readings, kept) and keeps_lower(rule, readings, kept)
   proved require are_swaps(rule, readings, kept, swaps)
@@ -18,9 +18,9 @@ fn split_all(rule: Rule, readings: [Reading], kept: [Size], take swaps: List<Tie
   if swaps.is_empty() or shape_of(rule) is :window(_) { return swaps }
 
   extents = extents_of(rule, readings)
-  var ties = List<Tie>()
+  var all_parts = List<Swap>()
   for swap in take swaps {
-    invariant are_swaps(rule, readings, kept, ties)
+    invariant are_swaps(rule, readings, kept, all_parts)
 
     spec whole = swap
     parts = split(extents, swap)
@@ -28,14 +28,14 @@ fn split_all(rule: Rule, readings: [Reading], kept: [Size], take swaps: List<Tie
       part_is_swap(rule, readings, extents, kept, whole, each)
     }
 
-    ties.append(parts)
+    all_parts.append(parts)
   }
 
-  ties
+  all_parts
 }
 
 // Each part has the readings from one cut up to the next.
-fn split(extents: [Extent?], swap: Tie) -> List<Tie> {
+fn split(extents: [Extent?], swap: Swap) -> List<Swap> {
   proved require have_extents(extents, swap.kept) and have_extents(extents, swap.suspects)
   claim every each in result { is_part(extents, swap, each) }
   claim every at in swap.suspects { names(result, at) }
@@ -45,7 +45,7 @@ fn split(extents: [Extent?], swap: Tie) -> List<Tie> {
   cuts = find_cuts(pasts, lows)
   kept = share_out(swap.kept, pasts, cuts)
   suspects = share_out(swap.suspects, lows, cuts)
-  parts = List.filled_by(kept.size, index => Tie { kept: kept[index], suspects: suspects[index] })
+  parts = List.filled_by(kept.size, index => Swap { kept: kept[index], suspects: suspects[index] })
   prove every index, at in swap.suspects { parts[part_at(cuts, lows[index])].suspects.has(at) }
   parts
 }

@@ -1,8 +1,16 @@
-// Finds the explanations that are as good as the chosen one, but blame different readings.
+// Finds the explanations that are as good as the chosen one, but blame different readings. It gets
+// from those to the ties in four steps:
+// - A *rival* is another best explanation, with all the readings that it keeps.
+// - A *swap* is just what differs: the kept readings that a rival blames, and the suspects that it
+//   keeps in their place. One rival may settle many unrelated disputes at once.
+// - A *part* is a piece of a swap that clashes with none of the rest, so it's a swap by itself.
+// - A *tie* is a part that the user is told of, which it is if it names a suspect that no tie
+//   before it does.
 
 part splitting, proofs/splitting, proofs/ties
 
 import ./explanations { Explanations }
+import ./marks { mark, marks, unmark }
 import ./placement { Extent, are_extents, extents_of, shape_of }
 import ./rules {
   Reading, Rule, agree, agreement_is_mutual, best_leaves_no_room, is_ascending, is_best,
@@ -13,6 +21,9 @@ import ./search/stairs { Spot, is_below, is_covered, stairs_over }
 // Blaming these kept readings, and keeping these suspects instead, explains the field just as well.
 // Both are positions, in ascending order.
 pub data Tie { kept: List<Size>, suspects: List<Size> }
+
+// A swap or a part, which may yet be split or left out.
+type Swap = Tie
 
 // There can be exponentially many best explanations, so this doesn't list them all. It gives enough
 // ties to name every reading that they disagree about.
@@ -27,11 +38,11 @@ pub fn find_ties(explanations: Explanations, kept: [Size]) -> List<Tie> {
     if is_best(rule, readings, other) { covers(result, kept, other) }
   }
 
-  // Each rival keeps some suspects that none has yet, and may settle many unrelated ties at once.
+  // Each rival keeps some suspects that none has yet.
   size = explanations.readings.size
   is_kept = marks(kept, size)
   contenders = explanations.contenders()
-  var is_wanted = marks(contenders.filter(at => not is_kept[at]), size), swaps = List<Tie>()
+  var is_wanted = marks(contenders.filter(at => not is_kept[at]), size), swaps = List<Swap>()
   while explanations.best_with_any(is_wanted) is some(rival) {
     invariant every at in contenders { is_kept[at] or is_wanted[at] or names(swaps, at) }
     decreases is_wanted.count(is_so => is_so)
@@ -57,49 +68,49 @@ pub fn find_ties(explanations: Explanations, kept: [Size]) -> List<Tie> {
   ties
 }
 
-// Puts the ties with the most suspects first, and then those whose suspects come first in the
-// order. One is left out if those before it have all its suspects.
-fn largest_first(take ties: List<Tie>, order: [Size], size: Size) -> List<Tie> {
+// Lists the parts as ties: those with the most suspects first, and then those whose suspects come
+// first in the order. One is left out if those before it have all its suspects.
+fn largest_first(take parts: List<Swap>, order: [Size], size: Size) -> List<Tie> {
   proved require every at in order { at < size }
-  proved require every tie in ties {
-    every at in tie.suspects { at < size }
+  proved require every part in parts {
+    every at in part.suspects { at < size }
   }
 
-  claim every tie in result { tie.suspects.size > 0 and (old ties).has(tie) }
+  claim every tie in result { tie.suspects.size > 0 and (old parts).has(tie) }
   claim every at: Size {
-    if names(old ties, at) { names(result, at) }
+    if names(old parts, at) { names(result, at) }
   }
 
   var ranks = List.filled(size, 0)
   for rank, at in order { ranks[at] = rank }
-  ties.sort_by(tie => (0 - tie.suspects.size, tie.suspects.map(at => ranks[at]).min() else 0))
+  parts.sort_by(part => (0 - part.suspects.size, part.suspects.map(at => ranks[at]).min() else 0))
 
-  var listed = List<Tie>(), is_named = List.filled(size, false)
-  spec sorted = ties
-  for done, tie in take ties {
+  var ties = List<Tie>(), is_named = List.filled(size, false)
+  spec sorted = parts
+  for done, part in take parts {
     invariant is_named.size == size and every at: Size {
-      if at < size and is_named[at] { names(listed, at) }
+      if at < size and is_named[at] { names(ties, at) }
     }
 
     invariant every i in 0..done {
       every at in sorted[i].suspects { is_named[at] }
     }
 
-    if tie.suspects.all(at => is_named[at]) { continue }
-    mark(edit is_named, tie.suspects)
-    listed.push(tie)
+    if part.suspects.all(at => is_named[at]) { continue }
+    mark(edit is_named, part.suspects)
+    ties.push(part)
   }
 
-  listed
+  ties
 }
 
-fn difference(kept: [Size], is_kept: [Bool], rival: [Size]) -> Tie {
+fn difference(kept: [Size], is_kept: [Bool], rival: [Size]) -> Swap {
   proved require every at in 0..is_kept.size { is_kept[at] == kept.has(at) }
   proved require every at in kept + rival { at < is_kept.size }
   claim is_difference(result, kept, rival)
 
   is_in_rival = marks(rival, is_kept.size)
-  Tie {
+  Swap {
     kept: kept.filter(at => not is_in_rival[at]),
     suspects: rival.filter(at => not is_kept[at]),
   }
@@ -117,40 +128,6 @@ pub fn tied_marks(ties: [Tie], size: Size) -> List<Bool> {
   var is_tied = List.filled(size, false)
   for tie in ties { mark(edit is_tied, tie.suspects) }
   is_tied
-}
-
-// For each position below size, whether it's one of these.
-pub fn marks(positions: [Size], size: Size) -> List<Bool> {
-  proved require every at in positions { at < size }
-  claim result.size == size and every at in 0..size { result[at] == positions.has(at) }
-
-  var is_marked = List.filled(size, false)
-  mark(edit is_marked, positions)
-  is_marked
-}
-
-fn mark(edit is_marked: List<Bool>, positions: [Size]) {
-  proved require every at in positions { at < is_marked.size }
-  claim is_marked.size == old is_marked.size
-  claim every at in 0..is_marked.size {
-    is_marked[at] == ((old is_marked)[at] or positions.has(at))
-  }
-
-  for at in positions { is_marked[at] = true }
-}
-
-fn unmark(edit is_marked: List<Bool>, positions: [Size]) {
-  proved require every at in positions { at < is_marked.size }
-  claim is_marked.size == old is_marked.size
-  claim every at in 0..is_marked.size {
-    is_marked[at] == ((old is_marked)[at] and not positions.has(at))
-  }
-
-  claim if any at in positions { (old is_marked)[at] } {
-    is_marked.count(is_so => is_so) < (old is_marked).count(is_so => is_so)
-  }
-
-  for at in positions { is_marked[at] = false }
 }
 
 // The tie is what sets some other best explanation apart from the one that's kept.

@@ -40,14 +40,14 @@ spec fn is_share(
 }
 
 // The part has some of the swap's readings, and both sides of each clash or neither.
-spec fn is_part(extents: [Extent?], swap: Tie, piece: Tie) -> Bool {
-  is_ascending(piece.kept)
-    and is_ascending(piece.suspects)
-    and (every at in piece.kept { swap.kept.has(at) })
-    and (every at in piece.suspects { swap.suspects.has(at) })
+spec fn is_part(extents: [Extent?], swap: Swap, part: Swap) -> Bool {
+  is_ascending(part.kept)
+    and is_ascending(part.suspects)
+    and (every at in part.kept { swap.kept.has(at) })
+    and (every at in part.suspects { swap.suspects.has(at) })
     and every lost in swap.kept {
       every gained in swap.suspects {
-        if is_under(extents, lost, gained) { piece.kept.has(lost) == piece.suspects.has(gained) }
+        if is_under(extents, lost, gained) { part.kept.has(lost) == part.suspects.has(gained) }
       }
     }
 }
@@ -59,32 +59,31 @@ spec fn is_under(extents: [Extent?], first: Size, second: Size) -> Bool {
 }
 
 // The positions before the end, going by the first set for those in the part, and else the second.
-spec fn mixed(piece: Tie, inside: [Size], outside: [Size], end: Size) -> [Size] {
+spec fn mixed(part: Swap, inside: [Size], outside: [Size], end: Size) -> [Size] {
   claim is_ascending(result) and result.size <= end and every at in result { at < end }
   claim every at: Size {
-    result.has(at) == (at < end and is_mixed_in(piece, inside, outside, at))
+    result.has(at) == (at < end and is_mixed_in(part, inside, outside, at))
   }
 
   decreases end
 
   if end == 0 { return [] }
-  before = mixed(piece, inside, outside, end - 1)
-  if is_mixed_in(piece, inside, outside, end - 1) { before + [end - 1] } else { before }
+  before = mixed(part, inside, outside, end - 1)
+  if is_mixed_in(part, inside, outside, end - 1) { before + [end - 1] } else { before }
 }
 
-spec fn is_mixed_in(piece: Tie, inside: [Size], outside: [Size], at: Size) -> Bool {
-  if piece.kept.has(at) or piece.suspects.has(at) { inside.has(at) } else { outside.has(at) }
+spec fn is_mixed_in(part: Swap, inside: [Size], outside: [Size], at: Size) -> Bool {
+  if part.kept.has(at) or part.suspects.has(at) { inside.has(at) } else { outside.has(at) }
 }
 
 // Two sets that trade a part have as much trust between them as before.
-proof fn trading_keeps_trust(readings: [Reading], piece: Tie, a: [Size], b: [Size], end: Size) {
-  claim total_trust(readings, mixed(piece, a, b, end))
-      + total_trust(readings, mixed(piece, b, a, end))
-    == total_trust(readings, mixed(piece, a, a, end))
-      + total_trust(readings, mixed(piece, b, b, end))
+proof fn trading_keeps_trust(readings: [Reading], part: Swap, a: [Size], b: [Size], end: Size) {
+  claim total_trust(readings, mixed(part, a, b, end))
+      + total_trust(readings, mixed(part, b, a, end))
+    == total_trust(readings, mixed(part, a, a, end)) + total_trust(readings, mixed(part, b, b, end))
   decreases end
 
-  if end > 0 { trading_keeps_trust(readings, piece, a, b, end - 1) }
+  if end > 0 { trading_keeps_trust(readings, part, a, b, end - 1) }
 }
 
 proof fn same_positions(a: [Size], b: [Size]) {
@@ -98,17 +97,17 @@ proof fn part_is_swap(
   readings: [Reading],
   extents: [Extent?],
   kept: List<Size>,
-  swap: Tie,
-  piece: Tie,
+  swap: Swap,
+  part: Swap,
 ) {
   require readings.size <= Size.max_items() and are_extents(rule, readings, extents)
   require is_best(rule, readings, kept) and keeps_lower(rule, readings, kept)
-  require is_swap(rule, readings, kept, swap) and is_part(extents, swap, piece)
-  claim is_swap(rule, readings, kept, piece)
+  require is_swap(rule, readings, kept, swap) and is_part(extents, swap, part)
+  claim is_swap(rule, readings, kept, part)
 
   prove every rival: List<Size> {
     if is_best(rule, readings, rival) and is_difference(swap, kept, rival) {
-      is_swap(rule, readings, kept, piece)
+      is_swap(rule, readings, kept, part)
     }
   } by {
     // The kept side of a clash is the lower, so these are all the clashes that a cut could cross.
@@ -121,51 +120,51 @@ proof fn part_is_swap(
       agreement_is_mutual(rule, readings[lost], readings[gained])
     }
 
-    trade_is_best(rule, readings, piece, kept, rival)
-    trade_is_difference(piece, kept, rival, readings.size)
+    trade_is_best(rule, readings, part, kept, rival)
+    trade_is_difference(part, kept, rival, readings.size)
   }
 }
 
 // Nothing in the part clashes with anything outside it.
-spec fn can_trade(rule: Rule, readings: [Reading], piece: Tie, a: [Size], b: [Size]) -> Bool {
+spec fn can_trade(rule: Rule, readings: [Reading], part: Swap, a: [Size], b: [Size]) -> Bool {
   every first in a {
     every second in b {
       first < readings.size
         and second < readings.size
         and (agree(rule, readings[first], readings[second])
-          or (piece.kept.has(first) or piece.suspects.has(first))
-            == (piece.kept.has(second) or piece.suspects.has(second)))
+          or (part.kept.has(first) or part.suspects.has(first))
+            == (part.kept.has(second) or part.suspects.has(second)))
     }
   }
 }
 
 // Both sets can still be true after the trade. Neither can have gained trust, so neither has lost.
-proof fn trade_is_best(rule: Rule, readings: [Reading], piece: Tie, kept: [Size], rival: [Size]) {
+proof fn trade_is_best(rule: Rule, readings: [Reading], part: Swap, kept: [Size], rival: [Size]) {
   spec size = readings.size
 
-  require size <= Size.max_items() and can_trade(rule, readings, piece, kept, rival)
+  require size <= Size.max_items() and can_trade(rule, readings, part, kept, rival)
   require is_best(rule, readings, kept) and is_best(rule, readings, rival)
   require kept.size <= Size.max_items() and rival.size <= Size.max_items()
 
-  claim is_best(rule, readings, mixed(piece, rival, kept, size))
+  claim is_best(rule, readings, mixed(part, rival, kept, size))
 
-  trading_keeps_trust(readings, piece, kept, rival, size)
-  same_positions(mixed(piece, kept, kept, size), kept)
-  same_positions(mixed(piece, rival, rival, size), rival)
-  prove is_consistent(rule, readings, mixed(piece, rival, kept, size))
-  prove is_consistent(rule, readings, mixed(piece, kept, rival, size))
+  trading_keeps_trust(readings, part, kept, rival, size)
+  same_positions(mixed(part, kept, kept, size), kept)
+  same_positions(mixed(part, rival, rival, size), rival)
+  prove is_consistent(rule, readings, mixed(part, rival, kept, size))
+  prove is_consistent(rule, readings, mixed(part, kept, rival, size))
 }
 
-proof fn trade_is_difference(piece: Tie, kept: [Size], rival: [Size], size: Size) {
-  spec traded = mixed(piece, rival, kept, size)
+proof fn trade_is_difference(part: Swap, kept: [Size], rival: [Size], size: Size) {
+  spec traded = mixed(part, rival, kept, size)
 
-  require is_ascending(kept) and is_ascending(piece.kept) and is_ascending(piece.suspects)
+  require is_ascending(kept) and is_ascending(part.kept) and is_ascending(part.suspects)
   require every at in kept + rival { at < size }
-  require every at in piece.kept { kept.has(at) and not rival.has(at) }
-  require every at in piece.suspects { rival.has(at) and not kept.has(at) }
+  require every at in part.kept { kept.has(at) and not rival.has(at) }
+  require every at in part.suspects { rival.has(at) and not kept.has(at) }
 
-  claim is_difference(piece, kept, traded)
+  claim is_difference(part, kept, traded)
 
-  same_positions(piece.kept, kept.filter(at => not traded.has(at)))
-  same_positions(piece.suspects, traded.filter(at => not kept.has(at)))
+  same_positions(part.kept, kept.filter(at => not traded.has(at)))
+  same_positions(part.suspects, traded.filter(at => not kept.has(at)))
 }

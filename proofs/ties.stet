@@ -3,23 +3,23 @@
 part of ties
 
 // A swap sets some best explanation apart from the one that's kept, unless it's empty.
-spec fn is_swap(rule: Rule, readings: [Reading], kept: [Size], swap: Tie) -> Bool {
+spec fn is_swap(rule: Rule, readings: [Reading], kept: [Size], swap: Swap) -> Bool {
   any rival: List<Size> {
     is_best(rule, readings, rival) and is_difference(swap, kept, rival)
   }
 }
 
-spec fn are_swaps(rule: Rule, readings: [Reading], kept: [Size], swaps: [Tie]) -> Bool {
+spec fn are_swaps(rule: Rule, readings: [Reading], kept: [Size], swaps: [Swap]) -> Bool {
   every swap in swaps {
     is_swap(rule, readings, kept, swap) and every at in swap.suspects { at < readings.size }
   }
 }
 
-spec fn names(ties: [Tie], at: Size) -> Bool {
-  any tie in ties { tie.suspects.has(at) }
+spec fn names(swaps: [Swap], at: Size) -> Bool {
+  any swap in swaps { swap.suspects.has(at) }
 }
 
-proof fn swap_is_real(rule: Rule, readings: [Reading], kept: [Size], swap: Tie) {
+proof fn swap_is_real(rule: Rule, readings: [Reading], kept: [Size], swap: Swap) {
   require is_best(rule, readings, kept) and readings.size <= Size.max_items()
   require is_swap(rule, readings, kept, swap) and swap.suspects.size > 0
   claim is_real(rule, readings, kept, swap)

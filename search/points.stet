@@ -54,8 +54,8 @@ pub spec fn is_lowest(shape: Shape, points: [Point], picks: [Size]) -> Bool {
 }
 
 pub spec fn has_no_earlier_clash(shape: Shape, points: [Point], other: [Size], pick: Size) -> Bool {
-  pick < points.size and every rival in other {
-    rival >= pick or can_follow(shape, points[rival], points[pick])
+  pick < points.size and every other_pick in other {
+    other_pick >= pick or can_follow(shape, points[other_pick], points[pick])
   }
 }
 

@@ -139,8 +139,10 @@ proof fn lighter_points_cannot_clash(
   require are_links(points, links) and has_shape(:chain, points, other) and pick < points.size
   require from <= other.size <= Size.max_items()
   require every link in links { link.total <= weight(points, other) }
-  require every rival in other {
-    if rival < pick and points[rival].y > points[pick].y { links[rival].total < links[pick].total }
+  require every other_pick in other {
+    if other_pick < pick and points[other_pick].y > points[pick].y {
+      links[other_pick].total < links[pick].total
+    }
   }
 
   claim every at in from..other.size { other[at] >= pick or points[other[at]].y <= points[pick].y }
