@@ -7,10 +7,11 @@
 
 part proofs/crossings
 
+import ./explanations { are_contending, is_best_with_any }
 import ./placement { Extent, are_extents, extents_of }
 import ./rules {
-  Reading, Rule, is_ascending, is_best, is_best_with_any, is_consistent, is_lower_in_clashes,
-  keeps_lower, total_trust,
+  Reading, Rule, is_ascending, is_best, is_consistent, is_lower_in_clashes, keeps_lower,
+  total_trust,
 }
 import ./search/stairs {
   Spot, Stairs, Stake, best_stairs, covers, covers_all, loses_none, is_before, is_below,
@@ -19,6 +20,12 @@ import ./search/stairs {
 
 // One end of a reading's extent.
 data End { spot: Spot, position: Size, is_low: Bool }
+
+// A suspect that a best explanation may keep. They're ordered by their extents, and then by
+// position.
+data Contender { extent: Extent, position: Size }
+
+Contender is Ordered
 
 // What a reading stakes. It's its trust, but with room below the last digit for a bonus.
 type Weight = i128 where 0 < it <= 1 << 121
@@ -36,6 +43,7 @@ pub type Crossings {
 }
   claim is_best(@rule, @readings, @best) and keeps_lower(@rule, @readings, @best)
   claim are_extents(@rule, @readings, @extents) and are_ends(@extents, @ends)
+  claim are_crossed(@extents, @stairs.steps, @best, @extents.size)
   claim is_descending(@stairs.steps) and every other: List<Size> {
     if is_best(@rule, @readings, other) { bounds(@stairs, @extents, @best, other) }
   }
@@ -62,35 +70,34 @@ pub fn Crossings.new(rule: Rule, readings: [Reading]) -> Crossings {
   Crossings { rule, readings, best, extents, ends, stairs }
 }
 
-// The positions of the suspects that a best explanation may keep, from the lowest extent up. Most
-// are below every best staircase, or plainly above, which saves another search.
+// Most suspects are below every best staircase, or plainly above, which saves another search.
+// What's kept is left out along with the first kind, since the chosen staircase covers its low ends
+// too.
 pub fn Crossings.contenders(self) -> List<Size> {
-  claim every at in result { at < @readings.size }
-  claim every other: List<Size> {
-    if is_best(@rule, @readings, other) {
-      every at in other { @best.has(at) or result.has(at) }
-    }
-  }
+  claim are_contending(@rule, @readings, @best, result)
 
-  var placed = List<(i128, i128, i128, i128, Size)>()
+  var contenders = List<Contender>()
   for position, found in @extents {
-    invariant every each in placed { each.4 < @readings.size }
+    invariant every each in contenders {
+      each.position < @readings.size and not @best.has(each.position)
+    }
+
     invariant every at in 0..position {
-      placed.any(each => each.4 == at)
+      contenders.any(each => each.position == at)
         or if @extents[at] is some(extent) {
           covers(@stairs.steps, extent.low)
             or @stairs.avoided.any(loss => is_below(loss.spot, extent.low))
         }
     }
 
-    Extent { low, past } = found else continue
-    if is_covered(@stairs.steps, low) { continue }
-    if @stairs.avoided.any(loss => is_below(loss.spot, low)) { continue }
-    placed.push((low.x, low.y, past.x, past.y, position))
+    extent = found else continue
+    if is_covered(@stairs.steps, extent.low) { continue }
+    if @stairs.avoided.any(loss => is_below(loss.spot, extent.low)) { continue }
+    contenders.push(Contender { extent, position })
   }
 
-  placed.sort()
-  placed.map(each => each.4)
+  contenders.sort()
+  contenders.map(each => each.position)
 }
 
 // Returns the lowest of the best explanations that keep the most wanted readings, if any keeps one.

@@ -9,6 +9,8 @@ part of placement
 // low is the least that the true value could be, and past is just above the most.
 pub data Extent { low: Spot, past: Spot }
 
+pub Extent is Ordered
+
 // This is above any number and its margin.
 const first_label: i128 = 1 << 65
 

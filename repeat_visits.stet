@@ -328,7 +328,7 @@ fn judge(rule: Rule, readings: [Reading], confirmed: [Size], margin: Margin) -> 
 
   explained = Explanations.new(rule, left)
   kept = explained.best()
-  found_ties = find_ties(explained, kept)
+  found_ties = find_ties(explained)
   prove every set: List<Size> {
     is_best(rule, left, set) == is_best_keeping(rule, judged, confirmed, set)
   } by {

@@ -156,23 +156,6 @@ pub spec fn can_be_kept(rule: Rule, readings: [Reading], at: Size) -> Bool {
   any best: List<Size> { is_best(rule, readings, best) and best.has(at) }
 }
 
-// The answer is a best set that keeps a wanted reading, or it's none and there's no such set.
-pub spec fn is_best_with_any(
-  rule: Rule,
-  readings: [Reading],
-  is_wanted: [Bool],
-  answer: List<Size>?,
-) -> Bool {
-  match answer {
-    some(kept) => is_best(rule, readings, kept) and any at in kept { is_wanted.get(at) == true }
-    none => every other: List<Size> {
-      if is_best(rule, readings, other) {
-        every at in other { is_wanted.get(at) != true }
-      }
-    }
-  }
-}
-
 // Whether these positions include each confirmed reading that has a value.
 pub spec fn keeps_confirmed(readings: [Reading], confirmed: [Size], positions: [Size]) -> Bool {
   every at in confirmed {

@@ -27,24 +27,26 @@ type Swap = Tie
 
 // There can be exponentially many best explanations, so this doesn't list them all. It gives enough
 // ties to name every reading that they disagree about.
-pub fn find_ties(explanations: Explanations, kept: [Size]) -> List<Tie> {
+pub fn find_ties(explanations: Explanations) -> List<Tie> {
   spec rule = explanations.rule
   spec readings = explanations.readings
+  spec best = explanations.best()
 
-  proved require kept == explanations.best()
-  proved require is_best(rule, readings, kept) and keeps_lower(rule, readings, kept)
-  claim every tie in result { is_real(rule, readings, kept, tie) }
+  claim every tie in result { is_real(rule, readings, best, tie) }
   claim every other: List<Size> {
-    if is_best(rule, readings, other) { covers(result, kept, other) }
+    if is_best(rule, readings, other) { covers(result, best, other) }
   }
 
+  contenders = explanations.contenders()
+  if contenders.is_empty() { return [] }
+
   // Each rival keeps some suspects that none has yet.
+  kept = explanations.best()
   size = explanations.readings.size
   is_kept = marks(kept, size)
-  contenders = explanations.contenders()
-  var is_wanted = marks(contenders.filter(at => not is_kept[at]), size), swaps = List<Swap>()
+  var is_wanted = marks(contenders, size), swaps = List<Swap>()
   while explanations.best_with_any(is_wanted) is some(rival) {
-    invariant every at in contenders { is_kept[at] or is_wanted[at] or names(swaps, at) }
+    invariant every at in contenders { is_wanted[at] or names(swaps, at) }
     decreases is_wanted.count(is_so => is_so)
 
     unmark(edit is_wanted, rival)

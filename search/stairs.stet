@@ -9,6 +9,9 @@ part losses, proofs/stairs
 
 pub data Spot { x: i128, y: i128 }
 
+// This sorts by x and then by y. It isn't `is_below`, which asks for both.
+pub Spot is Ordered
+
 // The worth of a loss is negative.
 pub data Stake { spot: Spot, worth: i128 } where worth > i128.min_value()
 

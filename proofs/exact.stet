@@ -1,6 +1,6 @@
 // A set of points and the readings that they stand for are equally consistent, and equally trusted.
 
-part of explanations
+part of exact
 
 // From points to readings.
 proof fn same_set(
