@@ -89,33 +89,69 @@ fn Chains.is_contender(self, pick: Size) -> Bool {
   @links[pick].total + onward >= @links[@last else never].total
 }
 
-// Returns a heaviest chain that has a wanted point, if there is one. It's the lowest that's nowhere
-// below one. So a caller peels them off from the top, and covers them with as few chains as it can.
+// Returns a heaviest chain that has a wanted point, if there is one.
+//
+// A caller asks again for the wanted points that are left, and each answer is a swap, so they
+// should be few. When two points clash, call the later one higher. The answer is the lowest
+// heaviest chain that passes below no wanted contender. So it misses one only if that's *shut out*:
+// every heaviest chain through some other wanted point passes above it. The caller thus peels them
+// off in layers from the top, and each point is shut out by one in the layer before. Following
+// those back gives a point from every layer, no two of which are in one heaviest chain, so fewer
+// chains can't do.
 pub fn Chains.heaviest_with_any(self, is_wanted: [Bool]) -> List<Size>? {
   claim is_heaviest_with_any(:chain, @points, is_wanted, result)
 
-  // This follows the lowest way onward from each wanted point, and notes where it came from. The
-  // way that ends highest starts at the last wanted point of the chain.
-  size = @points.size
-  var sources = List<Size?>.filled(size, none), last_wanted: Size? = none
-  for at, point in @points {
-    invariant sources.size == size and every found in sources { @can_start(is_wanted, found) }
-    invariant @can_start(is_wanted, last_wanted)
-    invariant last_wanted is not none or every i in 0..at { not @can_start(is_wanted, i) }
-
-    if is_marked(is_wanted, point) and @is_contender(at) { sources[at] = at }
-    source = sources[at] else continue
-    last_wanted = source
-    if @mirrored_links[size - 1 - at].previous is some(image) { sources[size - 1 - image] = source }
-  }
-
   proof only_contenders_are_heaviest(self)
-  pick = try last_wanted
-  before = chain_to(@points, @links, pick, sources)
-  images = chain_to(@mirrored, @mirrored_links, size - 1 - pick)
+  Trails { is_on_trail, last_wanted } = try @trails_from(is_wanted)
+
+  // Up to that point, the chain keeps to the trails, which lift it just enough to reach each wanted
+  // point. From there on there's none to reach, so it takes the lowest way.
+  size = @points.size
+  before = chain_by_way_of(@points, @links, last_wanted, is_on_trail)
+  images = chain_to(@mirrored, @mirrored_links, size - 1 - last_wanted)
   after = mirror(images, size)
   proof mirror_is_chain(@mirrored, @points, images, after)
   before + after[1..]
+}
+
+// A trail is the lowest way onward from a wanted contender to the end of a heaviest chain.
+// last_wanted is the last wanted point on the trail that ends highest.
+data Trails { is_on_trail: List<Bool>, last_wanted: Size }
+
+// Returns none if no contender is wanted.
+fn Chains.trails_from(self, is_wanted: [Bool]) -> Trails? {
+  claim match result {
+    some(trails) =>
+      trails.is_on_trail.size == @points.size and @can_start(is_wanted, trails.last_wanted)
+    none => every at in 0..@points.size { not @can_start(is_wanted, at) }
+  }
+
+  // For each point on a trail, starts has the last wanted point that leads to it.
+  size = @points.size
+  var is_on_trail = List.filled(size, false), starts = List<Size>.filled(size, 0)
+  var last_wanted: Size? = none
+  for at, point in @points {
+    invariant is_on_trail.size == size and starts.size == size and every i in 0..size {
+      if is_on_trail[i] { @can_start(is_wanted, starts[i]) }
+    }
+
+    invariant match last_wanted {
+      some(start) => @can_start(is_wanted, start)
+      none => every i in 0..at { not @can_start(is_wanted, i) }
+    }
+
+    is_start = is_marked(is_wanted, point) and @is_contender(at)
+    if not is_start and not is_on_trail[at] { continue }
+    start = if is_start { at } else { starts[at] }
+    is_on_trail[at] = true
+    last_wanted = start
+    if @mirrored_links[size - 1 - at].previous is some(image) {
+      is_on_trail[size - 1 - image] = true
+      starts[size - 1 - image] = start
+    }
+  }
+
+  Trails { is_on_trail, last_wanted: try last_wanted }
 }
 
 fn mirror(picks: [Size], size: Size) -> List<Size> {
@@ -192,44 +228,53 @@ fn start_of_lighter(links: [Link], lighter_from: [Size], total: i128) -> Size {
   start
 }
 
-// A heaviest chain that ends at this point. It follows the links, except where it can go by way of
-// a later point that has a source, and lose no weight.
-fn chain_to(points: [Point], links: [Link], last: Size, sources: [Size?] = []) -> List<Size> {
+// The heaviest chain that ends at this point and follows the links.
+fn chain_to(points: [Point], links: [Link], last: Size) -> List<Size> {
   proved require are_links(points, links) and last < points.size
-  claim has_shape(:chain, points, result) and result.last() == last
-  claim weight(points, result) == links[last].total
-  claim if sources.is_empty() {
-    every i in 1..result.size { links[result[i]].previous == result[i - 1] }
-  }
-
+  claim is_heaviest_to(points, links, last, result)
+  claim every i in 1..result.size { links[result[i]].previous == result[i - 1] }
   claim terminates
 
   var picks: List<Size> = [last], at = last
   while links[at].previous is some(linked) {
-    invariant at < points.size and picks.last() == at and picks[0] == last
-    invariant has_shape(:chain, points, picks.reversed())
-    invariant weight(points, picks) + links[at].total - points[at].trust == links[last].total
-    invariant if sources.is_empty() {
-      every i in 1..picks.size { links[picks[i - 1]].previous == picks[i] }
-    }
-
+    invariant leads_back(points, links, last, picks, at)
+    invariant every i in 1..picks.size { links[picks[i - 1]].previous == picks[i] }
     decreases at
 
-    at = step_back(points, links, sources, at, linked)
+    at = linked
     picks.push(at)
   }
 
   picks.reversed()
 }
 
-// The last point with a source that can stand in for the linked one, or else that one.
-fn step_back(points: [Point], links: [Link], sources: [Size?], at: Size, linked: Size) -> Size {
-  proved require linked < at < points.size == links.size and points[linked].y <= points[at].y
+// A chain that ends at this point and is just as heavy, but goes by way of the preferred points.
+fn chain_by_way_of(points: [Point], links: [Link], last: Size, is_preferred: [Bool]) -> List<Size> {
+  proved require are_links(points, links) and last < points.size == is_preferred.size
+  claim is_heaviest_to(points, links, last, result)
+  claim terminates
+
+  var picks: List<Size> = [last], at = last
+  while links[at].previous is some(linked) {
+    invariant leads_back(points, links, last, picks, at)
+    decreases at
+
+    at = step_back(points, links, is_preferred, at, linked)
+    picks.push(at)
+  }
+
+  picks.reversed()
+}
+
+// The last preferred point that can stand in for the linked one, or else that one.
+fn step_back(points: [Point], links: [Link], is_preferred: [Bool], at: Size, linked: Size) -> Size {
+  proved require linked < at < points.size == links.size
+  proved require is_preferred.size == points.size and points[linked].y <= points[at].y
   claim result < at and points[result].y <= points[at].y
-  claim links[result].total == links[linked].total and (result == linked or not sources.is_empty())
+  claim links[result].total == links[linked].total
 
   for other in reverse linked..at {
-    if sources.get(other) is some(some(_))
+    if is_preferred[other]
         and links[other].total == links[linked].total
         and points[other].y <= points[at].y {
       return other

@@ -51,3 +51,33 @@ test "of wanted points that clash, the chain has the highest" {
   chains = chains_of([(3, 1), (2, 1), (1, 1), (6, 1), (5, 1), (4, 1)])
   expect chains.heaviest_with([1, 2, 4]) == [2, 4] and chains.heaviest_with([1, 4, 5]) == [1, 5]
 }
+
+type Height = Int where 0 <= it <= 5
+type Light = Int where 1 <= it <= 2
+type Drawn = List<(Height, Light)> where it.size <= 8
+
+fn subsets_of(picks: [Size]) -> List<List<Size>> {
+  var subsets: List<List<Size>> = [[]]
+  for pick in picks { subsets.append(subsets.map(subset => subset + [pick])) }
+  subsets
+}
+
+// If no heaviest chain has two of some points, it takes a chain for each, so no fewer would do.
+test "asking again for the points that are left covers them with the fewest chains" (drawn: Drawn) {
+  chains = chains_of(drawn.map(((y, trust)) => (Int(y), Weight(trust))))
+  rising = subsets_of(List.filled_by(drawn.size, at => at))
+    .filter(picks => picks.map(pick => drawn[pick].0).is_sorted())
+  most = rising.map(picks => picks.sum(pick => Int(drawn[pick].1))).max()
+  heaviest = rising.filter(picks => picks.sum(pick => Int(drawn[pick].1)) == most)
+  var wanted = chains.contenders().filter(pick => not chains.heaviest().has(pick))
+  apart = subsets_of(wanted)
+    .filter(picks => heaviest.all(chain => picks.count(pick => chain.has(pick)) <= 1))
+
+  var count = 0
+  while chains.heaviest_with(wanted) is some(chain) {
+    wanted.retain(pick => not chain.has(pick))
+    count += 1
+  }
+
+  expect wanted.is_empty() and count == apart.map(picks => picks.size).max()
+}

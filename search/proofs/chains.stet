@@ -20,6 +20,24 @@ spec fn is_link(points: [Point], links: [Link], at: Int) -> Bool {
   }
 }
 
+// The picks are a chain that ends at the last point, and weighs what that point's link says.
+spec fn is_heaviest_to(points: [Point], links: [Link], last: Size, picks: [Size]) -> Bool {
+  last < links.size
+    and has_shape(:chain, points, picks)
+    and picks.last() == last
+    and weight(points, picks) == links[last].total
+}
+
+// The picks are the end of such a chain, going back from the last point as far as this one.
+spec fn leads_back(points: [Point], links: [Link], last: Size, picks: [Size], at: Size) -> Bool {
+  at < points.size == links.size
+    and last < links.size
+    and picks.last() == at
+    and picks[0] == last
+    and has_shape(:chain, points, picks.reversed())
+    and weight(points, picks) + links[at].total - points[at].trust == links[last].total
+}
+
 spec fn are_lighter_runs(links: [Link], lighter_from: [Size]) -> Bool {
   lighter_from.size == links.size and every at, from in lighter_from {
     from <= at and every i in from..at { links[i].total < links[at].total }
@@ -88,9 +106,8 @@ proof fn only_contenders_are_heaviest(chains: Chains) {
   }
 }
 
-// If there's a pick, it's wanted, and it's in a heaviest chain.
-spec fn Chains.can_start(self, is_wanted: [Bool], found: Size?) -> Bool {
-  pick = found else return true
+// The point is wanted, and it's in a heaviest chain.
+spec fn Chains.can_start(self, is_wanted: [Bool], pick: Size) -> Bool {
   pick < @points.size and is_marked(is_wanted, @points[pick]) and @is_contender(pick)
 }
 
