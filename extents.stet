@@ -1,8 +1,8 @@
 // Turns readings that have margins into extents, so that two readings clash exactly when one is
 // wholly below the other.
 //
-// Here x and y both go up with the value, so y is the negative of a point's. A rule that makes a
-// window has no use for y, and each reading reaches further by the window's width.
+// A rule that makes a window has no use for y, and each reading reaches further by the window's
+// width.
 
 part of placement
 
@@ -68,10 +68,7 @@ fn in_plane(number: Number, at: Moment, leeway: i128, limits: Limits) -> Extent 
   // Where there's a limit, a lead is multiplied by the period.
   across = if limits.least is none { leeway } else { leeway * limits.per.micros() }
   up = if limits.most is none { leeway } else { leeway * limits.per.micros() }
-  Extent {
-    low: Spot { x: x - across, y: -y - up },
-    past: Spot { x: x + across + 1, y: -y + up + 1 },
-  }
+  Extent { low: Spot { x: x - across, y: y - up }, past: Spot { x: x + across + 1, y: y + up + 1 } }
 }
 
 pub spec fn are_extents(rule: Rule, readings: [Reading], extents: [Extent?]) -> Bool {

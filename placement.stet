@@ -5,8 +5,8 @@
 // is taken off. That's x, and the readings that agree make a window.
 //
 // For a field with limits, x is how far the value is ahead of the slowest change allowed, and y is
-// how far it's behind the fastest. Neither can fall as time passes, so the readings that agree make
-// a chain. A rising field's slowest change is 0, and it has no fastest.
+// how far it's ahead of the fastest. As time passes x can't fall and y can't rise, so the readings
+// that agree make a chain. A rising field's slowest change is 0, and it has no fastest.
 //
 // For an age, x is how far back the latest birth that it allows is, so the younger comes first.
 // Ages that share a birth make a window of less than a year.
@@ -71,7 +71,7 @@ pub fn place(rule: Rule, readings: [Reading]) -> List<Point> {
     points.push(Point { position, x, y, trust: reading.trust.units })
   }
 
-  points.sort_with((a, b) => a.x < b.x or (a.x == b.x and a.y < b.y))
+  points.sort_with((a, b) => a.x < b.x or (a.x == b.x and a.y > b.y))
   prove every j in 0..points.size {
     every i in 0..j { is_faithful(rule, readings, points[i], points[j]) }
   } by {
@@ -127,8 +127,8 @@ fn leads(number: Number, at: Moment, limits: Limits) -> (Coordinate, Coordinate)
   }
 
   y = match limits.most {
-    some(most) => -lead(number, at, most, limits.per)
-    none => unlimited * at.micros() - number.units
+    some(most) => lead(number, at, most, limits.per)
+    none => number.units - unlimited * at.micros()
   }
 
   (x, y)
@@ -195,7 +195,7 @@ proof fn placed_pair(rule: Rule, readings: [Reading], known: [Value], a: Point, 
   require is_point(rule, readings, known, a) and is_point(rule, readings, known, b)
   require is_exact(rule, readings[a.position]) and is_exact(rule, readings[b.position])
   require are_ascending(known)
-  require a.x < b.x or (a.x == b.x and a.y <= b.y)
+  require a.x < b.x or (a.x == b.x and a.y >= b.y)
   claim is_faithful(rule, readings, a, b)
 
   ages_agree(readings[a.position], readings[b.position])

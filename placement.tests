@@ -8,7 +8,7 @@ fn on_day(day: Int, number: Number) -> Reading {
 fn fit(rule: Rule, a: Reading, b: Reading) -> Bool {
   [first, second] = place(rule, [a, b]) else panic("each reading has a point")
   match shape_of(rule) {
-    :chain => first.y <= second.y
+    :chain => first.y >= second.y
     :window(width) => second.x - first.x <= width
   }
 }

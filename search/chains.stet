@@ -1,4 +1,4 @@
-// Finds the heaviest chain: a subsequence of the points in which y never falls.
+// Finds the heaviest chain: a subsequence of the points in which y never rises.
 
 part proofs/chains
 
@@ -92,7 +92,7 @@ fn Chains.is_contender(self, pick: Size) -> Bool {
 // Returns a heaviest chain that has a wanted point, if there is one.
 //
 // A caller asks again for the wanted points that are left, and each answer is a swap, so they
-// should be few. When two points clash, call the later one higher. The answer is the lowest
+// should be few. When two points clash, the later one is higher. The answer is the lowest
 // heaviest chain that passes below no wanted contender. So it misses one only if that's *shut out*:
 // every heaviest chain through some other wanted point passes above it. The caller thus peels them
 // off in layers from the top, and each point is shut out by one in the layer before. Following
@@ -182,17 +182,17 @@ fn find_links(points: [Point], preference: Preference) -> List<Link> {
     var best = Link { total: 0, previous: none }, searched: Size = at
     while searched > 0 {
       invariant every i in searched..at {
-        if points[i].y <= point.y { links[i].total <= best.total }
+        if points[i].y >= point.y { links[i].total <= best.total }
       }
 
       invariant match best.previous {
         none => best.total == 0
-        some(i) => i < at and points[i].y <= point.y and best.total == links[i].total
+        some(i) => i < at and points[i].y >= point.y and best.total == links[i].total
       }
 
       invariant if preference is :lowest_index and best.previous is some(previous) {
         every i in searched..previous {
-          if points[i].y <= point.y { links[i].total < best.total }
+          if points[i].y >= point.y { links[i].total < best.total }
         }
       }
 
@@ -201,7 +201,7 @@ fn find_links(points: [Point], preference: Preference) -> List<Link> {
       earlier = searched - 1
       total = links[earlier].total
       is_better = total > best.total or (total == best.total and preference is :lowest_index)
-      if is_better and points[earlier].y <= point.y { best = Link { total, previous: earlier } }
+      if is_better and points[earlier].y >= point.y { best = Link { total, previous: earlier } }
       searched = if total <= best.total { lighter_from[earlier] } else { earlier }
     }
 
@@ -269,14 +269,14 @@ fn chain_by_way_of(points: [Point], links: [Link], last: Size, is_preferred: [Bo
 // The last preferred point that can stand in for the linked one, or else that one.
 fn step_back(points: [Point], links: [Link], is_preferred: [Bool], at: Size, linked: Size) -> Size {
   proved require linked < at < points.size == links.size
-  proved require is_preferred.size == points.size and points[linked].y <= points[at].y
-  claim result < at and points[result].y <= points[at].y
+  proved require is_preferred.size == points.size and points[linked].y >= points[at].y
+  claim result < at and points[result].y >= points[at].y
   claim links[result].total == links[linked].total
 
   for other in reverse linked..at {
     if is_preferred[other]
         and links[other].total == links[linked].total
-        and points[other].y <= points[at].y {
+        and points[other].y >= points[at].y {
       return other
     }
   }

@@ -1,9 +1,10 @@
 import ./points { Weight }
 
+// Each y is negated, so that a chain of these numbers never falls.
 fn chains_of(ys_and_trusts: [(Int, Weight)]) -> Chains {
   Chains.new(List.filled_by(ys_and_trusts.size, at => {
     (y, trust) = ys_and_trusts[at]
-    Point { position: at, x: at, y, trust }
+    Point { position: at, x: at, y: -y, trust }
   }))
 }
 

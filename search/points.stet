@@ -1,5 +1,6 @@
-// What the searches work on. They know nothing of dates or values: each observation has become a
-// point, and its rule has become a shape that a consistent set of points must have.
+// What the searches for chains and windows work on. They know nothing of dates or values: each
+// exact reading has become a point, and its rule has become a shape that a consistent set of points
+// must have. Readings with margins aren't points, and go to the search in stairs.stet instead.
 
 // The range leaves room in an i128 for the difference of two coordinates.
 pub type Coordinate = i128 where -(1 << 125) <= it <= 1 << 125
@@ -8,13 +9,13 @@ pub type Weight = Int where it > 0
 // position is where the observation is in the caller's list.
 pub data Point { position: Size, x: Coordinate, y: Coordinate, trust: Weight }
 
-// The searches take points in order of x. In a chain, y never falls from one point to the next. In
+// Both searches take points in order of x. In a chain, y never rises from one point to the next. In
 // a window, no two points' x are further apart than its width.
 pub type Shape = chain | window(Coordinate)
 
 pub spec fn can_follow(shape: Shape, earlier: Point, later: Point) -> Bool {
   match shape {
-    :chain => earlier.y <= later.y
+    :chain => earlier.y >= later.y
     :window(width) => later.x - earlier.x <= width
   }
 }

@@ -12,11 +12,11 @@ spec fn is_link(points: [Point], links: [Link], at: Int) -> Bool {
   before = links[at].total - points[at].trust
   is_reached = match links[at].previous {
     none => before == 0
-    some(i) => i < at and points[i].y <= points[at].y and before == links[i].total
+    some(i) => i < at and points[i].y >= points[at].y and before == links[i].total
   }
 
   is_reached and 0 <= before <= at << 63 and every i in 0..at {
-    if points[i].y <= points[at].y { links[i].total <= before }
+    if points[i].y >= points[at].y { links[i].total <= before }
   }
 }
 
@@ -116,7 +116,7 @@ spec fn is_lowest_link(points: [Point], links: [Link], at: Int) -> Bool {
   if not (0 <= at < links.size <= points.size) { return false }
   previous = links[at].previous else return true
   previous < at and every i in 0..previous {
-    if points[i].y <= points[at].y { links[i].total < links[previous].total }
+    if points[i].y >= points[at].y { links[i].total < links[previous].total }
   }
 }
 
@@ -144,7 +144,7 @@ proof fn chain_is_lowest(points: [Point], links: [Link], picks: [Size], other: [
   lighter_points_cannot_clash(points, links, other, picks[from], 0)
 }
 
-// If a heaviest chain's points that are before the pick and above it all had smaller totals, then
+// If a heaviest chain's points that are before the pick and below it all had smaller totals, then
 // going by way of the pick would make a heavier chain. So it has no such points.
 proof fn lighter_points_cannot_clash(
   points: [Point],
@@ -157,12 +157,12 @@ proof fn lighter_points_cannot_clash(
   require from <= other.size <= Size.max_items()
   require every link in links { link.total <= weight(points, other) }
   require every other_pick in other {
-    if other_pick < pick and points[other_pick].y > points[pick].y {
+    if other_pick < pick and points[other_pick].y < points[pick].y {
       links[other_pick].total < links[pick].total
     }
   }
 
-  claim every at in from..other.size { other[at] >= pick or points[other[at]].y <= points[pick].y }
+  claim every at in from..other.size { other[at] >= pick or points[other[at]].y >= points[pick].y }
   decreases other.size - from
 
   if from == other.size { return }
