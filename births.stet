@@ -21,7 +21,8 @@ pub fn age_at(birth: BirthNumber, at: Moment) -> Int {
   (day_number(at) - birth).floor_div(days_in_year)
 }
 
-fn day_number(at: Moment) -> Int {
+// The date of this moment, numbered as a birth is.
+pub fn day_number(at: Moment) -> Int {
   date = day_of(at)
   days_in_year * date.year + 31 * (date.month - 1) + date.day - 1
 }

@@ -1,8 +1,8 @@
 // Turns readings that have margins into extents, so that two readings clash exactly when one is
 // wholly below the other.
 //
-// A rule that makes a window has no use for y, and each reading reaches further by the window's
-// width.
+// An extent reaches from a reading's coordinates by its margin, each way. On a line, it reaches
+// further up by the line's width.
 
 part of placement
 
@@ -11,64 +11,41 @@ pub data Extent { low: Spot, past: Spot }
 
 pub Extent is Ordered
 
-// This is above any number and its margin.
-const first_label: i128 = 1 << 65
-
 // Returns each reading's extent, or none if it has no value.
 pub fn extents_of(rule: Rule, readings: [Reading]) -> List<Extent?> {
   proved require every reading in readings { rule.accepts(reading.value) }
   claim are_extents(rule, readings, result)
 
-  known = if rule is :constant { distinct_values(readings) } else { List<Value>() }
-  extents = readings.map(reading => extent_of(rule, known, reading))
+  labels = distinct_labels(rule, readings)
+  extents = readings.map(reading => extent_of(rule, labels, reading))
   prove every i, first in extents {
     every j, second in extents {
       if first is some(a) and second is some(b) { is_true_to(rule, readings[i], readings[j], a, b) }
     }
   } by {
-    widened_pair(rule, known, readings[i], readings[j])
+    widened_pair(rule, labels, readings[i], readings[j])
   }
 
   extents
 }
 
-fn extent_of(rule: Rule, known: [Value], reading: Reading) -> Extent? {
-  proved require rule.accepts(reading.value)
-  proved require if rule is :constant and reading.value is some(value) { known.has(value) }
+fn extent_of(rule: Rule, labels: [Str], reading: Reading) -> Extent? {
+  proved require rule.accepts(reading.value) and is_listed(labels, reading.value)
   claim (result is none) == (reading.value is none)
 
   value = try reading.value
-  :number(number) = value else return in_line(first_label + (known.find(value) else never), 0, 0)
-  leeway = i128(rule.leeway(reading))
-  match rule {
-    :constant => in_line(number.units, leeway, 0)
-    :rising => in_plane(number, reading.at, leeway, rising_limits)
-    :limited(limits) => in_plane(number, reading.at, leeway, limits)
-    :advancing(pace) => {
-      period = pace.per.micros()
-      in_line(
-        lead(number, reading.at, pace.amount, pace.per),
-        leeway * period,
-        i128(pace.slack.units) * period,
-      )
+  (x, y) = coordinates(rule, labels, value, reading.at)
+  leeway = if value is :number(_) { i128(rule.leeway(reading)) } else { 0 }
+  match layout_of(rule) {
+    :line(axis, width) => Extent {
+      low: Spot { x: x - leeway * axis.period, y },
+      past: Spot { x: x + leeway * axis.period + width + 1, y },
     }
-    :age => in_line(-latest_birth(number, reading.at), leeway * days_in_year, days_in_year - 1)
+    :plane(across, up) => Extent {
+      low: Spot { x: x - leeway * across.period, y: y - leeway * up.period },
+      past: Spot { x: x + leeway * across.period + 1, y: y + leeway * up.period + 1 },
+    }
   }
-}
-
-fn in_line(x: Coordinate, reach: Coordinate, width: Coordinate) -> Extent {
-  Extent { low: Spot { x: x - reach, y: 0 }, past: Spot { x: x + reach + width + 1, y: 0 } }
-}
-
-fn in_plane(number: Number, at: Moment, leeway: i128, limits: Limits) -> Extent {
-  proved require 0 <= leeway <= Int.max_value()
-
-  (x, y) = leads(number, at, limits)
-
-  // Where there's a limit, a lead is multiplied by the period.
-  across = if limits.least is none { leeway } else { leeway * limits.per.micros() }
-  up = if limits.most is none { leeway } else { leeway * limits.per.micros() }
-  Extent { low: Spot { x: x - across, y: y - up }, past: Spot { x: x + across + 1, y: y + up + 1 } }
 }
 
 pub spec fn are_extents(rule: Rule, readings: [Reading], extents: [Extent?]) -> Bool {
