@@ -107,7 +107,6 @@ pub fn Crossings.best_with_any(self, is_wanted: [Bool]) -> List<Size>? {
   claim terminates
   claim is_best_with_any(@rule, @readings, is_wanted, result)
 
-  if not is_wanted.has(true) { return none }
   weights = weights_of(@readings, is_wanted)
   stakes = stakes_of(@ends, weights)
   stairs = best_stairs(stakes)

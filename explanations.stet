@@ -55,6 +55,7 @@ pub fn Explanations.best_with_any(self, is_wanted: [Bool]) -> List<Size>? {
   proved require is_wanted.size == @readings.size
   claim is_best_with_any(@rule, @readings, is_wanted, result)
 
+  if not is_wanted.has(true) { return none }
   match @search {
     :exact(search) => search.best_with_any(is_wanted)
     :margins(search) => search.best_with_any(is_wanted)

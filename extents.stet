@@ -16,27 +16,27 @@ pub fn extents_of(rule: Rule, readings: [Reading]) -> List<Extent?> {
   proved require every reading in readings { rule.accepts(reading.value) }
   claim are_extents(rule, readings, result)
 
-  labels = distinct_labels(rule, readings)
-  extents = readings.map(reading => extent_of(rule, labels, reading))
+  layout = Layout.new(rule, readings)
+  extents = readings.map(reading => layout.extent_of(reading))
   prove every i, first in extents {
     every j, second in extents {
       if first is some(a) and second is some(b) { is_true_to(rule, readings[i], readings[j], a, b) }
     }
   } by {
-    widened_pair(rule, labels, readings[i], readings[j])
+    widened_pair(layout, readings[i], readings[j])
   }
 
   extents
 }
 
-fn extent_of(rule: Rule, labels: [Str], reading: Reading) -> Extent? {
-  proved require rule.accepts(reading.value) and is_listed(labels, reading.value)
+fn Layout.extent_of(self, reading: Reading) -> Extent? {
+  proved require @can_place(reading.value)
   claim (result is none) == (reading.value is none)
 
   value = try reading.value
-  (x, y) = coordinates(rule, labels, value, reading.at)
-  leeway = if value is :number(_) { i128(rule.leeway(reading)) } else { 0 }
-  match layout_of(rule) {
+  (x, y) = @coordinates(value, reading.at)
+  leeway = if value is :number(_) { i128(@rule.leeway(reading)) } else { 0 }
+  match @space {
     :line(axis, width) => Extent {
       low: Spot { x: x - leeway * axis.period, y },
       past: Spot { x: x + leeway * axis.period + width + 1, y },

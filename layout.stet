@@ -14,13 +14,19 @@ part of placement
 
 // A steady change of so much in each period. A coordinate is multiplied by the period, to keep it
 // whole, so the period is also how far it moves when the value goes up by 1.
-data Axis { change: Steady, period: Ticks }
+data Axis { change: Steady, period: Ticks } where period > 0
 
 type Steady = i128 where -unlimited_rate <= it <= unlimited_rate
-type Ticks = Int where 0 < it <= 1 << 60
+
+// A time, in microseconds or for an age in days.
+type Ticks = Int where -(1 << 60) <= it <= 1 << 60
 
 // A line has a width, which is how far apart two exact readings on it can be and still agree.
-type Layout = line(Axis, Coordinate) | plane(Axis, Axis)
+type Space = line(Axis, Coordinate) | plane(Axis, Axis)
+
+// What it takes to place any of one field's values, which is worked out once for them all.
+type Layout { rule: Rule, space: Space, labels: List<Str> }
+  claim @space == space_for(@rule) and are_ascending(@labels)
 
 // More than the difference of any two Numbers' units. A rate of this much in each microsecond
 // stands in for a limit that isn't given, since only a change at a single moment exceeds it.
@@ -31,7 +37,15 @@ const first_label: i128 = 1 << 65
 
 const rising_limits = Limits { least: 0, per: 1us }
 
-fn layout_of(rule: Rule) -> Layout {
+fn Layout.new(rule: Rule, readings: [Reading]) -> Layout {
+  proved require every reading in readings { rule.accepts(reading.value) }
+  claim result.rule == rule and every reading in readings { result.can_place(reading.value) }
+
+  labels = if rule is :constant { distinct_labels(readings) } else { List<Str>() }
+  Layout { rule, space: space_for(rule), labels }
+}
+
+fn space_for(rule: Rule) -> Space {
   match rule {
     :constant => :line(Axis { change: 0, period: 1 }, 0)
     :advancing(pace) =>
@@ -42,7 +56,7 @@ fn layout_of(rule: Rule) -> Layout {
   }
 }
 
-fn plane_for(limits: Limits) -> Layout {
+fn plane_for(limits: Limits) -> Space {
   slowest = limits.least.map(least => axis_for(least, limits.per))
   fastest = limits.most.map(most => axis_for(most, limits.per))
   :plane(
@@ -56,35 +70,33 @@ fn axis_for(change: Number, per: Period) -> Axis {
 }
 
 // A line has no use for y, which is 0.
-fn coordinates(rule: Rule, labels: [Str], value: Value, at: Moment) -> (Coordinate, Coordinate) {
-  proved require rule.accepts(value) and is_listed(labels, value)
-  claim is_at(rule, labels, value, at, result.0, result.1)
+inline fn Layout.coordinates(self, value: Value, at: Moment) -> (Coordinate, Coordinate) {
+  proved require @can_place(value)
+  claim @is_at(value, at, result.0, result.1)
 
   // An age is in whole years and goes by days. Any other is in millionths and goes by microseconds.
-  (amount, time) = match value {
-    :label(label) => return (first_label + (labels.find(label) else never), 0)
-    :number(age) if rule is :age => (age.to_int(:floor), day_number(at))
+  (amount, time): (Int, Ticks) = match value {
+    :label(label) => return (first_label + (@labels.find(label) else never), 0)
+    :number(age) if @rule is :age => (age.to_int(:floor), day_number(at))
     :number(number) => (number.units, at.micros())
   }
 
-  match layout_of(rule) {
+  match @space {
     :line(axis, _) => (axis.lead(amount, time), 0)
     :plane(across, up) => (across.lead(amount, time), up.lead(amount, time))
   }
 }
 
-fn Axis.lead(self, amount: Int, time: Int) -> Coordinate {
-  proved require -(1 << 60) <= time <= 1 << 60
-
+fn Axis.lead(self, amount: Int, time: Ticks) -> Coordinate {
   i128(amount) * @period - @change * time
 }
 
 // They're sorted so that the way a tie is broken doesn't depend on the order of the readings.
-fn distinct_labels(rule: Rule, readings: [Reading]) -> List<Str> {
-  proved require every reading in readings { rule.accepts(reading.value) }
-  claim are_ascending(result) and every reading in readings { is_listed(result, reading.value) }
+fn distinct_labels(readings: [Reading]) -> List<Str> {
+  claim are_ascending(result) and every reading in readings {
+    if reading.value is some(:label(label)) { result.has(label) }
+  }
 
-  if rule is not :constant { return [] }
   var labels =
     readings.filter_map(reading => if reading.value is some(:label(label)) { label } else { none })
   labels.sort()

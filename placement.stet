@@ -21,7 +21,7 @@ pub fn is_exact(rule: Rule, reading: Reading) -> Bool {
 
 // Readings that agree make a window on a line, or a chain in a plane.
 pub fn shape_of(rule: Rule) -> Shape {
-  match layout_of(rule) {
+  match space_for(rule) {
     :line(_, width) => :window(width)
     :plane(_, _) => :chain
   }
@@ -35,11 +35,11 @@ pub fn place(rule: Rule, readings: [Reading]) -> List<Point> {
 
   claim is_placement(rule, readings, result)
 
-  labels = distinct_labels(rule, readings)
+  layout = Layout.new(rule, readings)
   var points = List<Point>()
   for position, reading in readings {
     invariant every point in points {
-      point.position < position and is_point(rule, readings, labels, point)
+      point.position < position and is_point(layout, readings, point)
     }
 
     invariant every j in 0..points.size {
@@ -51,7 +51,7 @@ pub fn place(rule: Rule, readings: [Reading]) -> List<Point> {
     }
 
     value = reading.value else continue
-    (x, y) = coordinates(rule, labels, value, reading.at)
+    (x, y) = layout.coordinates(value, reading.at)
     points.push(Point { position, x, y, trust: reading.trust.units })
   }
 
@@ -59,7 +59,7 @@ pub fn place(rule: Rule, readings: [Reading]) -> List<Point> {
   prove every j in 0..points.size {
     every i in 0..j { is_faithful(rule, readings, points[i], points[j]) }
   } by {
-    placed_pair(rule, readings, labels, points[i], points[j])
+    placed_pair(layout, readings, points[i], points[j])
   }
 
   points

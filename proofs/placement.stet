@@ -9,22 +9,22 @@ spec fn are_ascending(labels: [Str]) -> Bool {
   }
 }
 
-spec fn is_listed(labels: [Str], value: Value?) -> Bool {
-  if value is some(:label(label)) { labels.has(label) }
+spec fn Layout.can_place(self, value: Value?) -> Bool {
+  if value is some(:label(label)) { @rule is :constant and @labels.has(label) }
 }
 
-spec fn is_point(rule: Rule, readings: [Reading], labels: [Str], point: Point) -> Bool {
+spec fn is_point(layout: Layout, readings: [Reading], point: Point) -> Bool {
   reading = readings.get(point.position) else return false
   value = reading.value else return false
-  point.trust == reading.trust.units and is_at(rule, labels, value, reading.at, point.x, point.y)
+  point.trust == reading.trust.units
+    and layout.can_place(value)
+    and layout.is_at(value, reading.at, point.x, point.y)
 }
 
 // What a value's coordinates come to, under each rule.
-spec fn is_at(rule: Rule, labels: [Str], value: Value, at: Moment, x: Int, y: Int) -> Bool {
-  match (rule, value) {
-    (:constant, :label(label)) =>
-      labels.find(label) is some(index) and x == first_label + index and y == 0
-    (_, :label(_)) => false
+spec fn Layout.is_at(self, value: Value, at: Moment, x: Int, y: Int) -> Bool {
+  match (@rule, value) {
+    (_, :label(label)) => @labels.find(label) is some(index) and x == first_label + index and y == 0
     (:constant, :number(number)) => x == number.units and y == 0
     (:advancing(pace), :number(number)) =>
       x == ahead_of(number, at, pace.amount, pace.per) and y == 0
@@ -53,22 +53,22 @@ spec fn ahead_of_limits(number: Number, at: Moment, limits: Limits) -> (Int, Int
 }
 
 // An exact reading's point is the low end of its extent, so they tell the same readings apart.
-proof fn placed_pair(rule: Rule, readings: [Reading], labels: [Str], a: Point, b: Point) {
-  require is_point(rule, readings, labels, a) and is_point(rule, readings, labels, b)
-  require is_exact(rule, readings[a.position]) and is_exact(rule, readings[b.position])
-  require labels.size <= Size.max_items() and are_ascending(labels)
+proof fn placed_pair(layout: Layout, readings: [Reading], a: Point, b: Point) {
+  require is_point(layout, readings, a) and is_point(layout, readings, b)
+  require is_exact(layout.rule, readings[a.position])
+    and is_exact(layout.rule, readings[b.position])
   require a.x < b.x or (a.x == b.x and a.y >= b.y)
-  claim is_faithful(rule, readings, a, b)
+  claim is_faithful(layout.rule, readings, a, b)
 
-  widened_pair(rule, labels, readings[a.position], readings[b.position])
+  widened_pair(layout, readings[a.position], readings[b.position])
 }
 
-proof fn widened_pair(rule: Rule, labels: [Str], first: Reading, second: Reading) {
-  require rule.accepts(first.value) and rule.accepts(second.value)
-  require labels.size <= Size.max_items() and are_ascending(labels)
-  require is_listed(labels, first.value) and is_listed(labels, second.value)
-  claim if extent_of(rule, labels, first) is some(a)
-      and extent_of(rule, labels, second) is some(b) {
+proof fn widened_pair(layout: Layout, first: Reading, second: Reading) {
+  spec rule = layout.rule
+
+  require layout.can_place(first.value) and layout.can_place(second.value)
+
+  claim if layout.extent_of(first) is some(a) and layout.extent_of(second) is some(b) {
     is_true_to(rule, first, second, a, b)
   } by {
     // Each rule places its readings in its own way.
@@ -76,27 +76,39 @@ proof fn widened_pair(rule: Rule, labels: [Str], first: Reading, second: Reading
   }
 
   ages_agree(first, second)
-  if rule is :limited(limits) { limited_pair(limits, first, second) }
-  if rule is :rising { limited_pair(rising_limits, first, second) }
+  if layout.extent_of(first) is some(a) and layout.extent_of(second) is some(b) {
+    if rule is :limited(limits) { limited_pair(limits, first, second, a, b) }
+    if rule is :rising { limited_pair(rising_limits, first, second, a, b) }
+  }
 }
 
-proof fn limited_pair(limits: Limits, first: Reading, second: Reading) {
-  claim if first.value is some(:number(_))
-      and second.value is some(:number(_))
-      and extent_of(:limited(limits), [], first) is some(a)
-      and extent_of(:limited(limits), [], second) is some(b) {
-    is_true_to(:limited(limits), first, second, a, b)
-  }
+// What a number's extent comes to under limits. Where there's a limit, its period scales the
+// margin.
+spec fn is_extent_within(limits: Limits, reading: Reading, extent: Extent) -> Bool {
+  some(:number(number)) = reading.value else return false
+  (x, y) = ahead_of_limits(number, reading.at, limits)
+  margin = margin_of(reading).units
+  across = if limits.least is none { margin } else { margin * limits.per.micros() }
+  up = if limits.most is none { margin } else { margin * limits.per.micros() }
+  extent.low.x == x - across
+    and extent.low.y == y - up
+    and extent.past.x == x + across + 1
+    and extent.past.y == y + up + 1
+}
+
+proof fn limited_pair(limits: Limits, first: Reading, second: Reading, a: Extent, b: Extent) {
+  require is_extent_within(limits, first, a) and is_extent_within(limits, second, b)
+  claim is_true_to(:limited(limits), first, second, a, b)
 
   some(:number(from)) = first.value else return
   some(:number(to)) = second.value else return
   change = to.units - from.units
   error = margin_of(first).units + margin_of(second).units
   elapsed = second.at.micros() - first.at.micros()
-  below_is_outrun(limits, from, first, to, second)
+  below_is_outrun(limits, first, second, a, b)
 
   // Either reading may be the one that's below.
-  below_is_outrun(limits, to, second, from, first)
+  below_is_outrun(limits, second, first, b, a)
 
   // The rule is stated from the earlier reading to the later.
   if elapsed >= 0 {
@@ -121,22 +133,15 @@ spec fn outruns(limits: Limits, change: Int, elapsed: Int) -> Bool {
     }
 }
 
-proof fn below_is_outrun(
-  limits: Limits,
-  from: Number,
-  first: Reading,
-  to: Number,
-  second: Reading,
-) {
+proof fn below_is_outrun(limits: Limits, first: Reading, second: Reading, a: Extent, b: Extent) {
   spec error = margin_of(first).units + margin_of(second).units
   spec elapsed = second.at.micros() - first.at.micros()
 
-  require first.value == :number(from) and second.value == :number(to)
+  require is_extent_within(limits, first, a) and is_extent_within(limits, second, b)
 
-  claim if extent_of(:limited(limits), [], first) is some(a)
-      and extent_of(:limited(limits), [], second) is some(b) {
-    is_below(a.low, a.past)
-      and is_below(a.past, b.low) == outruns(limits, to.units - from.units - error, elapsed)
+  claim is_below(a.low, a.past)
+  claim if first.value is some(:number(from)) and second.value is some(:number(to)) {
+    is_below(a.past, b.low) == outruns(limits, to.units - from.units - error, elapsed)
   }
 }
 

@@ -140,10 +140,13 @@ fn Chains.trails_from(self, is_wanted: [Bool]) -> Trails? {
       none => every i in 0..at { not @can_start(is_wanted, i) }
     }
 
-    is_start = is_marked(is_wanted, point) and @is_contender(at)
-    if not is_start and not is_on_trail[at] { continue }
-    start = if is_start { at } else { starts[at] }
-    is_on_trail[at] = true
+    if is_marked(is_wanted, point) and @is_contender(at) {
+      is_on_trail[at] = true
+      starts[at] = at
+    }
+
+    if not is_on_trail[at] { continue }
+    start = starts[at]
     last_wanted = start
     if @mirrored_links[size - 1 - at].previous is some(image) {
       is_on_trail[size - 1 - image] = true
