@@ -74,7 +74,7 @@ pub proof fn no_history_of_the_confirmed_explains_more(
   claim if check_field_with_confirmed(rule, readings, confirmed, margin) returns finding {
     total_trust(judged, other) <= total_trust(judged, finding.kept)
       and if total_trust(judged, other) == total_trust(judged, finding.kept) {
-        covers(finding.ties, finding.kept, other)
+        names_differences(finding.ties, finding.kept, other)
       }
   }
 

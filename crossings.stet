@@ -28,7 +28,7 @@ data Contender { extent: Extent, position: Size }
 Contender is Ordered
 
 // What a reading stakes. It's its trust, but with room below the last digit for a bonus.
-type Weight = i128 where 0 < it <= 1 << 121
+type Score = i128 where 0 < it <= 1 << 121
 
 // This is more than there can be readings, so no number of bonuses is worth the least trust.
 const trust_scale: i128 = 1 << 57
@@ -54,11 +54,11 @@ pub fn Crossings.new(rule: Rule, readings: [Reading]) -> Crossings {
 
   extents = extents_of(rule, readings)
   ends = ends_of(extents)
-  weights = weights_of(readings, [])
-  stakes = stakes_of(ends, weights)
+  scores = scores_of(readings, [])
+  stakes = stakes_of(ends, scores)
   stairs = best_stairs(stakes)
   best = crossed_by(stairs.steps, extents)
-  proof best_stairs_cross_the_best(rule, readings, extents, [], weights, stakes, stairs, best)
+  proof best_stairs_cross_the_best(rule, readings, extents, [], scores, stakes, stairs, best)
   prove every other: List<Size> {
     if is_best(rule, readings, other) {
       is_lower_in_clashes(rule, readings, best, other) and bounds(stairs, extents, best, other)
@@ -107,19 +107,19 @@ pub fn Crossings.best_with_any(self, is_wanted: [Bool]) -> List<Size>? {
   claim terminates
   claim is_best_with_any(@rule, @readings, is_wanted, result)
 
-  weights = weights_of(@readings, is_wanted)
-  stakes = stakes_of(@ends, weights)
+  scores = scores_of(@readings, is_wanted)
+  stakes = stakes_of(@ends, scores)
   stairs = best_stairs(stakes)
   kept = crossed_by(stairs.steps, @extents)
   proof best_stairs_cross_the_best(
-    @rule, @readings, @extents, is_wanted, weights, stakes, stairs, kept,
+    @rule, @readings, @extents, is_wanted, scores, stakes, stairs, kept,
   )
   if kept.any(at => is_wanted[at]) { kept } else { none }
 }
 
 // A wanted reading has a bonus, which settles a tie in its favor, and can do no more.
-fn weights_of(readings: [Reading], is_wanted: [Bool]) -> List<Weight> {
-  claim are_weights(readings, is_wanted, result)
+fn scores_of(readings: [Reading], is_wanted: [Bool]) -> List<Score> {
+  claim are_scores(readings, is_wanted, result)
 
   List.filled_by(readings.size, at => {
     bonus = if is_wanted.get(at) == true { 1 } else { 0 }
@@ -127,7 +127,7 @@ fn weights_of(readings: [Reading], is_wanted: [Bool]) -> List<Weight> {
   })
 }
 
-// They're in the order that stakes go in, so that it takes no sort to stake other weights.
+// They're in the order that stakes go in, so that it takes no sort to stake other scores.
 fn ends_of(extents: [Extent?]) -> List<End> {
   proved require every found in extents {
     if found is some(extent) { is_below(extent.low, extent.past) }
@@ -148,19 +148,19 @@ fn ends_of(extents: [Extent?]) -> List<End> {
   ends
 }
 
-fn stakes_of(ends: [End], weights: List<Weight>) -> List<Stake> {
-  proved require every end in ends { end.position < weights.size }
+fn stakes_of(ends: [End], scores: List<Score>) -> List<Stake> {
+  proved require every end in ends { end.position < scores.size }
   claim every extents: List<Extent?> {
-    if are_ends(extents, ends) and extents.size == weights.size {
-      are_stakes(weights, extents, result)
+    if are_ends(extents, ends) and extents.size == scores.size {
+      are_stakes(scores, extents, result)
     }
   }
 
-  ends.map(end => end.stake(weights[end.position]))
+  ends.map(end => end.stake(scores[end.position]))
 }
 
-fn End.stake(self, weight: Weight) -> Stake {
-  Stake { spot: @spot, worth: if @is_low { weight } else { -weight } }
+fn End.stake(self, score: Score) -> Stake {
+  Stake { spot: @spot, worth: if @is_low { score } else { -score } }
 }
 
 fn crossed_by(steps: [Spot], extents: [Extent?]) -> List<Size> {

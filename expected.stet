@@ -205,7 +205,7 @@ fn period_of(rule: Rule) -> Period {
 type Change = i128 where -(1 << 125) <= it <= 1 << 125
 
 // More than any change between two Numbers, times any period.
-const unlimited: Change = 1 << 125
+const unlimited_change: Change = 1 << 125
 
 // The least and the most that a number can change by, times the rule's period. The time is negative
 // when looking back from a later reading.
@@ -216,14 +216,14 @@ fn change_within(rule: Rule, time: Duration) -> (Change, Change) {
   (least, most): (Change, Change) = match rule {
     :constant => (0, 0)
     :rising | :limited(_) if elapsed == 0 => (0, 0)
-    :rising => (0, unlimited)
+    :rising => (0, unlimited_change)
     :advancing(pace) => {
       slack = i128(pace.slack.units) * pace.per.micros()
       (elapsed * pace.amount.units - slack, elapsed * pace.amount.units + slack)
     }
     :limited(limits) => (
-      if limits.least is some(rate) { elapsed * rate.units } else { -unlimited },
-      if limits.most is some(rate) { elapsed * rate.units } else { unlimited },
+      if limits.least is some(rate) { elapsed * rate.units } else { -unlimited_change },
+      if limits.most is some(rate) { elapsed * rate.units } else { unlimited_change },
     )
     :age => never
   }

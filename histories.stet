@@ -55,7 +55,7 @@ pub proof fn no_history_explains_more(
   claim if check_field(rule, readings, margin) returns finding {
     total_trust(judged, other) <= total_trust(judged, finding.kept)
       and if total_trust(judged, other) == total_trust(judged, finding.kept) {
-        covers(finding.ties, finding.kept, other)
+        names_differences(finding.ties, finding.kept, other)
       }
   }
 

@@ -10,9 +10,8 @@ import ./births { ages_agree, day_number, days_in_year, latest_birth }
 import ./rules {
   Limits, Number, Period, Reading, Rule, Value, agree, allows, comes_before, is_lower, margin_of,
 }
-import ./search/points { Coordinate, Point, Shape, can_follow }
+import ./search/points { Coordinate, Point, Shape, can_follow, is_sorted_by_x }
 import ./search/stairs { Spot, is_below }
-import ./search/windows { is_in_order }
 
 // A margin has no effect on a label, or on a reading that's missing.
 pub fn is_exact(rule: Rule, reading: Reading) -> Bool {
@@ -66,7 +65,7 @@ pub fn place(rule: Rule, readings: [Reading]) -> List<Point> {
 }
 
 pub spec fn is_placement(rule: Rule, readings: [Reading], points: [Point]) -> Bool {
-  is_in_order(points)
+  is_sorted_by_x(points)
     and (every point in points {
       point.position < readings.size
         and readings[point.position].value is not none

@@ -67,7 +67,7 @@ spec fn misses_no_tie(
 ) -> Bool {
   every rival: List<Size> {
     if is_best_keeping(rule, readings, confirmed, rival) {
-      covers(finding.ties, finding.kept, rival)
+      names_differences(finding.ties, finding.kept, rival)
     }
   }
 }

@@ -9,7 +9,7 @@ import ./repeat_visits {
   CantConfirm, Finding, Margin, Number, Reading, Rule, Suspect, Value, age_in_years, check_field,
   check_field_with_confirmed, with_margin,
 }
-import ./ties { covers }
+import ./ties { names_differences }
 import ./rules {
   agree, agreement_is_mutual, allows, best_leaves_no_room, can_be_kept, fits, is_ascending, is_best,
   is_consistent, is_in_range, is_lower, is_lower_in_clashes, keeps_confirmed, keeps_lower,
@@ -73,7 +73,7 @@ pub proof fn no_birth_explains_more(
 
   claim if check_field(age_in_years, readings, margin) returns finding
       and total_trust(judged, other) == total_trust(judged, finding.kept) {
-    covers(finding.ties, finding.kept, other)
+    names_differences(finding.ties, finding.kept, other)
   }
 
   claim if check_field(age_in_years, readings, margin) returns finding

@@ -16,7 +16,7 @@ import ./rules {
   best_has_no_room, clash, fits, has_no_room, is_ascending, is_best, is_best_keeping, is_consistent,
   is_in_range, is_lower_in_clashes,
 }
-import ./ties { covers, find_ties, is_difference, tied_marks }
+import ./ties { names_differences, find_ties, is_difference, tied_marks }
 
 pub type Number = rules.Number
 pub type Trust = rules.Trust

@@ -34,7 +34,7 @@ pub fn find_ties(explanations: Explanations) -> List<Tie> {
 
   claim every tie in result { is_real(rule, readings, best, tie) }
   claim every other: List<Size> {
-    if is_best(rule, readings, other) { covers(result, best, other) }
+    if is_best(rule, readings, other) { names_differences(result, best, other) }
   }
 
   contenders = explanations.contenders()
@@ -60,7 +60,7 @@ pub fn find_ties(explanations: Explanations) -> List<Tie> {
   }
 
   prove every other: List<Size> {
-    if is_best(rule, readings, other) { covers(ties, kept, other) }
+    if is_best(rule, readings, other) { names_differences(ties, kept, other) }
   } by {
     prove every at in kept { other.has(at) or ties.any(tie => tie.kept.has(at)) } by {
       blame_is_covered(rule, readings, kept, ties, other, at)
@@ -145,7 +145,7 @@ pub spec fn is_difference(tie: Tie, kept: [Size], rival: [Size]) -> Bool {
 }
 
 // Every reading that one explanation keeps and the other blames is named in a tie.
-pub spec fn covers(ties: [Tie], kept: [Size], other: [Size]) -> Bool {
+pub spec fn names_differences(ties: [Tie], kept: [Size], other: [Size]) -> Bool {
   (every at in other { kept.has(at) or ties.any(tie => tie.suspects.has(at)) })
     and every at in kept { other.has(at) or ties.any(tie => tie.kept.has(at)) }
 }

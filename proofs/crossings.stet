@@ -18,33 +18,33 @@ spec fn are_crossed(extents: [Extent?], steps: [Spot], positions: [Size], end: I
     }
 }
 
-spec fn crossed_weight(weights: [Weight], extents: [Extent?], steps: [Spot], end: Int) -> Int {
-  if end <= 0 or end > weights.size { return 0 }
-  weight = if crosses(steps, extents, end - 1) { weights[end - 1] } else { 0 }
-  crossed_weight(weights, extents, steps, end - 1) + weight
+spec fn crossed_score(scores: [Score], extents: [Extent?], steps: [Spot], end: Int) -> Int {
+  if end <= 0 or end > scores.size { return 0 }
+  score = if crosses(steps, extents, end - 1) { scores[end - 1] } else { 0 }
+  crossed_score(scores, extents, steps, end - 1) + score
 }
 
-spec fn total_weight(weights: [Weight], positions: [Size]) -> Int {
-  positions.sum(at => if at < weights.size { weights[at] } else { 0 })
+spec fn total_score(scores: [Score], positions: [Size]) -> Int {
+  positions.sum(at => if at < scores.size { scores[at] } else { 0 })
 }
 
 spec fn wanted_in(is_wanted: [Bool], positions: [Size]) -> Int {
   positions.count(at => is_wanted.get(at) == true)
 }
 
-spec fn are_weights(readings: [Reading], is_wanted: [Bool], weights: [Weight]) -> Bool {
-  weights.size == readings.size and every at, weight in weights {
-    weight == readings[at].trust.units * trust_scale + if is_wanted.get(at) == true { 1 } else { 0 }
+spec fn are_scores(readings: [Reading], is_wanted: [Bool], scores: [Score]) -> Bool {
+  scores.size == readings.size and every at, score in scores {
+    score == readings[at].trust.units * trust_scale + if is_wanted.get(at) == true { 1 } else { 0 }
   }
 }
 
-spec fn are_stakes(weights: [Weight], extents: [Extent?], stakes: [Stake]) -> Bool {
-  weights.size == extents.size and is_in_order(stakes) and every steps: List<Spot> {
-    total_worth(stakes, steps) == crossed_weight(weights, extents, steps, weights.size)
+spec fn are_stakes(scores: [Score], extents: [Extent?], stakes: [Stake]) -> Bool {
+  scores.size == extents.size and is_in_order(stakes) and every steps: List<Spot> {
+    total_worth(stakes, steps) == crossed_score(scores, extents, steps, scores.size)
   }
 }
 
-// Whatever the weights, the ends that a staircase covers add up to the readings that it crosses.
+// Whatever the scores, the ends that a staircase covers add up to the readings that it crosses.
 spec fn are_ends(extents: [Extent?], ends: [End]) -> Bool {
   (every end in ends { end.position < extents.size })
     and (every j in 0..ends.size {
@@ -54,18 +54,18 @@ spec fn are_ends(extents: [Extent?], ends: [End]) -> Bool {
 }
 
 spec fn adds_up_to(extents: [Extent?], ends: [End], count: Int) -> Bool {
-  every weights: List<Weight> {
+  every scores: List<Score> {
     every steps: List<Spot> {
-      if weights.size == extents.size {
-        staked(ends, weights, steps) == crossed_weight(weights, extents, steps, count)
+      if scores.size == extents.size {
+        staked(ends, scores, steps) == crossed_score(scores, extents, steps, count)
       }
     }
   }
 }
 
-spec fn staked(ends: [End], weights: [Weight], steps: [Spot]) -> Int {
-  ends.sum(end => if end.position < weights.size {
-    worth_to(steps, end.stake(weights[end.position]))
+spec fn staked(ends: [End], scores: [Score], steps: [Spot]) -> Int {
+  ends.sum(end => if end.position < scores.size {
+    worth_to(steps, end.stake(scores[end.position]))
   } else {
     0
   })
@@ -90,45 +90,45 @@ spec fn lows(extents: [Extent?], positions: [Size]) -> [Spot] {
   })
 }
 
-// Some of the crossed readings have no more weight than the total, and all of them have just that.
-proof fn weight_adds_up(
-  weights: [Weight],
+// Some of the crossed readings have no more score than the total, and all of them have just that.
+proof fn score_adds_up(
+  scores: [Score],
   extents: [Extent?],
   steps: [Spot],
   positions: [Size],
   end: Int,
 ) {
-  require 0 <= end <= weights.size and is_ascending(positions)
+  require 0 <= end <= scores.size and is_ascending(positions)
   require every at in positions { at < end and crosses(steps, extents, at) }
-  claim total_weight(weights, positions) <= crossed_weight(weights, extents, steps, end)
+  claim total_score(scores, positions) <= crossed_score(scores, extents, steps, end)
   claim if are_crossed(extents, steps, positions, end) {
-    total_weight(weights, positions) == crossed_weight(weights, extents, steps, end)
+    total_score(scores, positions) == crossed_score(scores, extents, steps, end)
   }
 
   decreases end
 
   if end == 0 { return }
   if positions.last() is some(last) and last == end - 1 {
-    weight_adds_up(weights, extents, steps, positions[..positions.size - 1], end - 1)
+    score_adds_up(scores, extents, steps, positions[..positions.size - 1], end - 1)
   } else {
-    weight_adds_up(weights, extents, steps, positions, end - 1)
+    score_adds_up(scores, extents, steps, positions, end - 1)
   }
 }
 
-// A set's weight is its trust and its bonuses, and those come to less than any trust.
-proof fn weight_is_trust_first(
+// A set's score is its trust and its bonuses, and those come to less than any trust.
+proof fn score_is_trust_first(
   readings: [Reading],
   is_wanted: [Bool],
-  weights: [Weight],
+  scores: [Score],
   positions: [Size],
 ) {
-  require are_weights(readings, is_wanted, weights)
+  require are_scores(readings, is_wanted, scores)
   require every at in positions { at < readings.size }
-  claim total_weight(weights, positions)
+  claim total_score(scores, positions)
     == total_trust(readings, positions) * trust_scale + wanted_in(is_wanted, positions)
 
   if positions.size > 0 {
-    weight_is_trust_first(readings, is_wanted, weights, positions[..positions.size - 1])
+    score_is_trust_first(readings, is_wanted, scores, positions[..positions.size - 1])
   }
 }
 
@@ -148,13 +148,13 @@ proof fn best_stairs_cross_the_best(
   readings: [Reading],
   extents: [Extent?],
   is_wanted: [Bool],
-  weights: [Weight],
+  scores: [Score],
   stakes: [Stake],
   stairs: Stairs,
   best: List<Size>,
 ) {
-  require are_extents(rule, readings, extents) and are_weights(readings, is_wanted, weights)
-  require are_stakes(weights, extents, stakes) and is_best_for(stakes, stairs)
+  require are_extents(rule, readings, extents) and are_scores(readings, is_wanted, scores)
+  require are_stakes(scores, extents, stakes) and is_best_for(stakes, stairs)
   require are_crossed(extents, stairs.steps, best, extents.size)
   claim is_best(rule, readings, best)
   claim every other: List<Size> {
@@ -167,8 +167,8 @@ proof fn best_stairs_cross_the_best(
     }
   }
 
-  weight_adds_up(weights, extents, stairs.steps, best, weights.size)
-  weight_is_trust_first(readings, is_wanted, weights, best)
+  score_adds_up(scores, extents, stairs.steps, best, scores.size)
+  score_is_trust_first(readings, is_wanted, scores, best)
   prove every other: List<Size> {
     if is_consistent(rule, readings, other) {
       total_trust(readings, other) * trust_scale + wanted_in(is_wanted, other)
@@ -176,9 +176,9 @@ proof fn best_stairs_cross_the_best(
         and is_no_better(stakes, stairs, lows(extents, other))
     }
   } by {
-    // The other set has a staircase too, which is worth at least its weight.
+    // The other set has a staircase too, which is worth at least its score.
     some_stairs_cross(rule, readings, extents, other)
-    weight_adds_up(weights, extents, lows(extents, other), other, weights.size)
+    score_adds_up(scores, extents, lows(extents, other), other, scores.size)
   }
 }
 

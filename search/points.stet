@@ -13,6 +13,12 @@ pub data Point { position: Size, x: Coordinate, y: Coordinate, trust: Weight }
 // a window, no two points' x are further apart than its width.
 pub type Shape = chain | window(Coordinate)
 
+pub spec fn is_sorted_by_x(points: [Point]) -> Bool {
+  every j in 0..points.size {
+    every i in 0..j { points[i].x <= points[j].x }
+  }
+}
+
 pub spec fn can_follow(shape: Shape, earlier: Point, later: Point) -> Bool {
   match shape {
     :chain => earlier.y >= later.y

@@ -2,7 +2,7 @@
 
 import ./points {
   Coordinate, Point, has_shape, are_contenders, is_heaviest, is_heaviest_with_any, is_lowest,
-  is_marked, weight,
+  is_marked, is_sorted_by_x, weight,
 }
 
 // The points from start up to end, which is left out.
@@ -26,10 +26,10 @@ pub type Windows {
   claim every j in 0..@spans.size {
     every i in 0..j { @spans[i].start <= @spans[j].start }
   }
-  claim is_in_order(@points)
+  claim is_sorted_by_x(@points)
 
 pub fn Windows.new(take points: List<Point>, width: Coordinate) -> Windows {
-  proved require width >= 0 and is_in_order(points)
+  proved require width >= 0 and is_sorted_by_x(points)
   claim result.points == old points and result.width == width
 
   widest = widest_windows(points, width)
@@ -110,7 +110,7 @@ data Window { span: Span, total: i128 }
 
 // For each point, the window that starts there and takes in all that it can.
 fn widest_windows(points: [Point], width: Coordinate) -> List<Window> {
-  proved require width >= 0 and is_in_order(points)
+  proved require width >= 0 and is_sorted_by_x(points)
   claim result.size == points.size
   claim every start, window in result { is_widest(points, width, start, window) }
 
@@ -153,12 +153,6 @@ spec fn is_within(picks: [Size], span: Span) -> Bool {
   every pick in picks { span.start <= pick < span.end }
 }
 
-pub spec fn is_in_order(points: [Point]) -> Bool {
-  every j in 0..points.size {
-    every i in 0..j { points[i].x <= points[j].x }
-  }
-}
-
 spec fn is_widest(points: [Point], width: Int, start: Int, window: Window) -> Bool {
   end = window.span.end
   window.span.start == start
@@ -184,7 +178,7 @@ proof fn within_span(points: [Point], picks: [Size], span: Span) {
 }
 
 proof fn widest_is_window(points: [Point], width: Coordinate, start: Int, window: Window) {
-  require is_in_order(points) and is_widest(points, width, start, window)
+  require is_sorted_by_x(points) and is_widest(points, width, start, window)
   claim has_shape(:window(width), points, indexes(window.span))
   claim weight(points, indexes(window.span)) == window.total
 }
