@@ -262,6 +262,7 @@ pub fn readings_of(observations: [Observation], field: Str) -> List<Reading> {
 pub fn check_field(rule: Rule, readings: [Reading], margin: Margin = 0) -> Finding
     fails NotANumber {
   claim terminates
+  claim never panics
   claim fails == readings.any(reading => not rule.accepts(reading.value))
   claim if fails NotANumber(bad) { is_first_label(rule, readings, bad) }
   claim if succeeds { is_right(rule, with_margin(readings, margin), [], result) }
@@ -281,6 +282,7 @@ pub fn check_field_with_confirmed(
   spec judged = with_margin(readings, margin)
 
   claim terminates
+  claim never panics
   claim fails
     == (readings.any(reading => not rule.accepts(reading.value)) or any first in confirmed {
       first >= readings.size or any second in confirmed { clash(rule, judged, first, second) }
@@ -301,7 +303,10 @@ pub fn check_field_with_confirmed(
     fail CantConfirm.no_reading(position)
   }
 
-  judge(rule, readings, confirmed.filter(at => readings[at].value is not none), margin)
+  // With nothing left to confirm, this makes the very call that the last claim names.
+  present = confirmed.filter(at => readings[at].value is not none)
+  if present.is_empty() { return check_field(rule, readings, margin) }
+  judge(rule, readings, present, margin)
 }
 
 // Takes the steps that both calls for one field share, once their input is known to be fit.

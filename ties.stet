@@ -30,31 +30,22 @@ type Swap = Tie
 pub fn find_ties(explanations: Explanations) -> List<Tie> {
   spec rule = explanations.rule
   spec readings = explanations.readings
-  spec best = explanations.best()
 
-  claim every tie in result { is_real(rule, readings, best, tie) }
+  claim every tie in result { is_real(rule, readings, explanations.best(), tie) }
   claim every other: List<Size> {
-    if is_best(rule, readings, other) { names_differences(result, best, other) }
+    if is_best(rule, readings, other) { names_differences(result, explanations.best(), other) }
   }
 
-  contenders = explanations.contenders()
-  if contenders.is_empty() { return [] }
-
-  // Each rival keeps some suspects that none has yet.
   kept = explanations.best()
-  size = explanations.readings.size
-  is_kept = marks(kept, size)
-  var is_wanted = marks(contenders, size), swaps = List<Swap>()
-  while explanations.best_with_any(is_wanted) is some(rival) {
-    invariant every at in contenders { is_wanted[at] or names(swaps, at) }
-    decreases is_wanted.count(is_so => is_so)
-
-    unmark(edit is_wanted, rival)
-    swaps.push(difference(kept, is_kept, rival))
+  contenders = explanations.contenders()
+  ties = if contenders.is_empty() {
+    List<Tie>()
+  } else {
+    swaps = find_swaps(explanations, contenders)
+    parts = split_all(explanations.rule, explanations.readings, kept, swaps)
+    largest_first(parts, contenders, explanations.readings.size)
   }
 
-  parts = split_all(explanations.rule, explanations.readings, kept, swaps)
-  ties = largest_first(parts, contenders, size)
   prove every tie in ties { is_real(rule, readings, kept, tie) } by {
     swap_is_real(rule, readings, kept, tie)
   }
@@ -68,6 +59,34 @@ pub fn find_ties(explanations: Explanations) -> List<Tie> {
   }
 
   ties
+}
+
+// Asks for rivals until they've kept each contender that can be kept, and returns their swaps.
+fn find_swaps(explanations: Explanations, contenders: [Size]) -> List<Swap> {
+  spec rule = explanations.rule
+  spec readings = explanations.readings
+
+  proved require every at in contenders { at < readings.size and not explanations.best().has(at) }
+  claim are_swaps(rule, readings, explanations.best(), result)
+  claim every other: List<Size> {
+    if is_best(rule, readings, other) {
+      every at in other { not contenders.has(at) or names(result, at) }
+    }
+  }
+
+  kept = explanations.best()
+  size = explanations.readings.size
+  is_kept = marks(kept, size)
+  var is_wanted = marks(contenders, size), swaps = List<Swap>()
+  while explanations.best_with_any(is_wanted) is some(rival) {
+    invariant every at in contenders { is_wanted[at] or names(swaps, at) }
+    decreases is_wanted.count(is_so => is_so)
+
+    unmark(edit is_wanted, rival)
+    swaps.push(difference(kept, is_kept, rival))
+  }
+
+  swaps
 }
 
 // Lists the parts as ties: those with the most suspects first, and then those whose suspects come
