@@ -7,11 +7,10 @@
 
 part proofs/crossings
 
-import ./explanations { are_contending, is_best_with_any }
+import ./explanations { are_contending, is_best_with_any, keeps_lower }
 import ./placement { Extent, are_extents, extents_of }
 import ./rules {
-  Reading, Rule, is_ascending, is_best, is_consistent, is_lower_in_clashes, keeps_lower,
-  total_trust,
+  Reading, Rule, is_ascending, is_best, is_consistent, is_lower_in_clashes, total_trust,
 }
 import ./search/stairs {
   Spot, Stairs, Stake, best_stairs, covers, covers_all, loses_none, is_before, is_below,

@@ -4,7 +4,7 @@
 import ./crossings { Crossings }
 import ./exact { ExactSearch }
 import ./placement { is_exact }
-import ./rules { Reading, Rule, is_best, keeps_lower }
+import ./rules { Reading, Rule, is_best, is_lower_in_clashes }
 
 // Both answer the same three questions. The first is faster, but can't allow for a margin.
 type Search = exact(ExactSearch) | margins(Crossings)
@@ -59,6 +59,13 @@ pub fn Explanations.best_with_any(self, is_wanted: [Bool]) -> List<Size>? {
   match @search {
     :exact(search) => search.best_with_any(is_wanted)
     :margins(search) => search.best_with_any(is_wanted)
+  }
+}
+
+// Wherever a best set clashes with these readings, these have the lower value.
+pub spec fn keeps_lower(rule: Rule, readings: [Reading], kept: [Size]) -> Bool {
+  every other: List<Size> {
+    if is_best(rule, readings, other) { is_lower_in_clashes(rule, readings, kept, other) }
   }
 }
 

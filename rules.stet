@@ -1,5 +1,7 @@
 // The rules that a field can have, and what it means for readings to keep them.
 
+part proofs/rules
+
 import ./calendar { day_of }
 
 // Numbers are exact decimals, so that a value on a limit, or two equal totals, never depend on
@@ -152,10 +154,6 @@ pub spec fn is_best(rule: Rule, readings: [Reading], positions: [Size]) -> Bool 
   }
 }
 
-pub spec fn can_be_kept(rule: Rule, readings: [Reading], at: Size) -> Bool {
-  any best: List<Size> { is_best(rule, readings, best) and best.has(at) }
-}
-
 // Whether these positions include each confirmed reading that has a value.
 pub spec fn keeps_confirmed(readings: [Reading], confirmed: [Size], positions: [Size]) -> Bool {
   every at in confirmed {
@@ -188,13 +186,7 @@ pub spec fn clash(rule: Rule, readings: [Reading], first: Size, second: Size) ->
     and not agree(rule, readings[first], readings[second])
 }
 
-// Wherever a best set clashes with these readings, these have the lower value.
-pub spec fn keeps_lower(rule: Rule, readings: [Reading], kept: [Size]) -> Bool {
-  every other: List<Size> {
-    if is_best(rule, readings, other) { is_lower_in_clashes(rule, readings, kept, other) }
-  }
-}
-
+// Wherever the two sets clash, the kept one has the lower value.
 pub spec fn is_lower_in_clashes(
   rule: Rule,
   readings: [Reading],
@@ -264,46 +256,4 @@ pub spec fn is_in_range(
         and above <= Int.max_value()
         and fits(rule, readings, kept, Reading { ..suspect, value: :number(Number.units(above)) })
     }
-}
-
-pub proof fn agreement_is_mutual(rule: Rule, a: Reading, b: Reading) {
-  about agree(rule, a, b)
-  claim agree(rule, a, b) == agree(rule, b, a)
-  claim not (is_lower(rule, a, b) and is_lower(rule, b, a))
-}
-
-// Nothing is left out of a best set unless it has to be.
-pub proof fn best_leaves_no_room(rule: Rule, readings: [Reading], best: [Size], at: Size) {
-  require is_best(rule, readings, best) and readings.size <= Size.max_items()
-  require at < readings.size and readings[at].value is not none and not best.has(at)
-  claim not fits(rule, readings, best, readings[at])
-
-  best_has_no_room(rule, readings, [], best)
-}
-
-// Each reading that has a value, and isn't kept, clashes with one that is.
-pub spec fn has_no_room(rule: Rule, readings: [Reading], kept: [Size]) -> Bool {
-  every at, reading in readings {
-    reading.value is none or kept.has(at) or not fits(rule, readings, kept, reading)
-  }
-}
-
-// Nor is anything left out needlessly when some readings are confirmed.
-pub proof fn best_has_no_room(rule: Rule, readings: [Reading], confirmed: [Size], best: [Size]) {
-  require is_best_keeping(rule, readings, confirmed, best) and readings.size <= Size.max_items()
-  claim has_no_room(rule, readings, best)
-
-  prove every at, reading in readings {
-    reading.value is none or best.has(at) or not fits(rule, readings, best, reading)
-  } by {
-    if reading.value is not none and not best.has(at) {
-      pigeonhole_in_range(best + [at], position => position, 0, readings.size)
-
-      spec larger = (best + [at]).sorted()
-      prove keeps_confirmed(readings, confirmed, larger)
-
-      // If the reading fitted, adding it would make a set with more trust.
-      prove if fits(rule, readings, best, reading) { is_consistent(rule, readings, larger) }
-    }
-  }
 }

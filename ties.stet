@@ -9,12 +9,12 @@
 
 part splitting, proofs/splitting, proofs/ties
 
-import ./explanations { Explanations }
+import ./explanations { Explanations, keeps_lower }
 import ./marks { mark, marks, unmark }
 import ./placement { Extent, are_extents, extents_of, shape_of }
 import ./rules {
   Reading, Rule, agree, agreement_is_mutual, best_leaves_no_room, is_ascending, is_best,
-  is_consistent, keeps_lower, total_trust,
+  is_consistent, total_trust,
 }
 import ./search/stairs { Spot, is_below, is_covered, stairs_over }
 
