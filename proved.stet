@@ -1,5 +1,5 @@
 // The laws, which compare calls of the package, or say what a call must never do. They're all in
-// laws/, where nothing is compiled, and the lemmas behind them are in laws/proofs/.
+// laws/, which the package never runs, and the lemmas behind them are in laws/proofs/.
 
 part laws/ages, laws/confirmed, laws/gaps_and_order, laws/histories, laws/pairs
 part laws/proofs/ages, laws/proofs/gaps_and_order, laws/proofs/histories

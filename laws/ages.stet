@@ -1,38 +1,11 @@
-// Laws about ages in whole years.
+// Laws that are only about ages. Those in histories.stet hold for ages too, whose history is a
+// Birth.
 
 part of proved
 
-// A true age is never blamed, whenever the birth and the visits fall.
-pub proof fn a_true_age_is_never_blamed(born: Birth, readings: [Reading]) {
-  require readings.size <= Size.max_items()
-  require every reading in readings { reading.value is none or explains(born, reading) }
-  claim if check_field(age_in_years, readings) returns finding { finding.suspects.is_empty() }
-
-  prove every a in readings {
-    every b in readings { a.value is none or b.value is none or agree(:age, a, b) }
-  } by {
-    true_ages_agree(born, a, b)
-  }
-
-  clean_data_is_never_blamed(age_in_years, readings)
-}
-
-// One birth gives every age that's kept.
-pub proof fn one_birth_explains_the_kept_ages(readings: [Reading]) {
-  require readings.size <= Size.max_items()
-  claim if check_field(age_in_years, readings) returns finding {
-    any born: Birth { explains_all(born, readings, finding.kept) }
-  }
-
-  if check_field(age_in_years, readings) returns finding {
-    some_birth_explains(readings, finding.kept)
-  }
-}
-
-// No birth explains more trusted ages than those that are kept. If it explains other ages that are
-// as trusted, the ties name every difference, and it's earlier than any birth that gives what's
-// kept.
-pub proof fn no_birth_explains_more(
+// If a birth explains other ages that are as trusted as those that are kept, it's earlier than any
+// birth that gives what's kept.
+pub proof fn a_tie_keeps_the_later_birth(
   born: Birth,
   readings: [Reading],
   other: [Size],
@@ -42,15 +15,6 @@ pub proof fn no_birth_explains_more(
 
   require readings.size <= Size.max_items() and other.size <= Size.max_items()
   require is_ascending(other) and explains_all(born, judged, other)
-
-  claim if check_field(age_in_years, readings, margin) returns finding {
-    total_trust(judged, other) <= total_trust(judged, finding.kept)
-  }
-
-  claim if check_field(age_in_years, readings, margin) returns finding
-      and total_trust(judged, other) == total_trust(judged, finding.kept) {
-    names_differences(finding.ties, finding.kept, other)
-  }
 
   claim if check_field(age_in_years, readings, margin) returns finding
       and total_trust(judged, other) == total_trust(judged, finding.kept)

@@ -3,24 +3,35 @@
 
 part of proved
 
-// If every reading is within its margin of one history that keeps the rule, none is blamed.
+// Makes either call for one field, so that each law here is about both.
+fn answer(rule: Rule, readings: [Reading], confirmed: List<Size>?, margin: Margin) -> Finding {
+  match confirmed {
+    none => check_field(rule, readings, margin)
+    some(positions) => check_field_with_confirmed(rule, readings, positions, margin)
+  }
+}
+
+// If every reading is within its margin of one history that keeps the rule, none is blamed. So a
+// true age never is, whenever the birth and the visits fall.
 pub proof fn a_true_history_is_never_blamed(
   rule: Rule,
   readings: [Reading],
+  confirmed: List<Size>?,
   margin: Margin,
   present: List<Size>,
 ) {
-  require readings.size <= Size.max_items() and is_ascending(present)
+  spec judged = with_margin(readings, margin)
+
+  require readings.size <= Size.max_items() and (confirmed else []).size <= Size.max_items()
+  require is_ascending(present) and has_a_history(rule, judged, present)
   require every at: Size {
     if at < readings.size and readings[at].value is not none { present.has(at) }
   }
 
-  require has_a_history(rule, with_margin(readings, margin), present)
-  claim if check_field(rule, readings, margin) returns finding { finding.suspects.is_empty() }
+  claim if answer(rule, readings, confirmed, margin) returns finding { finding.suspects.is_empty() }
 
-  spec judged = with_margin(readings, margin)
   history_is_consistent(rule, judged, present)
-  if check_field(rule, readings, margin) returns finding
+  if answer(rule, readings, confirmed, margin) returns finding
       and finding.suspects.first() is some(suspect) {
     // A suspect clashes with something that's kept, but this one can't.
     prove every at in finding.kept { present.has(at) }
@@ -28,31 +39,40 @@ pub proof fn a_true_history_is_never_blamed(
   }
 }
 
-// One such history passes within the margin of every reading that's kept.
-pub proof fn one_history_explains_what_is_kept(rule: Rule, readings: [Reading], margin: Margin) {
-  require readings.size <= Size.max_items()
-  claim if check_field(rule, readings, margin) returns finding {
+// One such history passes within the margin of every reading that's kept. So confirming never makes
+// the impossible pass.
+pub proof fn one_history_explains_what_is_kept(
+  rule: Rule,
+  readings: [Reading],
+  confirmed: List<Size>?,
+  margin: Margin,
+) {
+  require readings.size <= Size.max_items() and (confirmed else []).size <= Size.max_items()
+  claim if answer(rule, readings, confirmed, margin) returns finding {
     has_a_history(rule, with_margin(readings, margin), finding.kept)
   }
 
-  if check_field(rule, readings, margin) returns finding {
+  if answer(rule, readings, confirmed, margin) returns finding {
     consistent_has_history(rule, with_margin(readings, margin), finding.kept)
   }
 }
 
-// No set for which that's so has more trust. If one has as much, the ties name every difference.
+// No set that has a history, and has all that's confirmed, has more trust than what's kept. If one
+// has as much, the ties name every difference.
 pub proof fn no_history_explains_more(
   rule: Rule,
   readings: [Reading],
+  confirmed: List<Size>?,
   margin: Margin,
   other: List<Size>,
 ) {
   spec judged = with_margin(readings, margin)
 
-  require readings.size <= Size.max_items()
+  require readings.size <= Size.max_items() and (confirmed else []).size <= Size.max_items()
   require is_ascending(other) and has_a_history(rule, judged, other)
+  require keeps_confirmed(judged, confirmed else [], other)
 
-  claim if check_field(rule, readings, margin) returns finding {
+  claim if answer(rule, readings, confirmed, margin) returns finding {
     total_trust(judged, other) <= total_trust(judged, finding.kept)
       and if total_trust(judged, other) == total_trust(judged, finding.kept) {
         names_differences(finding.ties, finding.kept, other)
