@@ -1,6 +1,4 @@
-fn midnight(date: Str) -> Moment {
-  (time.Date.parse(date) else panic("that's a date")).start_of_day()
-}
+import ./tests/support/builders { midnight }
 
 test "a day starts at midnight in UTC" {
   expect day_of(midnight("2024-03-01") - 1us) == Day { year: 2024, month: 2, day: 29 }

@@ -1,13 +1,6 @@
-import ./model { can_hold }
-import ./rules { Number }
-import ./samples { PlainRule, Visits, at_each_scale }
-
-fn daily(numbers: [Number]) -> List<Reading> {
-  List.filled_by(numbers.size, at => Reading {
-    at: Moment.epoch() + 24h * at,
-    value: :number(numbers[at]),
-  })
-}
+import ./tests/support/builders { daily }
+import ./tests/support/model { can_hold }
+import ./tests/support/samples { PlainRule, Visits, at_each_scale }
 
 test "a reading is ruled out if it's too high or too low for a confirmed one" {
   left = rule_out(:rising, daily([26, 25, 25, 24, 25, 30, 29]), [2, 5])

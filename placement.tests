@@ -1,8 +1,5 @@
 import ./rules { Margin, Pace }
-
-fn on_day(day: Int, number: Number) -> Reading {
-  Reading { at: Moment.epoch() + 24h * day, value: :number(number) }
-}
+import ./tests/support/builders { on_day }
 
 // Whether the searches would let both readings be kept.
 fn fit(rule: Rule, a: Reading, b: Reading) -> Bool {

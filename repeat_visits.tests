@@ -1,55 +1,44 @@
 import random
 import time
 import zone
-import ./model { best_sets, can_hold, latest_birth }
-import ./samples {
+import ./tests/support/builders {
+  daily, daily_labels, dated, june, one_a_day, yearly, yearly_labels,
+}
+import ./tests/support/checks {
+  blamed, expect_disputes_named, expect_exact_ranges, expect_latest_birth, expect_unshuffled,
+  expect_whole_ranges, ranges, tied,
+}
+import ./tests/support/model { best_sets }
+import ./tests/support/samples {
   AgeVisits, Amount, Few, Halves, PlainRule, Scale, Visit, Visits, ages_in_each_era, at_each_scale,
   with_and_without_margins,
 }
 
-fn june(of_year: Int) -> Moment {
-  (time.Date.of(of_year, 6, 1) else panic("that's a date")).start_of_day()
-}
-
-// One reading a year from 2020, all equally trusted.
-fn yearly(numbers: [Number?]) -> List<Reading> {
-  List.filled_by(numbers.size, at => Reading {
-    at: june(2020 + at),
-    value: numbers[at].map(number => :number(number)),
-  })
-}
-
-fn yearly_labels(labels: [Str]) -> List<Reading> {
-  List.filled_by(labels.size, at => Reading { at: june(2020 + at), value: :label(labels[at]) })
-}
-
-fn Finding.blamed(self) -> List<Size> { @suspects.map(suspect => suspect.position) }
-
 test "a spike is blamed, and not the readings after it" {
   finding = check_field(:rising, yearly([10, 11, 120, 13, 14]))
-  expect finding.kept == [0, 1, 3, 4] and finding.blamed() == [2]
+  expect finding.kept == [0, 1, 3, 4] and blamed(finding) == [2]
   expect finding.suspects[0].value == :number(120)
 }
 
 test "one trusted reading outweighs two doubtful ones" {
   var readings = yearly_labels(["ash", "oak", "ash"])
-  expect check_field(:constant, readings).blamed() == [1]
+  expect blamed(check_field(:constant, readings)) == [1]
   readings[1].trust = 2.5
-  expect check_field(:constant, readings).blamed() == [0, 2]
+  expect blamed(check_field(:constant, readings)) == [0, 2]
 }
 
 test "a gap gives a limited field longer to change, and doesn't hide a fall" {
   rule = Rule.limited(Limits { least: 0, most: 1, per: day * 365 })
   finding = check_field(rule, yearly([10, none, none, 13]))
-  expect finding.kept == [0, 3] and finding.missing == [1, 2] and finding.blamed() == []
-  expect check_field(rule, yearly([10, 11, none, 9])).blamed() == [3]
+  expect finding.kept == [0, 3] and finding.missing == [1, 2] and blamed(finding) == []
+  expect blamed(check_field(rule, yearly([10, 11, none, 9]))) == [3]
 }
 
 test "no readings, or only missing ones, leave nothing to blame" {
   rule: Rule = each(:constant, :rising)
   expect check_field(rule, []).kept == []
   finding = check_field(rule, yearly([none, none]))
-  expect finding.kept == [] and finding.blamed() == [] and finding.missing == [0, 1]
+  expect finding.kept == [] and blamed(finding) == [] and finding.missing == [0, 1]
 }
 
 test "a label is refused where the rule needs a number" {
@@ -70,7 +59,7 @@ test "what's kept is one of the best of all subsets" (plain: PlainRule, visits: 
   (rule, readings) = at_each_scale(plain, visits)
   finding = check_field(rule, readings)
   expect best_sets(rule, readings).has(finding.kept)
-  expect (finding.kept + finding.blamed() + finding.missing).sorted()
+  expect (finding.kept + blamed(finding) + finding.missing).sorted()
     == List.filled_by(visits.size, at => at)
 }
 
@@ -85,8 +74,6 @@ test "what's kept is one of the best, for any rule, dates and values" (
   )
   expect best_sets(rule, readings).has(check_field(rule, readings).kept)
 }
-
-fn Finding.ranges(self) -> List<Text> { @suspects.map(suspect => "{suspect.expected}") }
 
 test "a range includes its ends, and nothing past them" {
   candidates: List<Value> = [
@@ -109,81 +96,29 @@ test "a range includes its ends, and nothing past them" {
 }
 
 test "a rising suspect belongs between the readings that are kept around it" {
-  expect check_field(:rising, yearly([10, 11.5, none, 120, 13, 14])).ranges() == ["11.5 to 13"]
-  expect check_field(:rising, yearly([99, 10, 11, 12, 1])).ranges() == ["at most 10", "at least 12"]
-  expect check_field(:rising, yearly([10, 10, 2, 10, 10])).ranges() == ["10"]
+  expect ranges(check_field(:rising, yearly([10, 11.5, none, 120, 13, 14]))) == ["11.5 to 13"]
+  expect ranges(check_field(:rising, yearly([99, 10, 11, 12, 1]))) == ["at most 10", "at least 12"]
+  expect ranges(check_field(:rising, yearly([10, 10, 2, 10, 10]))) == ["10"]
 }
 
 test "a constant suspect should have had the value that's kept" {
   finding = check_field(:constant, yearly_labels(["oak", "ash", "oak"]))
-  expect finding.suspects[0].expected == :exactly(:label("oak")) and finding.ranges() == ["oak"]
-}
-
-fn daily(numbers: [Number]) -> List<Reading> {
-  List.filled_by(numbers.size, at => Reading {
-    at: june(1950) + 24h * at,
-    value: :number(numbers[at]),
-  })
+  expect finding.suspects[0].expected == :exactly(:label("oak")) and ranges(finding) == ["oak"]
 }
 
 test "a range is rounded inward, so that every value in it fits" {
   rule = Rule.limited(Limits { least: -1, most: 1, per: 72h })
-  expect check_field(rule, daily([0, 0, 9])).ranges() == ["-0.333333 to 0.333333"]
+  expect ranges(check_field(rule, daily([0, 0, 9]))) == ["-0.333333 to 0.333333"]
 }
 
 test "an exact pace can call for a value that no Number has" {
   finding = check_field(:advancing(Pace { amount: 1, per: 72h }), daily([0, 7, 7, 1]))
-  expect finding.ranges()
-    == ["a value that a Number can't hold", "a value that a Number can't hold"]
+  expect ranges(finding) == ["a value that a Number can't hold", "a value that a Number can't hold"]
 }
 
 test "a range has exactly the values that would fit" (plain: PlainRule, visits: Visits) {
   (rule, readings) = at_each_scale(plain, visits)
   expect_exact_ranges(rule, check_field(rule, readings), readings)
-}
-
-fn expect_exact_ranges(rule: Rule, finding: Finding, readings: [Reading]) {
-  if rule == age_in_years {
-    expect_whole_ranges(finding, readings)
-    return
-  }
-
-  for suspect in finding.suspects {
-    ends: List<Number> = match suspect.expected {
-      :exactly(:number(end)) | :at_least(end) | :at_most(end) => [end]
-      :between(low, high) => [low, high]
-      else => []
-    }
-
-    near_ends =
-      ends.flat_map(end => [-1, 0, 1].filter_map(off => end.checked_add(Number.units(off))))
-    numbers = near_ends + List.filled_by(41, n => Number(n - 20))
-    kept = finding.kept.map(at => readings[at])
-    for value in numbers.map(n => Value.number(n)) + readings.filter_map(each => each.value) {
-      corrected = Reading { ..readings[suspect.position], value }
-      expect suspect.expected.includes(value) == can_hold(rule, kept + [corrected])
-    }
-  }
-}
-
-// An age's range runs from the least to the greatest whole age that would fit. It takes a margin to
-// make that more than two in a row.
-fn expect_whole_ranges(finding: Finding, readings: [Reading]) {
-  has_margin = readings.any(reading => (reading.margin else 0) >= 1)
-  kept = finding.kept.map(at => readings[at])
-  for suspect in finding.suspects {
-    (low, high) = match suspect.expected {
-      :exactly(:number(only)) => (only, only)
-      :between(first, last) if last == first + 1 or has_margin => (first, last)
-      else => panic("{suspect.expected} isn't one age, or two in a row")
-    }
-
-    expect low % 1 == 0 and high % 1 == 0
-    for age in [low.checked_sub(1), low, high, high.checked_add(1)].filter_map(end => end) {
-      corrected = Reading { ..readings[suspect.position], value: :number(age) }
-      expect can_hold(age_in_years, kept + [corrected]) == (low <= age <= high)
-    }
-  }
 }
 
 test "two readings that can't both be true, and are trusted alike, are a tie" {
@@ -193,7 +128,7 @@ test "two readings that can't both be true, and are trusted alike, are a tie" {
 
   readings[1].trust = 1.000001
   settled = check_field(:rising, readings)
-  expect settled.blamed() == [2] and settled.ties == [] and not settled.suspects[0].is_tied
+  expect blamed(settled) == [2] and settled.ties == [] and not settled.suspects[0].is_tied
 }
 
 test "totals tie exactly, as floats wouldn't" {
@@ -247,21 +182,6 @@ test "ties name just the readings that the best subsets dispute" (
   expect_disputes_named(check_field(rule, readings), best_sets(rule, readings), visits.size)
 }
 
-fn expect_disputes_named(finding: Finding, best: [List<Size>], size: Size) {
-  for tie in finding.ties {
-    expect best.has((finding.kept.filter(at => not tie.kept.has(at)) + tie.suspects).sorted())
-  }
-
-  for at in 0..size {
-    is_disputed = best.any(set => set.has(at)) and best.any(set => not set.has(at))
-    expect finding.ties.any(tie => tie.kept.has(at) or tie.suspects.has(at)) == is_disputed
-  }
-
-  for suspect in finding.suspects {
-    expect suspect.is_tied == best.any(set => set.has(suspect.position))
-  }
-}
-
 fn tree_fields() -> Map<Text, Rule> { Map.of_pairs([("species", :constant), ("height", :rising)]) }
 
 fn tree(of_year: Int, species: Str, height: Number?, trust: Trust = 1) -> Observation {
@@ -279,15 +199,15 @@ test "each field is judged by itself" {
   ])
 
   expect findings.keys() == ["species", "height"]
-  expect findings["species"].kept == [0, 2, 3] and findings["species"].blamed() == [1]
-  expect findings["height"].kept == [0, 1] and findings["height"].blamed() == [3]
+  expect findings["species"].kept == [0, 2, 3] and blamed(findings["species"]) == [1]
+  expect findings["height"].kept == [0, 1] and blamed(findings["height"]) == [3]
   expect findings["height"].missing == [2]
 }
 
 test "a duplicated observation counts twice" {
   visits = [tree(2020, "ash", none), tree(2021, "oak", none), tree(2021, "oak", none)]
   finding = check(tree_fields(), visits)["species"]
-  expect finding.blamed() == [0] and finding.ties == []
+  expect blamed(finding) == [0] and finding.ties == []
 }
 
 test "a field that was never observed is missing throughout" {
@@ -336,8 +256,8 @@ test "of several bad values, one in the first observation that has any is named"
 }
 
 test "an age that stands still, or jumps, is blamed" {
-  expect check_field(age_in_years, yearly([30, 31, none, 33, 43, 35])).blamed() == [4]
-  expect check_field(age_in_years, yearly([30, 31, 32, 33, 32])).blamed() == [4]
+  expect blamed(check_field(age_in_years, yearly([30, 31, none, 33, 43, 35]))) == [4]
+  expect blamed(check_field(age_in_years, yearly([30, 31, 32, 33, 32]))) == [4]
 }
 
 test "a day is the calendar's, and a year is the average of its 400-year cycle" {
@@ -356,35 +276,30 @@ test "a pace of 1 a year may be off by its slack of 1.01, and no more" {
     Reading { at: june(2000), value: :number(age) },
   ])
 
-  expect finding.ranges() == if is_blamed { ["428.99 to 431.01"] } else { [] }
+  expect ranges(finding) == if is_blamed { ["428.99 to 431.01"] } else { [] }
 }
 
 test "an age can't stand still for 369 days, or go up by two in 361" {
   (days, age): (Int, Number) = each((369, 30), (361, 32))
   first = Reading { at: june(2021), value: :number(30), trust: 2 }
   second = Reading { at: first.at + 24h * days, value: :number(age) }
-  expect check_field(age_in_years, [first, second]).blamed() == [1]
+  expect blamed(check_field(age_in_years, [first, second])) == [1]
 }
 
 test "on the eve of a birthday, an age that's too high by two is blamed" {
   first = Reading { at: june(2021), value: :number(30) }
   second = Reading { at: june(2022) - day, value: :number(32) }
-  expect check_field(age_in_years, [first, second]).blamed() == [1]
-  expect check_field(yearly_pace, [first, second]).blamed() == []
+  expect blamed(check_field(age_in_years, [first, second])) == [1]
+  expect blamed(check_field(yearly_pace, [first, second])) == []
 }
 
 test "a pace of 1 a year with slack keeps ages that are off by one, even if they've gone down" {
   expect check_field(yearly_pace, yearly([30, 30, 32, 33])).kept == [0, 1, 2, 3]
-  expect check_field(yearly_pace, [aged(31, "2024-06-01"), aged(30, "2024-06-02")]).kept == [0, 1]
-}
-
-fn aged(age: Number, date: Str, trust: Trust = 1, time_of_day: Duration = 0s) -> Reading {
-  midnight = (time.Date.parse(date) else panic("that's a date")).start_of_day()
-  Reading { at: midnight + time_of_day, value: :number(age), trust }
+  expect check_field(yearly_pace, [dated(31, "2024-06-01"), dated(30, "2024-06-02")]).kept == [0, 1]
 }
 
 test "an age that goes down overnight is a tie, and the younger is kept" {
-  finding = check_field(age_in_years, [aged(31, "2024-06-01"), aged(30, "2024-06-02")])
+  finding = check_field(age_in_years, [dated(31, "2024-06-01"), dated(30, "2024-06-02")])
   expect finding.kept == [1] and finding.ties == [Tie { kept: [1], suspects: [0] }]
   expect finding.suspects
     == [Suspect { position: 0, value: :number(31), expected: :between(29, 30), is_tied: true }]
@@ -392,7 +307,7 @@ test "an age that goes down overnight is a tie, and the younger is kept" {
 
 test "an age that's off by one is blamed" {
   finding = check_field(age_in_years, yearly([30, 30, 32, 33]))
-  expect finding.blamed() == [1] and finding.ties == []
+  expect blamed(finding) == [1] and finding.ties == []
   expect finding.suspects[0].expected == :exactly(:number(31))
 }
 
@@ -401,15 +316,15 @@ test "among six yearly visits, a slip of one either way is blamed wherever it is
   var readings = yearly([30, 31, 32, 33, 34, 35])
   readings[at].value = :number(Number(30 + at + slip))
   finding = check_field(age_in_years, readings)
-  expect finding.blamed() == [at] and finding.ranges() == ["{30 + at}"] and finding.ties == []
+  expect blamed(finding) == [at] and ranges(finding) == ["{30 + at}"] and finding.ties == []
 }
 
 // These visits are on each side of midnight at UTC+10, but on one date in UTC.
 test "a local date is passed as midnight in UTC on that date" {
   local = zone.parse_posix("AEST-10") else panic("that's a zone")
   var readings = [
-    aged(30, "2023-06-01", time_of_day: 13h),
-    aged(31, "2023-06-01", time_of_day: 15h),
+    dated(30, "2023-06-01", time_of_day: 13h),
+    dated(31, "2023-06-01", time_of_day: 15h),
   ]
   expect check_field(age_in_years, readings).kept == [0]
   for edit reading in readings { reading.at = local.to_local(reading.at).date.start_of_day() }
@@ -417,32 +332,32 @@ test "a local date is passed as midnight in UTC on that date" {
 }
 
 test "an age can stay the same for a day less than a year" {
-  first = aged(30, "2022-06-01")
-  expect check_field(age_in_years, [first, aged(30, "2023-05-31")]).kept == [0, 1]
-  finding = check_field(age_in_years, [first, aged(30, "2023-06-01", trust: 0.5)])
-  expect finding.blamed() == [1] and finding.suspects[0].expected == :exactly(:number(31))
+  first = dated(30, "2022-06-01")
+  expect check_field(age_in_years, [first, dated(30, "2023-05-31")]).kept == [0, 1]
+  finding = check_field(age_in_years, [first, dated(30, "2023-06-01", trust: 0.5)])
+  expect blamed(finding) == [1] and finding.suspects[0].expected == :exactly(:number(31))
 }
 
 test "an age goes up at midnight, and not during a day" {
-  overnight = [aged(30, "2023-06-01", time_of_day: 23h), aged(31, "2023-06-02", time_of_day: 1h)]
+  overnight = [dated(30, "2023-06-01", time_of_day: 23h), dated(31, "2023-06-02", time_of_day: 1h)]
   expect check_field(age_in_years, overnight).kept == [0, 1]
   finding = check_field(age_in_years, [
-    aged(30, "2023-06-01", time_of_day: 8h),
-    aged(31, "2023-06-01", trust: 2, time_of_day: 17h),
+    dated(30, "2023-06-01", time_of_day: 8h),
+    dated(31, "2023-06-01", trust: 2, time_of_day: 17h),
   ])
 
-  expect finding.blamed() == [0] and finding.suspects[0].expected == :exactly(:number(31))
+  expect blamed(finding) == [0] and finding.suspects[0].expected == :exactly(:number(31))
 }
 
 test "a birthday on February 29 falls on March 1 in other years" {
-  later = [aged(23, "2023-03-01"), aged(23, "2024-02-28"), aged(24, "2024-02-29")]
-  expect check_field(age_in_years, [aged(22, "2023-02-28")] + later).kept == [0, 1, 2, 3]
-  finding = check_field(age_in_years, [aged(23, "2023-02-28", trust: 0.5)] + later)
-  expect finding.blamed() == [0] and finding.suspects[0].expected == :exactly(:number(22))
+  later = [dated(23, "2023-03-01"), dated(23, "2024-02-28"), dated(24, "2024-02-29")]
+  expect check_field(age_in_years, [dated(22, "2023-02-28")] + later).kept == [0, 1, 2, 3]
+  finding = check_field(age_in_years, [dated(23, "2023-02-28", trust: 0.5)] + later)
+  expect blamed(finding) == [0] and finding.suspects[0].expected == :exactly(:number(22))
 }
 
 test "the birthday may be February 29 though the year of birth has none" {
-  readings = [aged(22, "2024-02-28"), aged(23, "2024-02-29")]
+  readings = [dated(22, "2024-02-28"), dated(23, "2024-02-29")]
   expect check_field(age_in_years, readings).kept == [0, 1]
 }
 
@@ -456,7 +371,7 @@ test "an age with a fraction is rounded down to be judged, and reported as it wa
 
 test "a negative age is rounded down too" {
   expect check_field(age_in_years, yearly([-1.5, -0.5, 0.5])).kept == [0, 1, 2]
-  expect check_field(age_in_years, yearly([-2, 0, 0])).ranges() == ["-1"]
+  expect ranges(check_field(age_in_years, yearly([-2, 0, 0]))) == ["-1"]
 }
 
 test "an age's range leaves out whole ages that a Number can't hold" {
@@ -468,8 +383,8 @@ test "an age's range leaves out whole ages that a Number can't hold" {
     (least, "2020-06-02", "-9223372036854"),
   )
 
-  readings = [aged(age, "2020-06-01", trust: 2), aged(0, date)]
-  expect check_field(age_in_years, readings).ranges() == [range]
+  readings = [dated(age, "2020-06-01", trust: 2), dated(0, date)]
+  expect ranges(check_field(age_in_years, readings)) == [range]
 }
 
 test "ages go by the calendar at the furthest moments too" {
@@ -479,7 +394,7 @@ test "ages go by the calendar at the furthest moments too" {
     Reading { at: last, value: :number(9999) },
   ]
 
-  expect check_field(age_in_years, readings).ranges() == ["36534 to 36535"]
+  expect ranges(check_field(age_in_years, readings)) == ["36534 to 36535"]
 }
 
 test "the ages that are kept are the best that one birth explains, and the youngest of those" (
@@ -490,9 +405,7 @@ test "the ages that are kept are the best that one birth explains, and the young
   best = best_sets(age_in_years, readings)
   expect best.has(finding.kept)
   expect_disputes_named(finding, best, visits.size)
-  if finding.kept.is_empty() { return }
-  births = best.filter_map(set => latest_birth(set.map(at => readings[at])))
-  expect latest_birth(finding.kept.map(at => readings[at])) == births.max()
+  expect_latest_birth(finding, best, readings)
 }
 
 test "an age's range has the whole ages that would fit, on any day of the year" (
@@ -504,7 +417,7 @@ test "an age's range has the whole ages that would fit, on any day of the year" 
 
 test "a limit for a year allows a little less than that in 365 days" {
   finding = check_field(:limited(Limits { least: 0, most: 1, per: year }), yearly([none, 30, 31]))
-  expect finding.ranges() == ["30 to 30.999336"]
+  expect ranges(finding) == ["30 to 30.999336"]
 }
 
 // The days on each side of a birthday are where a true age is furthest from the pace. These lives
@@ -521,7 +434,7 @@ test "a true age is never blamed" {
     readings.push(Reading { at: midnight, value: :number(Number(age)) })
   }
 
-  expect check_field(age_in_years, readings).blamed() == []
+  expect blamed(check_field(age_in_years, readings)) == []
 }
 
 test "a missing reading changes nothing, whenever it's dated and however it's trusted" (
@@ -561,13 +474,7 @@ test "the order of the readings doesn't decide who's blamed, or which ties are r
   rng.shuffle(edit order)
   before = check_field(rule, readings)
   after = check_field(rule, order.map(at => readings[at]))
-  moved_back =
-    after.suspects.map(suspect => Suspect { ..suspect, position: order[suspect.position] })
-  expect moved_back.sorted_by(suspect => suspect.position) == before.suspects
-  expect before.ties == after.ties.map(tie => Tie {
-    kept: tie.kept.map(at => order[at]).sorted(),
-    suspects: tie.suspects.map(at => order[at]).sorted(),
-  })
+  expect_unshuffled(before, after, order)
 }
 
 test "no tie is two smaller ones joined" (plain: PlainRule, visits: Visits) {
@@ -616,7 +523,7 @@ test "the furthest dates, largest values and steepest rates are compared exactly
   )
 
   finding = check_field(rule, readings)
-  expect finding.blamed() == if rule is :advancing(_) { [1] } else { [2] }
+  expect blamed(finding) == if rule is :advancing(_) { [1] } else { [2] }
   expect finding.ties == []
 }
 
@@ -680,7 +587,7 @@ test "a stretch with choices inside it has only as many ties as its widest choic
 
   margin: Margin = each(0, 0.1)
   finding = check_field(rule, daily(numbers.map(number => Number(number))), margin)
-  expect finding.kept.size == choices.size and finding.tied().all(is_so => is_so)
+  expect finding.kept.size == choices.size and tied(finding).all(is_so => is_so)
   expect finding.ties.size == choices.max()
 }
 
@@ -689,8 +596,6 @@ test "a trust, a slack or a period that's out of range can't be made" {
   expect Slack.of(-0.000001) is none and Slack.of(0) is not none
   expect Period.of(0s) is none and Period.of(1us) is not none
 }
-
-fn Finding.tied(self) -> List<Bool> { @suspects.map(suspect => suspect.is_tied) }
 
 fn diameters() -> List<Reading> {
   var readings = daily([20, 20.3, 20.1, 0, 2.06, 20.8])
@@ -716,7 +621,7 @@ test "with a smaller margin, or a reading's own margin of 0, that fall is a tie"
 test "margins don't add up from visit to visit" {
   finding = check_field(:rising, daily([10, 9.9, 9.8, 9.7]), margin: 0.1)
   expect finding.kept == [1, 2, 3] and finding.ties == [Tie { kept: [3], suspects: [0] }]
-  expect finding.ranges() == ["at most 9.9"] and finding.tied() == [true]
+  expect ranges(finding) == ["at most 9.9"] and tied(finding) == [true]
 }
 
 test "a rough reading can't reconcile two that clash" {
@@ -727,39 +632,35 @@ test "a rough reading can't reconcile two that clash" {
 
   readings[2].value = :number(14.5)
   finding = check_field(:rising, readings, margin: 0.1)
-  expect finding.blamed() == [2] and finding.ranges() == ["at least 14.8"] and finding.ties == []
+  expect blamed(finding) == [2] and ranges(finding) == ["at least 14.8"] and finding.ties == []
 }
 
 test "a constant number has a range if it has a margin, and so does a label among numbers" {
   var readings = daily([170, 171, 170.4, 175, 0])
   readings[4].value = :label("tall")
   finding = check_field(:constant, readings, margin: 0.5)
-  expect finding.kept == [0, 1, 2] and finding.blamed() == [3, 4]
-  expect finding.ranges() == ["170 to 171", "170 to 171"]
+  expect finding.kept == [0, 1, 2] and blamed(finding) == [3, 4]
+  expect ranges(finding) == ["170 to 171", "170 to 171"]
 }
 
 test "labels are compared exactly, whatever the margin" {
   finding = check_field(:constant, yearly_labels(["oak", "oak", "ash"]), margin: 0.5)
-  expect finding.blamed() == [2] and finding.suspects[0].expected == :exactly(:label("oak"))
+  expect blamed(finding) == [2] and finding.suspects[0].expected == :exactly(:label("oak"))
 }
-
-const one_a_day: Rule = :limited(Limits { least: 0, most: 1, per: day })
 
 test "a limited field's true values keep within its limits" {
   finding = check_field(one_a_day, daily([10, 11.4, 12.8, 13.4]), margin: 0.2)
   expect finding.kept == [0, 1, 3] and finding.ties == [Tie { kept: [0], suspects: [2] }]
-  expect finding.ranges() == ["12 to 12.4"] and finding.tied() == [true]
+  expect ranges(finding) == ["12 to 12.4"] and tied(finding) == [true]
 }
 
 test "readings at one moment may differ by their two margins together" {
-  var readings = [aged(10, "2020-06-01"), aged(10.4, "2020-06-01")]
+  var readings = [dated(10, "2020-06-01"), dated(10.4, "2020-06-01")]
   expect check_field(one_a_day, readings, margin: 0.2).kept == [0, 1]
 
   readings[1].value = :number(10.5)
   finding = check_field(one_a_day, readings, margin: 0.2)
-  expect finding.blamed() == [1]
-    and finding.ranges() == ["9.6 to 10.4"]
-    and finding.tied() == [true]
+  expect blamed(finding) == [1] and ranges(finding) == ["9.6 to 10.4"] and tied(finding) == [true]
 }
 
 test "an advancing field may be off its pace by the slack and both margins" {
@@ -770,7 +671,7 @@ test "an advancing field may be off its pace by the slack and both margins" {
 
   readings[1].value = :number(125.1)
   finding = check_field(rule, readings, margin: 0.25)
-  expect finding.blamed() == [1] and finding.ranges() == ["123 to 125"]
+  expect blamed(finding) == [1] and ranges(finding) == ["123 to 125"]
 }
 
 test "an age's margin is rounded down to whole years" {
@@ -780,7 +681,7 @@ test "an age's margin is rounded down to whole years" {
 
   readings[1].margin = 3.9
   finding = check_field(age_in_years, readings)
-  expect finding.blamed() == [1] and finding.ranges() == ["28 to 34"]
+  expect blamed(finding) == [1] and ranges(finding) == ["28 to 34"]
 }
 
 test "a negative margin can't be made" {
@@ -818,15 +719,10 @@ test "each field has its own margin when they're checked together" {
     ("height", Field { rule: :rising }),
   ])
 
-  visits: List<(Int, Number, Number)> = [(0, 20.3, 15.3), (1, 20.1, 15.1)]
-  findings = check_with_margins(fields, visits.map(((days, diameter, height)) => Observation {
-    at: june(2020) + day * days,
-    values: Map.of_pairs([("diameter", :number(diameter)), ("height", :number(height))]),
-  }))
-
+  findings = check_with_margins(fields, shrinking_tree())
   expect findings.keys() == ["diameter", "height"] and findings["diameter"].kept == [0, 1]
-  expect findings["height"].blamed() == [0] and findings["height"].tied() == [true]
-  expect findings["height"].ranges() == ["at most 15.1"]
+  expect blamed(findings["height"]) == [0] and tied(findings["height"]) == [true]
+  expect ranges(findings["height"]) == ["at most 15.1"]
 }
 
 test "with margins too, a misspelled field is refused, and so is a label for a number" {
@@ -847,7 +743,7 @@ test "with margins too, a misspelled field is refused, and so is a label for a n
 test "with a margin, a steady drift is reported in a few ties under any rule" {
   rule: Rule = each(:constant, :rising, one_a_day, :advancing(Pace { amount: 0, per: day }))
   finding = check_field(rule, daily(List.filled_by(200, at => Number(-at))), margin: 9.5)
-  expect finding.kept == List.filled_by(20, at => 180 + at) and finding.tied().all(is_so => is_so)
+  expect finding.kept == List.filled_by(20, at => 180 + at) and tied(finding).all(is_so => is_so)
   expect finding.ties.size == 9
 }
 
@@ -874,7 +770,7 @@ test "with a tiny margin, a long series has the same suspects as with none" (
   rule = Scale.whole.rule(plain)
   readings = daily(series.map(amount => Number(amount)))
   (exact, rough) = (check_field(rule, readings), check_field(rule, readings, margin: 0.000001))
-  expect rough.kept == exact.kept and rough.tied() == exact.tied()
+  expect rough.kept == exact.kept and tied(rough) == tied(exact)
 }
 
 test "the largest margins and values are compared exactly" {
@@ -906,7 +802,7 @@ test "a range that the margins take past the largest Number ends there" {
   most = Number.units(Int.max_value())
   var readings = daily([most, 0])
   readings[0].trust = 2
-  expect check_field(:constant, readings, margin: 1).ranges() == ["at least 9223372036852.775807"]
+  expect ranges(check_field(:constant, readings, margin: 1)) == ["at least 9223372036852.775807"]
 }
 
 test "a confirmed reading is kept, however much trust is against it" {
@@ -917,22 +813,22 @@ test "a confirmed reading is kept, however much trust is against it" {
   }
 
   finding = check_field_with_confirmed(:rising, readings, [1])
-  expect finding.kept == [0, 1, 4] and finding.blamed() == [2, 3] and finding.ties == []
-  expect finding.ranges() == ["25 to 26", "25 to 26"]
+  expect finding.kept == [0, 1, 4] and blamed(finding) == [2, 3] and finding.ties == []
+  expect ranges(finding) == ["25 to 26", "25 to 26"]
 }
 
 test "confirming either side of a tie settles it" {
   (sure, other, range): (Size, Size, Text) = each((0, 1, "at least 15.3"), (1, 0, "at most 15.1"))
   finding = check_field_with_confirmed(:rising, daily([15.3, 15.1]), [sure])
-  expect finding.kept == [sure] and finding.blamed() == [other] and finding.ranges() == [range]
-  expect finding.tied() == [false] and finding.ties == []
+  expect finding.kept == [sure] and blamed(finding) == [other] and ranges(finding) == [range]
+  expect tied(finding) == [false] and finding.ties == []
 }
 
 test "only the explanations that keep a confirmed reading are ties" {
   finding = check_field_with_confirmed(:rising, daily([10, 30, 12, 13, 32, 31]), [1])
-  expect finding.kept == [0, 1, 5] and finding.blamed() == [2, 3, 4]
-  expect finding.ranges() == ["30 to 31", "30 to 31", "30 to 31"]
-  expect finding.tied() == [false, false, true]
+  expect finding.kept == [0, 1, 5] and blamed(finding) == [2, 3, 4]
+  expect ranges(finding) == ["30 to 31", "30 to 31", "30 to 31"]
+  expect tied(finding) == [false, false, true]
   expect finding.ties == [Tie { kept: [5], suspects: [4] }]
 }
 
@@ -941,31 +837,31 @@ test "a label can be confirmed, and a missing reading that's confirmed is still 
   for at, species in ["oak", "oak", "ash"] { readings[at].value = :label(species) }
   readings[3].value = none
   finding = check_field_with_confirmed(:constant, readings, [2, 3])
-  expect finding.kept == [2] and finding.missing == [3] and finding.blamed() == [0, 1]
+  expect finding.kept == [2] and finding.missing == [3] and blamed(finding) == [0, 1]
   expect finding.suspects.all(suspect => suspect.expected == :exactly(:label("ash")))
 }
 
 test "a confirmed reading still has its margin" {
   finding = check_field_with_confirmed(:rising, daily([20.3, 20.1, 20, 20]), [0], margin: 0.1)
-  expect finding.kept == [0, 1] and finding.blamed() == [2, 3] and finding.ties == []
-  expect finding.ranges() == ["at least 20.1", "at least 20.1"]
+  expect finding.kept == [0, 1] and blamed(finding) == [2, 3] and finding.ties == []
+  expect ranges(finding) == ["at least 20.1", "at least 20.1"]
 }
 
 test "suspects between two confirmed readings have to fit with both" {
   finding = check_field_with_confirmed(one_a_day, daily([10, 14, 15, 16, 12]), [0, 4])
   expect finding.kept == [0, 4] and finding.ties == []
-  expect finding.ranges() == ["10 to 11", "10 to 12", "11 to 12"]
+  expect ranges(finding) == ["10 to 11", "10 to 12", "11 to 12"]
 }
 
 test "a confirmed age decides the others" {
   finding = check_field_with_confirmed(age_in_years, yearly([30, 31, 40]), [2])
-  expect finding.blamed() == [0, 1] and finding.ranges() == ["38", "39"] and finding.ties == []
+  expect blamed(finding) == [0, 1] and ranges(finding) == ["38", "39"] and finding.ties == []
 }
 
 test "confirmed readings that clash are refused, unless their margins reconcile them" {
   readings = daily([15, 15.3, 15.2, 15.1])
   expect check_field_with_confirmed(:rising, readings, [0, 1, 3]) fails CantConfirm.clash(1, 3)
-  expect check_field_with_confirmed(:rising, readings, [0, 1, 3], margin: 0.1).blamed() == []
+  expect blamed(check_field_with_confirmed(:rising, readings, [0, 1, 3], margin: 0.1)) == []
   expect check_field_with_confirmed(
     :rising,
     readings,
@@ -999,13 +895,10 @@ fn expect_like_model(rule: Rule, readings: [Reading], confirmed: [Size]) {
   positions = List.filled_by(readings.size, at => Size(at))
   expect best.has(finding.kept)
   expect finding.missing == positions.filter(at => readings[at].value is none)
-  expect finding.blamed() == positions.filter(at => not (finding.kept + finding.missing).has(at))
+  expect blamed(finding) == positions.filter(at => not (finding.kept + finding.missing).has(at))
   expect_disputes_named(finding, best, readings.size)
   expect_exact_ranges(rule, finding, readings)
-  if rule == age_in_years and not finding.kept.is_empty() {
-    births = best.filter_map(set => latest_birth(set.map(at => readings[at])))
-    expect latest_birth(finding.kept.map(at => readings[at])) == births.max()
-  }
+  if rule == age_in_years { expect_latest_birth(finding, best, readings) }
 }
 
 test "with readings confirmed, a finding is that of the subsets that keep them" (
@@ -1047,19 +940,13 @@ test "with readings confirmed, gaps, order and repeats don't change the finding"
   shuffled = order.map(at => readings[at])
 
   // These can be true together, and one of them would have been blamed if any was.
-  first = check_field(rule, shuffled).blamed().first_items(1)
+  first = blamed(check_field(rule, shuffled)).first_items(1)
   confirmed = first + check_field_with_confirmed(rule, shuffled, first).kept.first_items(1)
   after = check_field_with_confirmed(rule, shuffled, confirmed)
   gaps = positions.filter(at => readings[at].value is none)
   moved = confirmed.map(at => order[at])
   before = check_field_with_confirmed(rule, readings, gaps + moved.reversed() + moved)
-  moved_back =
-    after.suspects.map(suspect => Suspect { ..suspect, position: order[suspect.position] })
-  expect moved_back.sorted_by(suspect => suspect.position) == before.suspects
-  expect before.ties == after.ties.map(tie => Tie {
-    kept: tie.kept.map(at => order[at]).sorted(),
-    suspects: tie.suspects.map(at => order[at]).sorted(),
-  })
+  expect_unshuffled(before, after, order)
 }
 
 fn rising_fields(margin: Margin = 0) -> Map<Text, Field> {
@@ -1078,9 +965,9 @@ test "confirming one field of a visit leaves its other fields as they were" {
   confirmed = [Confirmation { position: 0, field: "diameter" }]
   findings = check_with_confirmed(rising_fields(), shrinking_tree(), confirmed)
   (diameter, height) = (findings["diameter"], findings["height"])
-  expect diameter.blamed() == [1] and diameter.tied() == [false]
-  expect diameter.ranges() == ["at least 20.3"]
-  expect height.blamed() == [0] and height.tied() == [true] and height.ranges() == ["at most 15.1"]
+  expect blamed(diameter) == [1] and tied(diameter) == [false]
+  expect ranges(diameter) == ["at least 20.3"]
+  expect blamed(height) == [0] and tied(height) == [true] and ranges(height) == ["at most 15.1"]
 }
 
 test "fields that are checked together keep their margins, whether confirmed or not" {
@@ -1149,28 +1036,28 @@ test "a bad value is named first, then a misspelled confirmation, then the first
 test "a suspect that isn't tied has a range that goes by a tie, until that's settled" {
   readings = yearly_labels(["oak", "oak", "ash", "ash", "elm"])
   finding = check_field(:constant, readings)
-  expect finding.tied() == [true, true, false] and finding.ranges() == ["ash", "ash", "ash"]
+  expect tied(finding) == [true, true, false] and ranges(finding) == ["ash", "ash", "ash"]
 
   settled = check_field_with_confirmed(:constant, readings, [0])
-  expect settled.ties == [] and settled.ranges() == ["oak", "oak", "oak"]
+  expect settled.ties == [] and ranges(settled) == ["oak", "oak", "oak"]
 }
 
 test "a last reading that's far too high, or a first that's too low, takes a limit to catch" {
   (numbers, slip): (List<Number?>, Size) =
     each(([14.2, 14.5, 14.9, 152], 3), ([1.42, 14.5, 14.9, 15.2], 0))
 
-  expect check_field(:rising, yearly(numbers)).blamed() == []
+  expect blamed(check_field(:rising, yearly(numbers))) == []
   rule = Rule.limited(Limits { least: 0, most: 1, per: year })
-  expect check_field(rule, yearly(numbers)).blamed() == [slip]
+  expect blamed(check_field(rule, yearly(numbers))) == [slip]
 }
 
 test "a wrong date is reported as a wrong value, until the date is corrected" {
   var readings = daily([10, 11, 12, 13, 14])
-  expect check_field(:rising, readings).blamed() == []
+  expect blamed(check_field(:rising, readings)) == []
 
   readings[2].at = readings[0].at - day * 100
   finding = check_field(:rising, readings)
-  expect finding.blamed() == [2] and finding.ranges() == ["at most 10"] and finding.ties == []
+  expect blamed(finding) == [2] and ranges(finding) == ["at most 10"] and finding.ties == []
 }
 
 test "an empty label is a value, and not a gap" {
@@ -1179,13 +1066,6 @@ test "an empty label is a value, and not a gap" {
   expect finding.suspects == [
     Suspect { position: 0, value: :label("oak"), expected: :exactly(:label("")), is_tied: false },
   ]
-}
-
-fn daily_labels(labels: [Str]) -> List<Reading> {
-  List.filled_by(labels.size, at => Reading {
-    at: june(1950) + 24h * at,
-    value: :label(labels[at]),
-  })
 }
 
 test "two values at one moment are a tie, even if both have risen" {
@@ -1201,7 +1081,7 @@ test "a millionth of trust decides whether there's a tie" {
   var readings = daily([20, 10, 10, 10])
   for edit reading in readings[1..] { reading.trust = 0.333333 }
   short = check_field(:rising, readings)
-  expect short.kept == [0] and short.blamed() == [1, 2, 3] and short.ties == []
+  expect short.kept == [0] and blamed(short) == [1, 2, 3] and short.ties == []
   expect short.suspects.all(suspect => suspect.expected == :at_least(20))
 
   readings[3].trust = 0.333334
@@ -1215,8 +1095,8 @@ test "a pace of 1 a year needs some slack to keep readings on one date of each y
   readings = yearly([30, 31, 32, 33])
   pace = Pace { amount: 1, per: year }
   finding = check_field(:advancing(pace), readings)
-  expect finding.kept == [0] and finding.tied() == [true, true, true]
-  expect finding.ranges().all(range => range == "a value that a Number can't hold")
+  expect finding.kept == [0] and tied(finding) == [true, true, true]
+  expect ranges(finding).all(range => range == "a value that a Number can't hold")
   expect finding.ties == [1, 2, 3].map(at => Tie { kept: [0], suspects: [at] })
   expect check_field(:advancing(Pace { ..pace, slack: 0.002 }), readings).kept == [0, 1, 2, 3]
 }

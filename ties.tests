@@ -1,12 +1,8 @@
 import ./rules { Margin, Number }
+import ./tests/support/builders { daily }
 
-fn parts_of(numbers: [Number], swap: Tie, margin: Margin = 0) -> List<Tie> {
-  readings = List.filled_by(numbers.size, at => Reading {
-    at: Moment.epoch() + 24h * at,
-    value: :number(numbers[at]),
-    margin,
-  })
-
+fn parts_of(numbers: [Number], swap: Swap, margin: Margin = 0) -> List<Swap> {
+  readings = daily(numbers).map(reading => Reading { ..reading, margin })
   split(extents_of(:rising, readings), swap)
 }
 

@@ -1,8 +1,8 @@
 // Small fields for tests to generate. The ranges are narrow, so that equal times, equal values and
 // equal totals are all common, and a Scale says what their steps stand for.
 
+import repeat_visits { Limits, Margin, Number, Pace, Reading, Rule, Value, age_in_years }
 import time
-import ./repeat_visits { Limits, Margin, Number, Pace, Reading, Rule, Value, age_in_years }
 
 pub type Tick = Int where -2 <= it <= 4
 pub type Amount = Int where -3 <= it <= 3

@@ -1,8 +1,8 @@
 // A slow, plain version of the package, which tries every subset. It shares no logic with the real
 // code, or with the definitions that the claims use.
 
+import repeat_visits { Limits, Reading, Rule, age_in_years }
 import time
-import ./repeat_visits { Limits, Reading, Rule, age_in_years }
 
 // Whether one true history could pass within the margins of all these readings, which have values.
 pub fn can_hold(rule: Rule, readings: [Reading]) -> Bool {
