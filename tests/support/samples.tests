@@ -21,6 +21,9 @@ pub data Visit {
 
 pub type Visits = List<Visit> where it.size <= 8
 
+// Longer than Visits, for a test that needs no model.
+pub type Series = List<Amount> where it.size <= 40
+
 // Rates are for so many ticks.
 pub type PlainRule =
   | constant
