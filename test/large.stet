@@ -7,23 +7,22 @@ import repeat_visits {
   check_field_with_confirmed, day,
 }
 import time
+import ./support/timing { hourly, in_time, insist }
 
 const time_limit = 60s
 
 // One reading an hour, which starts at 0 and goes up by the step. Those that are spoiled are
 // negative, and clash with all that are before them. The first is trusted more, or it would tie
 // with a spoiled second.
-fn hourly(size: Size, step: Int, is_spoiled: fn(Int) -> Bool) -> List<Reading> {
-  List.filled_by(size, at => Reading {
-    at: Moment.epoch() + 1h * at,
-    value: :number(Number(if is_spoiled(at) { -100 * at } else { step * at })),
-    trust: if at == 0 { 2 } else { 1 },
-  })
+fn steady(size: Size, step: Int, is_spoiled: fn(Int) -> Bool) -> List<Reading> {
+  var readings = hourly(size, at => Number(if is_spoiled(at) { -100 * at } else { step * at }))
+  readings[0].trust = 2
+  readings
 }
 
 fn check_large(name: Str, rule: Rule, step: Int, size: Size, is_spoiled: fn(Int) -> Bool) {
   spoiled = List.filled_by(size, at => Size(at)).filter(at => is_spoiled(at))
-  check_blames(name, rule, hourly(size, step, is_spoiled), spoiled)
+  check_blames(name, rule, steady(size, step, is_spoiled), spoiled)
 }
 
 // A few suspects cost little, wherever they are and however they're trusted. Each is far too high
@@ -32,7 +31,7 @@ fn check_large(name: Str, rule: Rule, step: Int, size: Size, is_spoiled: fn(Int)
 fn check_few_slips(name: Str, rule: Rule, step: Int, edit rng: random.Rng) {
   size = 1_000_000
   count = 1 + rng.below(4)
-  var readings = hourly(size, step, _ => false), spoiled = Set<Size>()
+  var readings = steady(size, step, _ => false), spoiled = Set<Size>()
   for _ in 0..count {
     offset = rng.below(size / 4)
     (at, value) = if rng.below(2) == 0 { (offset, 9 * size) } else { (size - 1 - offset, -size) }
@@ -47,10 +46,9 @@ fn check_few_slips(name: Str, rule: Rule, step: Int, edit rng: random.Rng) {
 // One age an hour, of someone who was born as 1970 began. Those that are spoiled are each too high
 // by a different amount.
 fn check_ages(size: Size, is_spoiled: fn(Int) -> Bool) {
-  readings = List.filled_by(size, hours => {
-    at = Moment.epoch() + 1h * hours
-    age = time.date(at).year - 1970 + if is_spoiled(hours) { 2 + hours } else { 0 }
-    Reading { at, value: :number(Number(age)) }
+  readings = hourly(size, hours => {
+    age = time.date(Moment.epoch() + 1h * hours).year - 1970
+    Number(age + if is_spoiled(hours) { 2 + hours } else { 0 })
   })
 
   spoiled = List.filled_by(size, at => Size(at)).filter(at => is_spoiled(at))
@@ -73,19 +71,17 @@ fn rough(
 }
 
 // The sizes that should each take no more than a few seconds with margins.
-fn check_with_margin(name: Str, rule: Rule, truth: fn(Moment) -> Int, edit rng: random.Rng) {
+fn check_rough(name: Str, rule: Rule, truth: fn(Moment) -> Int, edit rng: random.Rng) {
   spoiled = List.filled_by(365, at => Size(10 * at + 5))
   check_blames("{name} with a margin", rule, rough(3650, day, truth, edit rng), spoiled, 2)
 
-  start = Clock.monotonic()
-  for _ in 0..100_000 {
-    finding = check_field(rule, rough(10, day * 365, truth, edit rng), 2)
-    if finding.suspects.map(suspect => suspect.position) != [5] { panic("the wrong suspects") }
-  }
-
-  taken = Clock.monotonic() - start
-  Console.print("{name} with a margin: 100000 subjects, {taken}")
-  if taken > time_limit { panic("too slow") }
+  subjects = List.filled_by(100_000, _ => rough(10, day * 365, truth, edit rng))
+  in_time("{name} with a margin, 100000 subjects", time_limit, () => {
+    for readings in subjects {
+      finding = check_field(rule, readings, 2)
+      insist(finding.suspects.map(suspect => suspect.position) == [5], "the wrong suspects")
+    }
+  })
 }
 
 // Confirming costs little, however many readings are confirmed. Each is, apart from a few slips
@@ -93,7 +89,7 @@ fn check_with_margin(name: Str, rule: Rule, truth: fn(Moment) -> Int, edit rng: 
 fn check_confirmed(name: Str, rule: Rule, step: Int, margin: Margin) {
   size = 1_000_000
   spoiled: List<Size> = [99, size / 2, size - 1]
-  var readings = hourly(size, step, at => spoiled.has(at))
+  var readings = steady(size, step, at => spoiled.has(at))
   for at in spoiled { readings[at].trust = Number(2 * size) }
   confirmed = List.filled_by(size, at => Size(at)).filter(at => not spoiled.has(at))
   kind = if margin > 0 { "with a margin" } else { "exact" }
@@ -109,20 +105,16 @@ fn check_blames(
   confirmed: [Size] = [],
 ) {
   size = readings.size
-  start = Clock.monotonic()
-  finding = if confirmed.is_empty() {
+  title = "{name}, {size} readings, {spoiled.size} spoiled"
+  finding = in_time(title, time_limit, () => if confirmed.is_empty() {
     check_field(rule, readings, margin)
   } else {
     check_field_with_confirmed(rule, readings, confirmed, margin)
-  }
+  })
 
-  taken = Clock.monotonic() - start
-  Console.print("{name}: {size} readings, {finding.suspects.size} suspects, {taken}")
-
-  if finding.suspects.map(suspect => suspect.position) != spoiled { panic("the wrong suspects") }
-  if finding.kept.size != size - spoiled.size { panic("the wrong number was kept") }
-  if not finding.ties.is_empty() { panic("there's no tie") }
-  if taken > time_limit { panic("too slow") }
+  insist(finding.suspects.map(suspect => suspect.position) == spoiled, "the wrong suspects")
+  insist(finding.kept.size == size - spoiled.size, "the wrong number are kept")
+  insist(finding.ties.is_empty(), "there's no tie")
 }
 
 fn main() {
@@ -143,21 +135,21 @@ fn main() {
   }
 
   for (name, rule, step) in cases {
-    check_with_margin(name, rule, at => step * (at.seconds() / 3600), edit rng)
+    check_rough(name, rule, at => step * (at.seconds() / 3600), edit rng)
   }
 
   for (name, rule, step) in cases {
     for margin in [Margin(0), 0.1] { check_confirmed(name, rule, step, margin) }
   }
 
-  check_with_margin("age", age_in_years, at => time.date(at).year - 1970, edit rng)
+  check_rough("age", age_in_years, at => time.date(at).year - 1970, edit rng)
 
   check_ages(1_000_000, _ => false)
   check_ages(1_000_000, at => at % 250_000 == 99)
   check_ages(10_000, at => at % 100 == 99)
   check_ages(10_000, at => at % 2 == 1)
 
-  var readings = hourly(1_000_000, 1, _ => false)
+  var readings = steady(1_000_000, 1, _ => false)
   readings[0] = Reading { ..readings[0], value: :number(9_000_000), trust: 500_000 }
   check_blames("one trusted slip", :rising, readings, [0])
 }

@@ -5,17 +5,13 @@ import random
 import repeat_visits {
   Finding, Limits, Margin, Number, Pace, Reading, Rule, Tie, Trust, age_in_years, check_field, day,
 }
-import tasks
+import ../support/timing { hourly, in_time, insist }
 
 const size = 30_000
 const time_limit = 10s
 
-// The values are given in thousandths.
-fn hourly(value: fn(Int) -> Int) -> List<Reading> {
-  List.filled_by(size, at => Reading {
-    at: Moment.epoch() + 1h * at,
-    value: :number(Number.units(1000 * value(at))),
-  })
+fn in_thousandths(value: fn(Int) -> Int) -> List<Reading> {
+  hourly(size, at => Number.units(1000 * value(at)))
 }
 
 fn unevenly_trusted(take readings: List<Reading>) -> List<Reading> {
@@ -28,24 +24,8 @@ fn unevenly_trusted(take readings: List<Reading>) -> List<Reading> {
 
 fn positions(start: Size, end: Size) -> List<Size> { List.filled_by(end - start, at => start + at) }
 
-// The limit is on the processor's time, so a busy machine doesn't fail the check.
 fn check_in_time(name: Str, rule: Rule, readings: [Reading], margin: Margin) -> Finding {
-  start = Clock.monotonic()
-  limits = tasks.Limits { cpu: :total(time_limit) }
-  finding = tasks.isolated(
-    limits: limits,
-    () => check_field(rule, readings, margin),
-  ) catch tasks.StopReport(_) {
-    panic("{name}: no answer within {time_limit}")
-  }
-
-  taken = Clock.monotonic() - start
-  Console.print("{name}: {finding.suspects.size} suspects, {finding.ties.size} ties, {taken}")
-  finding
-}
-
-fn insist(is_so: Bool, otherwise: Str) {
-  if not is_so { panic("{otherwise}") }
+  in_time(name, time_limit, () => check_field(rule, readings, margin))
 }
 
 fn insist_on_range(finding: Finding, range: Str) {
@@ -57,7 +37,7 @@ fn insist_all_tied(finding: Finding) {
 }
 
 fn check_one_drop() {
-  readings = hourly(at => if at < 15_000 { 100_000 } else { 90_000 })
+  readings = in_thousandths(at => if at < 15_000 { 100_000 } else { 90_000 })
   cases: List<(Text, Rule, Margin, Text?)> = [
     ("rising", :rising, 0.3, "at most 90.6"),
     ("limited", :limited(Limits { least: 0, most: 1, per: day }), 0.3, none),
@@ -76,8 +56,8 @@ fn check_one_drop() {
 }
 
 fn check_cycles() {
-  trunk = hourly(at => 300_000 + at / 40 + 20 * (at % 24 - 12).abs())
-  long = hourly(at => 50_000 + 100 * (at % 365 - 182).abs())
+  trunk = in_thousandths(at => 300_000 + at / 40 + 20 * (at % 24 - 12).abs())
+  long = in_thousandths(at => 50_000 + 100 * (at % 365 - 182).abs())
   cases: List<(Text, List<Reading>, Margin, Size, Number)> = [
     ("a swelling trunk", unevenly_trusted(trunk), 0.03, 10_007, 7564.966278),
     ("a long cycle", unevenly_trusted(long), 0.3, 1330, 1053.318867),
@@ -92,7 +72,7 @@ fn check_cycles() {
 }
 
 fn check_replaced_meter() {
-  var readings = hourly(at => 1000 * if at < 12_000 { at } else { at - 12_000 })
+  var readings = in_thousandths(at => 1000 * if at < 12_000 { at } else { at - 12_000 })
   finding = check_in_time("a replaced meter", :rising, readings, 0.03)
   old_meter = positions(1, 12_000)
   insist(finding.suspects.map(suspect => suspect.position) == old_meter, "the wrong suspects")
@@ -114,14 +94,14 @@ fn check_replaced_meter() {
 
 fn check_fast_clock() {
   rule = Rule.advancing(Pace { amount: 24, per: day, slack: 0.5 })
-  finding = check_in_time("a fast clock", rule, hourly(at => 1001 * at), 0.3)
+  finding = check_in_time("a fast clock", rule, in_thousandths(at => 1001 * at), 0.3)
   insist(finding.kept == positions(0, 1101), "the wrong readings are kept")
   insist_all_tied(finding)
   insist(finding.ties.size <= 27, "too many ties")
 }
 
 fn check_swapped_pairs() {
-  readings = hourly(at => 1000 * if at < 20_000 { 100_000 + (at ^ 1) } else { at - 20_000 })
+  readings = in_thousandths(at => 1000 * if at < 20_000 { 100_000 + (at ^ 1) } else { at - 20_000 })
   for (margin, range) in [(Margin(0), "at most 0"), (0.1, "at most 0.2")] {
     finding = check_in_time("swapped pairs", :rising, readings, margin)
     insist(finding.kept == positions(20_000, size), "the wrong readings are kept")
@@ -156,7 +136,7 @@ fn strays(shape: Shape, edit rng: random.Rng) -> List<Int> {
 // The step is how much the true value goes up by in an hour.
 fn check_drawn(name: Str, rule: Rule, step: Int, shape: Shape, edit rng: random.Rng) {
   errors = strays(shape, edit rng)
-  var readings = hourly(at => 1000 * step * at + errors[at])
+  var readings = in_thousandths(at => 1000 * step * at + errors[at])
   if rng.below(3) == 0 { readings = unevenly_trusted(readings) }
   for _ in 0..rng.below(3) {
     readings[rng.below(size)].margin = Margin(Number(rng.below(5)))
@@ -174,7 +154,7 @@ fn check_drawn(name: Str, rule: Rule, step: Int, shape: Shape, edit rng: random.
 fn check_rivals(name: Str, rule: Rule, step: Int) {
   count = 60
   var readings =
-    hourly(at => 1000 * step * at + if at < count { 9000 * (99 - at) } else { at / 50 })
+    in_thousandths(at => 1000 * step * at + if at < count { 9000 * (99 - at) } else { at / 50 })
   for edit reading in readings[..count] { reading.trust = Trust(Number(size - count)) }
   finding = check_in_time("{name}, rivals", rule, readings, 3)
   insist(finding.ties.size == count, "the wrong ties")
