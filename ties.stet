@@ -104,7 +104,7 @@ fn largest_first(take parts: List<Swap>, order: [Size], size: Size) -> List<Tie>
 
   var ranks = List.filled(size, 0)
   for rank, at in order { ranks[at] = rank }
-  parts.sort_by(part => (0 - part.suspects.size, part.suspects.map(at => ranks[at]).min() else 0))
+  parts.sort_by(part => (0 - part.suspects.size, first_rank(ranks, part.suspects)))
 
   var ties = List<Tie>(), is_named = List.filled(size, false)
   spec sorted = parts
@@ -123,6 +123,12 @@ fn largest_first(take parts: List<Swap>, order: [Size], size: Size) -> List<Tie>
   }
 
   ties
+}
+
+fn first_rank(ranks: [Int], positions: [Size]) -> Int {
+  proved require every at in positions { at < ranks.size }
+
+  ranks[positions.min_by(at => ranks[at]) else return 0]
 }
 
 fn difference(kept: [Size], is_kept: [Bool], rival: [Size]) -> Swap {

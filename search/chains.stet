@@ -248,7 +248,8 @@ fn chain_to(points: [Point], links: [Link], last: Size) -> List<Size> {
     picks.push(at)
   }
 
-  picks.reversed()
+  picks.reverse()
+  picks
 }
 
 // A chain that ends at this point and is just as heavy, but goes by way of the preferred points.
@@ -266,7 +267,8 @@ fn chain_by_way_of(points: [Point], links: [Link], last: Size, is_preferred: [Bo
     picks.push(at)
   }
 
-  picks.reversed()
+  picks.reverse()
+  picks
 }
 
 // The last preferred point that can stand in for the linked one, or else that one.
