@@ -2,6 +2,7 @@
 
 part proofs/chains
 
+import hint
 import ./points {
   Point, are_contenders, has_no_earlier_clash, has_shape, is_heaviest, is_heaviest_with_any,
   is_limit, is_lowest, is_marked, weight,
@@ -171,6 +172,8 @@ fn find_links(points: [Point], preference: Preference) -> List<Link> {
   claim if preference is :lowest_index {
     every at in 0..points.size { is_lowest_link(points, result, at) }
   }
+
+  hint.no_inline()  // Its inner loop is about a tenth slower when it's inlined.
 
   // All of links[lighter_from[i]..i] are lighter than links[i], so a search that has already done
   // as well as that link skips them. In clean data they go back to the start, and a suspect,
