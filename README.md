@@ -1,10 +1,13 @@
 # repeat_visits
-A tree that's measured every year shouldn't shrink, and its species shouldn't change. You tell this Stet package how each field can change, and give it one subject's dated observations with how much you trust each. For each field it keeps the most trusted set that can all be true. It returns the rest as suspects, with the range that each should have fallen in, and tells you where two explanations tie.
+This Stet package finds the mistakes in repeated observations of one subject. A tree that's measured every year shouldn't shrink, and its species shouldn't change, so if the records say otherwise, some of them are wrong.
 
-Add it to your program with `stet add DIR surveys/repeat_visits`, where DIR is this folder.
+You say how each field can change, and pass in the dated observations with how much you trust each one. For each field, the package keeps the most trusted set of observations that can all be true. It returns the rest as suspects, with the range that each should have fallen in, and it tells you where two explanations tie.
+
+## A first example
+Add the package to your program with `stet add DIR surveys/repeat_visits`, where DIR is this folder. Then put this in your main file, and run it with `stet run`.
 
 ```stet
-import surveys/repeat_visits { Number, Observation, Rule, Trust }
+import surveys/repeat_visits { Finding, Number, Observation, Rule, Trust }
 import time
 
 fn visit(date: Str, species: Str, height: Number, trust: Trust = 1) -> Observation {
@@ -15,36 +18,58 @@ fn visit(date: Str, species: Str, height: Number, trust: Trust = 1) -> Observati
   }
 }
 
-fn main() {
-  fields: Map<Text, Rule> = Map.of_pairs([("species", :constant), ("height", :rising)])
-  visits = [
+fn visits() -> List<Observation> {
+  [
     visit("2021-06-01", "oak", 14.2),
     visit("2022-06-01", "ash", 41.5, trust: 0.5),
     visit("2023-06-01", "oak", 15.3),
     visit("2024-06-01", "oak", 15.1),
   ]
+}
 
-  for field, finding in repeat_visits.check(fields, visits) {
-    for suspect in finding.suspects {
-      Console.print("{field} {suspect.position} is {suspect.value}, expected {suspect.expected}")
-    }
-
-    for tie in finding.ties {
-      Console.print("{field}: or blame {tie.kept} instead of {tie.suspects}")
-    }
+fn show(field: Str, finding: Finding) {
+  for suspect in finding.suspects {
+    Console.print("{field} {suspect.position} is {suspect.value}, expected {suspect.expected}")
+    if suspect.is_tied { Console.print("  but it may be right") }
   }
+
+  for tie in finding.ties {
+    Console.print("{field}: or blame {tie.kept} instead of {tie.suspects}")
+  }
+}
+
+fn main() {
+  fields: Map<Text, Rule> = Map.of_pairs([("species", :constant), ("height", :rising)])
+  for field, finding in repeat_visits.check(fields, visits()) { show(field, finding) }
 }
 ```
 ```text
 species 1 is ash, expected oak
 height 1 is 41.5, expected 14.2 to 15.1
 height 2 is 15.3, expected 14.2 to 15.1
+  but it may be right
 height: or blame [3] instead of [2]
 ```
 
-demo/main.stet checks a survey of several trees from a CSV file, with four kinds of rule. Build it with `stet build demo/main.stet -o tmp/demo`.
+The second visit is blamed in both fields. The last two heights can't both be true either, but they're trusted alike, so that's a tie.
+
+Each later sample takes the place of this `main`. For a larger example, demo/main.stet checks a survey of several trees from a CSV file, and you can run it here with `stet run demo/main.stet`.
+
+## What a Finding holds
+You get one Finding for each field. It refers to observations by their positions in your list, which count from 0. The list can be in any order.
+
+| In a Finding | What it has |
+|-|-|
+| `kept` | The most trusted set of observations that can all be true. |
+| `suspects` | The others that have values. Each has its `position`, its `value`, the `expected` range that would have fitted with what's kept, and `is_tied`. |
+| `missing` | The observations that have no value for this field. They never count against the others. |
+| `ties` | Equally good explanations. Each says that you could blame its `kept` and keep its `suspects` instead. |
+
+**Look at `is_tied` before you discard a suspect.** If it's true, the data gives as much reason to blame something else. The ties name every observation that's in dispute, but they don't list every combination.
 
 ## Rules
+Each field has one of these rules.
+
 | Rule | The value |
 |-|-|
 | `:constant` | Never changes. Only this rule takes labels as well as numbers. |
@@ -65,26 +90,45 @@ Numbers and trust are exact decimals with six places, and trust is above 0. A pe
 
 For a looser rule that lets an age be off by one, use `:advancing(Pace { amount: 1, per: year, slack: 1.01 })`.
 
+## Answers that can mislead
+These follow from the rules, and nothing in a Finding marks them.
+
+- **A suspect that isn't tied can have a range that depends on a tie.** Constant "oak", "oak", "ash", "ash" and "elm" gives the elm as not tied, and "expected ash", though oak is just as likely. `is_tied` only says whether the suspect could be right, and every range goes by the explanation that was chosen. So don't write in an expected value while the field has any `ties`. Settle them first, by confirming a reading or changing a trust, and check again.
+- **A rising field never blames a last reading that's too high,** or a first that's too low. Rising 14.2, 14.5, 14.9 and 152 are all kept, since nothing limits a rise. To have the newest visit checked, limit the rate, as in `:limited(Limits { least: 0, most: 1, per: year })`, which blames the 152.
+- **A wrong date is reported as a wrong value.** Dates are taken as true. Rising 10, 11, 12, 13 and 14, with the 12 dated 100 days before the first, gives "expected at most 10", though the 12 is right. So check a suspect's date against your records before you change its value, above all if several fields of one visit are suspects. If the date is wrong, correct that and check again.
+
 ## Margins
 No tape is exact, but without a margin the smallest fall counts as impossible. A margin is how far a recorded number may be from the truth, either way, in the field's own units. It's an exact decimal, it works under any rule, and it's 0 unless you give one.
 
+With a margin of 0.1, the heights of 15.3 and 15.1 could both be a true 15.2, so the tie is gone.
+
 ```stet
-import surveys/repeat_visits { Field }
+fn main() {
+  fields: Map<Text, repeat_visits.Field> = Map.of_pairs([
+    ("species", repeat_visits.Field { rule: :constant }),
+    ("height", repeat_visits.Field { rule: :rising, margin: 0.1 }),
+  ])
 
-fields: Map<Text, Field> = Map.of_pairs([
-  ("species", Field { rule: :constant }),
-  ("diameter", Field { rule: :rising, margin: 0.3 }),
-])
-
-findings = repeat_visits.check_with_margins(fields, visits)
+  findings = repeat_visits.check_with_margins(fields, visits())
+  for field, finding in findings { show(field, finding) }
+}
+```
+```text
+species 1 is ash, expected oak
+height 1 is 41.5, expected 14 to 15.3
 ```
 
-When you check one field alone, a reading can have its own margin in place of the field's, whether wider, narrower or 0.
+A *reading* is one field of one observation. When you check one field alone, a reading can have its own margin in place of the field's, whether that's wider, narrower or 0.
 
 ```stet
-var readings = repeat_visits.readings_of(visits, "diameter")
-readings[2].margin = 2  // This one was guessed by eye.
-finding = repeat_visits.check_field(:rising, readings, margin: 0.3)
+fn main() {
+  var readings = repeat_visits.readings_of(visits(), "height")
+  readings[3].margin = 2  // This one was guessed by eye.
+  show("height", repeat_visits.check_field(:rising, readings, margin: 0.1))
+}
+```
+```text
+height 1 is 41.5, expected 14 to 15.5
 ```
 
 Readings can all be true when one true history keeps the rule exactly, and passes within the margin of each, ends included. So margins don't add up from visit to visit, and a rough reading can't reconcile two that clash.
@@ -109,15 +153,16 @@ A suspect's range has the recorded values that would have fitted, allowing for i
 If you look into a suspect and it proves right, confirm it by its position and its field. Say that a photograph bears out the height of 15.3 in the first example.
 
 ```stet
-import surveys/repeat_visits { Confirmation, Field }
+fn main() {
+  fields: Map<Text, repeat_visits.Field> = Map.of_pairs([
+    ("species", repeat_visits.Field { rule: :constant }),
+    ("height", repeat_visits.Field { rule: :rising }),
+  ])
 
-fields: Map<Text, Field> = Map.of_pairs([
-  ("species", Field { rule: :constant }),
-  ("height", Field { rule: :rising }),
-])
-
-confirmed = [Confirmation { position: 2, field: "height" }]
-findings = repeat_visits.check_with_confirmed(fields, visits, confirmed)
+  confirmed = [repeat_visits.Confirmation { position: 2, field: "height" }]
+  findings = repeat_visits.check_with_confirmed(fields, visits(), confirmed)
+  for field, finding in findings { show(field, finding) }
+}
 ```
 ```text
 species 1 is ash, expected oak
@@ -128,12 +173,18 @@ height 3 is 15.1, expected at least 15.3
 When you check one field alone, give just the positions.
 
 ```stet
-readings = repeat_visits.readings_of(visits, "height")
-finding = repeat_visits.check_field_with_confirmed(:rising, readings, [2], margin: 0.05)
+fn main() {
+  readings = repeat_visits.readings_of(visits(), "height")
+  show("height", repeat_visits.check_field_with_confirmed(:rising, readings, [2]))
+}
+```
+```text
+height 1 is 41.5, expected 14.2 to 15.3
+height 3 is 15.1, expected at least 15.3
 ```
 
 - A confirmed reading is kept, however much trust is against it. Of the explanations that keep all that you've confirmed, the most trusted is chosen, and only those count as ties. So confirming either side of a tie settles it.
-- It still has its margin, and the other fields of its visit aren't affected. Confirming a missing reading changes nothing.
+- It still has its margin, and the other fields of its visit aren't affected. Confirming a missing reading changes nothing, and confirming a reading twice is the same as once.
 - **If two confirmed readings can't both be true, the call fails,** and names them: "for the field height, confirmed readings 2 and 3 can't both be true". Take back one of them, or widen a margin.
 - A position is an index in the list that you pass. If that list changes from run to run, keep the mark with your own record of the visit, and work out the positions each time.
 
@@ -144,78 +195,64 @@ finding = repeat_visits.check_field_with_confirmed(:rising, readings, [2], margi
 - `check_field_with_confirmed(rule, readings, confirmed, margin: 0)` is `check_field` with the positions that you've confirmed. It can also fail with `CantConfirm`, which is `:clash(first, second)`, or `:no_reading(position)` for one that's past the end of the list.
 - `check_with_confirmed(fields, observations, confirmed)` is `check_with_margins` with a list of `Confirmation { position, field }`. It can also fail with `BadConfirmation { field, reason }`, whose reason is a `CantConfirm`. That's `:no_reading` for a field that has no rule, too.
 
-Observations can be in any order, and a Finding refers to them by their positions in your list.
-
-| In a Finding | What it has |
-|-|-|
-| `kept` | The most trusted set that can all be true, and has any readings that you've confirmed. |
-| `suspects` | The others that have values. Each has its `position`, its `value`, the `expected` range that would have fitted with what's kept, and `is_tied`. |
-| `missing` | Those with no value for this field. |
-| `ties` | Equally good explanations. Each says that you could blame its `kept` and keep its `suspects` instead. |
-
-**Look at `is_tied` before you discard a suspect.** If it's true, the data gives as much reason to blame something else. The ties name every observation that's in dispute, but don't list every combination.
-
-## Answers that can mislead
-These follow from the rules, and nothing in a Finding marks them.
-
-- **A suspect that isn't tied can have a range that depends on a tie.** Constant "oak", "oak", "ash", "ash" and "elm" gives the elm as not tied, and "expected ash", though oak is just as likely. `is_tied` only says whether the suspect could be right, and every range goes by the explanation that was chosen. So don't write in an expected value while the field has any `ties`. Settle them first, by confirming a reading or changing a trust, and check again.
-- **A rising field never blames a last reading that's too high,** or a first that's too low. Rising 14.2, 14.5, 14.9 and 152 are all kept, since nothing limits a rise. To have the newest visit checked, limit the rate, as in `:limited(Limits { least: 0, most: 1, per: year })`, which blames the 152.
-- **A wrong date is reported as a wrong value.** Dates are taken as true. Rising 10, 11, 12, 13 and 14, with the 12 dated 100 days before the first, gives "expected at most 10", though the 12 is right. So check a suspect's date against your records before you change its value, above all if several fields of one visit are suspects. If the date is wrong, correct that and check again.
+A trust of 0 or less, a negative slack or margin, a period that isn't positive, and limits in the wrong order are checked where your program makes them, and panic there. For a number that comes from outside, use `Trust.of(number)` or `Margin.of(number)`, which return none instead.
 
 ## Costs
-The package is built for fields of up to some tens of thousands of readings. Time grows with the number of readings times the number of suspects, however they're trusted. One field with 10,000 readings takes about 10 ms if 1% are bad, and 0.3 s if half are. A million readings take 0.2 s if they're clean or have only a few suspects, but 45 s if 1% are bad.
+**A field of up to 30,000 readings is safe,** if it has no more than a few dozen ties. It takes about 2 s at most, under any rule, with margins or without, however many readings are suspects or confirmed. A field of ten visits takes a few microseconds at most. A much longer field is quick too if it has few suspects, and a million such readings take about a second at most, and 0.6 GB.
 
-A field with margins uses another search, which costs about the same. 100,000 subjects with ten visits each take about 0.3 s for each field, and ten years of daily readings with a tenth of them bad take about 10 ms. Under any rule, 30,000 readings take about 2 s at most, however many are suspects, if they have no more than a few dozen ties.
+Three kinds of field are costly. The table has the worst that we've measured for each.
 
-Thousands of ties that have nothing to do with each other add little: 30,000 readings in 15,000 swapped pairs take about 1 s, with a margin or without. But **thousands of ties that exclude each other are costly,** as when a field that should rise falls at every reading. These times are for 30,000 readings.
-- **With a margin, each such tie takes a search of its own,** of 1 to 6 ms. A steady fall with 2,727 ties takes 2 s, and one with 29,999 takes 21 s, or 2 s with no margin. The worst that we measured is 60 s, for the field below.
-- **Each tie lists its whole swap, so at worst their size grows with the square of the readings.** That happens when two long stretches tie, and one has thousands of readings that all clash with each other. No two of those can be in one tie, so no short list names them all. Two stretches of 10,000, with 10,000 such readings, give 10,000 ties and 200 million positions. That takes 2.6 GB, and 6 s with no margin. If its choices are only between two or three readings at a time, a stretch takes only two or three ties.
+| The field | For example | Time | Memory |
+|-|-|-|-|
+| It's very long and has many suspects, since time grows with the readings times the suspects. A confirmation that clashes with much of the field has the same effect. | A million readings, of which 1% are bad. | 45 s | 0.3 GB |
+| It has thousands of ties that exclude each other. With a margin, each takes a search of its own. | 30,000 readings that should rise, and fall every time. | 21 s with a margin, and 3 s without | 20 MB |
+| Two long stretches tie, and one has thousands of readings that all clash with each other. Each of those needs a tie of its own, which lists both stretches. | Two stretches of 10,000 readings, and 10,000 more that clash. | 60 s with a margin, and 8 s without | 2.6 GB |
 
-Confirming adds little, however many readings you confirm: a field of a million, nearly all confirmed, takes under 0.5 s. The suspects that it makes cost as much as any others. So a confirmed reading that clashes with half the rest takes 0.1 s among 10,000, and 12 s among 100,000.
+Ties that have nothing to do with each other cost little, even if there are thousands.
 
 ## What's proved
-These hold for every input to all five calls that check readings, unless a rule says otherwise. rules.stet defines what each rule allows, and the claims are in repeat_visits.stet, proved.stet, histories.stet and confirmed.stet.
+The compiler proves that what's kept can all be true, that nothing else which can has more trust, that each range fits with what's kept, and that the ties are real and name every observation that's in dispute. The full list is below. It holds for every input to all five calls that check readings, except where a line says otherwise.
 
-A *history* is what could really have happened under the rule: one birth, one label, or a true value at each reading's moment. It *explains* a reading if it's within that reading's margin. An age and its margin are both rounded down first, so a margin below 1 does nothing for an age. An *explanation* is a set of readings that one history explains, and it has to include any that you've confirmed.
+It uses two terms. A *history* is what could really have happened under the rule: one birth, one label, or a true value at each reading's moment. It *explains* the readings whose margins it passes within, where an age and its margin are both rounded down first. An *explanation* is a set of readings that one history explains, and that has all those that you've confirmed.
 
 **What's kept**
-- One history explains all that's kept, and no other explanation has more trust.
-- If one history explains every reading, none is blamed. So if every age is true, none is.
-- Every two kept readings satisfy the rule, to within their margins. So a constant field never changes, and a rising one never falls, by more than the two margins together.
-- Each observation is listed once, as kept, suspect or missing, and each list is in order of position. It's missing exactly when it has no value.
-- With nothing confirmed, reordering the observations, or adding or removing missing ones, doesn't change who's kept, blamed or tied, or the values in a range.
+- What's kept is an explanation, and no other has more trust. So if one history explains every reading, none is blamed.
+- Every two kept readings satisfy the rule, to within their two margins together.
+- Each observation is listed once, in order of position, as kept, suspect or missing. It's missing exactly when it has no value.
+- With nothing confirmed, neither the order of the observations nor any missing ones change who's kept, blamed or tied, or the values in a range.
 
 **Suspects**
-- A suspect always clashes with a reading that's kept.
+- A suspect clashes with a reading that's kept.
 - Its range has exactly the values that would fit with all that's kept, and never its own.
-- An age's range is the exception: it runs from the least to the greatest whole age that would fit. With no margins and nothing confirmed, those are proved to be at most a year apart.
+- An age's range instead runs from the least to the greatest whole age that would fit. With no margins and nothing confirmed, those are at most a year apart.
 
 **Ties**
 - Every tie is an equally trusted explanation that blames different observations.
 - If an equally trusted explanation disagrees with the chosen one about an observation, a tie names that observation.
 - `is_tied` is true of just the suspects that an equally trusted explanation keeps.
-- Where the two sides of a tie clash, the lower value is kept. For ages, or a rule with a rate, that means lower for its date, so it may be the larger number. Numbers count as lower than labels, which go in byte order.
+- Where the two sides of a tie clash, the lower value is kept. For an age or a rule with a rate, that means lower for its date, so it may be the larger number. Numbers count as lower than labels, which go in byte order.
 - With nothing confirmed, a tie between ages keeps the later birth.
 
 **Confirmations**
-- A confirmed reading that has a value is kept. It's never a suspect, and no tie offers to blame it.
-- If you confirm nothing, or only missing readings, you get the very same Finding as from the call that takes no confirmations.
-- Confirmations are refused exactly when one is past the end of the list, one names a field that has no rule, or two clash. The reason that's given is true. Readings that one history explains can always be confirmed together.
+- A confirmed reading that has a value is kept, and no tie offers to blame it.
+- Confirming nothing, or only missing readings, gives the very same Finding as the call that takes no confirmations.
+- Confirmations are refused exactly when one is past the end of the list, one names a field that has no rule, or two clash, and the reason that's given is true. Readings that one history explains can always be confirmed together.
 
 **Calls**
-- Checking fields together gives each the same Finding as checking it alone, with its own values, margin and confirmations.
-- A call fails only for the reasons under Calls above, and always fails if one applies. `NotANumber` names the first label in the list. `BadValue` names a bad value in the first observation that has one, with the right reason.
-- The date that an age is judged on is that of `time.date`, in the years 0 to 9999.
-- No call can panic or overflow, even with the largest margins, short of running out of memory. Each always ends, but how soon isn't proved.
+- Checking fields together gives each the same Finding as checking it alone.
+- A call fails exactly when one of the reasons under Calls applies. `NotANumber` names the first label in the list. `BadValue` names a bad value in the first observation that has one, with the right reason.
+- An age is judged on the date that `time.date` gives, in the years 0 to 9999.
+- Every call ends, and none can panic or overflow, short of running out of memory.
+
+To read the claims themselves, start with those on each call in repeat_visits.stet. promises.stet defines their terms, rules.stet defines what each rule allows, and laws/ has the claims about histories and about several calls.
 
 ## What's only tested
-- That the definitions in rules.stet mean what the table of rules says. Results are compared with a separate, plain version that tries every subset of up to 8 observations. It's run with margins and without, and given labels, times from a microsecond to thousands of years apart, and numbers from a millionth to trillions. For ages it tries all 366 birthdays, and is also given visits around leap days and New Year.
-- How the disputed observations are grouped into ties: that unrelated ties are reported apart, that none is inside another, that they're few when a field drifts, a count restarts or a tied stretch has choices inside it, the order that they're listed in, and that gaps and order don't change them.
-- That margins of 0 give the very same Finding as none, down to how its ties are grouped, and that a field's margin gives the same one as putting that margin on each reading.
-- With readings confirmed: that gaps and order don't change the Finding, and nor does confirming a reading twice, or a missing one along with others. That the lower ages in a tie are those of the later birth. Which refusal is named when several apply. Findings are compared with the plain version here too, with up to three readings confirmed.
-- That `Expected.includes`, which the claims about ranges use, takes in a range's ends and nothing past them.
-- The exact lengths of `day` and `year`, and the dates of moments outside the years 0 to 9999.
-- The text of values, ranges and failures.
-- Speed. test/large.stet checks 10,000 readings with many suspects and a million with a few, and with margins, ten years of daily readings and 100,000 subjects. It also checks a million with nearly all of them confirmed. It has a limit that's only meant to catch a search that has become quadratic. test/long_series.sh checks that each of about 40 fields of 30,000 readings takes under 10 s, with margins, under every rule. The times themselves were measured by hand.
+- **The meaning of the rules.** The proofs take the definitions in rules.stet as given. To check those against the table of rules, results are compared with a separate, plain version that tries every subset of up to 8 observations, and all 366 birthdays. It's given margins, labels, up to three confirmations, leap days, and extreme times and numbers.
+- **How ties are grouped and ordered.** Tests check that unrelated ties are listed apart, that none is inside another, and that there are few in a drift, a count that restarts or a stretch with choices inside it. They also check the order of the ties, and that gaps and the order of the list don't change them.
+- **Margins that should change nothing.** Margins of 0 give the very same Finding as none, and a field's margin gives the same one as putting that margin on each reading.
+- **The rest about confirmations.** Gaps, order, repeats and a missing reading that's confirmed along with others don't change the Finding. A tie between ages still keeps the later birth. The tests also check which refusal is named when several apply.
+- **Small helpers.** These are `Expected.includes`, which the claims about ranges rely on, the lengths of `day` and `year`, dates outside the years 0 to 9999, and the text of values, ranges and failures.
+- **Speed.** test/long_series.sh holds about 40 fields of 30,000 readings to 10 s each. test/large.stet checks up to a million readings, with a loose limit that only catches a search that has become quadratic. The figures under Costs were measured by hand.
+- **This page's samples.** test/readme.sh runs each one, and compares what it prints.
 
-A trust of 0 or less, a negative slack or margin, a period that isn't positive, and limits in the wrong order are checked where your program makes them, and panic there. For a trust that comes from outside, use `Trust.of(number)`, which returns none instead, as `Margin.of(number)` does for a margin.
+To check it all, run `stet prove --thorough`, and then `stet test --thorough --scripts`.
