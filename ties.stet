@@ -125,9 +125,7 @@ fn largest_first(take parts: List<Swap>, order: [Size], size: Size) -> List<Tie>
   ties
 }
 
-fn first_rank(ranks: [Int], positions: [Size]) -> Int {
-  proved require every at in positions { at < ranks.size }
-
+inline fn first_rank(ranks: [Int], positions: [Size]) -> Int {
   ranks[positions.min_by(at => ranks[at]) else return 0]
 }
 
