@@ -121,8 +121,6 @@ pub fn expected_at(rule: Rule, readings: [Reading], kept: [Size], suspect: Readi
     prove every number: Number {
       agree(rule, reading, Reading { ..suspect, value: :number(number) })
         == (start + least - leeway <= number.units * period <= start + most + leeway)
-    } by {
-      cases rule
     }
 
     // This loop is most of the work, so an exact reading skips the margin's arithmetic.

@@ -65,6 +65,13 @@ pub proof fn gaps_and_order_are_ignored(
         tied_stays_tied(rule, one, two, to, back, a.position)
         tied_stays_tied(rule, two, one, back, to, b.position)
         same_values_fit(rule, one, two, to, back, before.kept, after.kept)
+
+        // They're the same reading, so the same values are in both ranges.
+        prove one[a.position] == two[b.position] and a.value == b.value
+        prove every value: Value {
+          is_in_range(rule, one, before.kept, one[a.position], value)
+            == is_in_range(rule, two, after.kept, two[b.position], value)
+        }
       }
     }
   }

@@ -10,6 +10,11 @@ pub proof fn clean_data_is_never_blamed(rule: Rule, readings: [Reading]) {
   }
 
   claim if check_field(rule, readings) returns finding { finding.suspects.is_empty() }
+
+  if check_field(rule, readings) returns finding and finding.suspects.first() is some(suspect) {
+    // A suspect clashes with something that's kept, but this one can't.
+    prove fits(rule, readings, finding.kept, readings[suspect.position])
+  }
 }
 
 // What's kept has no species that changes, and no tree that shrinks by more than two margins.

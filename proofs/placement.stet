@@ -105,9 +105,9 @@ proof fn limited_pair(limits: Limits, first: Reading, second: Reading, a: Extent
   change = to.units - from.units
   error = margin_of(first).units + margin_of(second).units
   elapsed = second.at.micros() - first.at.micros()
-  below_is_outrun(limits, first, second, a, b)
 
   // Either reading may be the one that's below.
+  below_is_outrun(limits, first, second, a, b)
   below_is_outrun(limits, second, first, b, a)
 
   // The rule is stated from the earlier reading to the later.

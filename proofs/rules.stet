@@ -36,7 +36,6 @@ pub proof fn best_has_no_room(rule: Rule, readings: [Reading], confirmed: [Size]
       pigeonhole_in_range(best + [at], position => position, 0, readings.size)
 
       spec larger = (best + [at]).sorted()
-      prove keeps_confirmed(readings, confirmed, larger)
 
       // If the reading fitted, adding it would make a set with more trust.
       prove if fits(rule, readings, best, reading) { is_consistent(rule, readings, larger) }

@@ -116,8 +116,6 @@ proof fn part_is_swap(
         agree(rule, readings[lost], readings[gained])
           or (is_under(extents, lost, gained) and swap.kept.has(lost) and swap.suspects.has(gained))
       }
-    } by {
-      agreement_is_mutual(rule, readings[lost], readings[gained])
     }
 
     trade_is_best(rule, readings, part, kept, rival)
