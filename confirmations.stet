@@ -5,8 +5,8 @@ part proofs/confirmations
 
 import ./placement { extents_of }
 import ./rules {
-  Reading, Rule, agree, agreement_is_mutual, best_leaves_no_room, clash, fits, is_best,
-  is_best_keeping, is_consistent, keeps_confirmed, total_trust,
+  Reading, Rule, best_leaves_no_room, clash, fits, is_best, is_best_keeping, is_consistent,
+  keeps_confirmed, total_trust,
 }
 import ./search/stairs { Spot, is_below, is_covered, stairs_over }
 

@@ -6,9 +6,7 @@ part proofs/exact
 import ./explanations { are_contending, is_best_with_any, keeps_lower }
 import ./marks { marks }
 import ./placement { is_exact, is_placement, place, shape_of }
-import ./rules {
-  Reading, Rule, agree, is_best, is_consistent, is_lower, is_lower_in_clashes, total_trust,
-}
+import ./rules { Reading, Rule, is_best, is_consistent, is_lower_in_clashes, total_trust }
 import ./search/chains { Chains }
 import ./search/points { Point, Shape, has_shape, is_heaviest, is_lowest, weight }
 import ./search/windows { Windows }

@@ -7,9 +7,7 @@
 part extents, layout, proofs/placement
 
 import ./births { ages_agree, day_number, days_in_year, latest_birth }
-import ./rules {
-  Limits, Number, Period, Reading, Rule, Value, agree, allows, comes_before, is_lower, margin_of,
-}
+import ./rules { Limits, Number, Period, Reading, Rule, Value, agree, allows, is_lower, margin_of }
 import ./search/points { Coordinate, Point, Shape, can_follow, is_sorted_by_x }
 import ./search/stairs { Spot, is_below }
 

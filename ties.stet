@@ -13,8 +13,7 @@ import ./explanations { Explanations, keeps_lower }
 import ./marks { mark, marks, unmark }
 import ./placement { Extent, are_extents, extents_of, shape_of }
 import ./rules {
-  Reading, Rule, agree, agreement_is_mutual, best_leaves_no_room, is_ascending, is_best,
-  is_consistent, total_trust,
+  Reading, Rule, agree, best_leaves_no_room, is_ascending, is_best, is_consistent, total_trust,
 }
 import ./search/stairs { Spot, is_below, is_covered, stairs_over }
 

@@ -92,13 +92,15 @@ fn Chains.is_contender(self, pick: Size) -> Bool {
 
 // Returns a heaviest chain that has a wanted point, if there is one.
 //
-// A caller asks again for the wanted points that are left, and each answer is a swap, so they
-// should be few. When two points clash, the later one is higher. The answer is the lowest
-// heaviest chain that passes below no wanted contender. So it misses one only if that's *shut out*:
-// every heaviest chain through some other wanted point passes above it. The caller thus peels them
-// off in layers from the top, and each point is shut out by one in the layer before. Following
-// those back gives a point from every layer, no two of which are in one heaviest chain, so fewer
-// chains can't do.
+// A caller asks again for the wanted points that are left, and each answer makes more ties, so the
+// answers should be few. Only the wanted points that are in some heaviest chain matter here, and
+// when two points clash, the later one is the higher.
+//
+// The answer is the lowest heaviest chain that passes below no wanted point. So it only misses one
+// that's shut out by another, which means that every heaviest chain through the other passes above
+// it. The caller thus peels the wanted points off in layers, from the top, and each point is shut
+// out by one in the layer before. Following those back gives a point from every layer, and no two
+// of them are in one heaviest chain. So no fewer answers could have them all.
 pub fn Chains.heaviest_with_any(self, is_wanted: [Bool]) -> List<Size>? {
   claim is_heaviest_with_any(:chain, @points, is_wanted, result)
 
