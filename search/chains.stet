@@ -2,7 +2,6 @@
 
 part proofs/chains
 
-import hint
 import ./points {
   Point, are_contenders, has_no_earlier_clash, has_shape, is_heaviest, is_heaviest_with_any,
   is_limit, is_lowest, is_marked, weight,
@@ -175,8 +174,6 @@ fn find_links(points: [Point], preference: Preference) -> List<Link> {
     every at in 0..points.size { is_lowest_link(points, result, at) }
   }
 
-  hint.no_inline()  // Its inner loop is about a tenth slower when it's inlined.
-
   // All of links[lighter_from[i]..i] are lighter than links[i], so a search that has already done
   // as well as that link skips them. In clean data they go back to the start, and a suspect,
   // however heavy, only adds a step or two.
@@ -209,7 +206,7 @@ fn find_links(points: [Point], preference: Preference) -> List<Link> {
       earlier = searched - 1
       total = links[earlier].total
       is_better = total > best.total or (total == best.total and preference is :lowest_index)
-      if is_better and points[earlier].y >= point.y { best = Link { total, previous: earlier } }
+      if points[earlier].y >= point.y and is_better { best = Link { total, previous: earlier } }
       searched = if total <= best.total { lighter_from[earlier] } else { earlier }
     }
 
